@@ -12,3 +12,6 @@
 4. Nobody stays asleep when they could proceed, or when the queue has closed.
 5. A closed queue accepts nothing more, and still gives out all that it holds.
 6. The queue allocates nothing once it has been created.
+
+## Other rules
+- A negative timeout counts as zero.

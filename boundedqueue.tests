@@ -1,0 +1,73 @@
+import sim
+
+locked port Numbers = Queue<Int>
+
+fn queue_of(capacity: Capacity) -> Queue<Int> {
+  sim.set_max_delay(0ms)  // This makes the simulated times exact.
+  Queue<Int>.new(capacity, -1)
+}
+
+// Returns the result of `call`, and how long it took.
+fn timed<R: Owned>(call: fn() -> R) -> (R, Duration) {
+  start = Clock.monotonic()
+  result = call()
+  (result, Clock.monotonic() - start)
+}
+
+fn after<R: Owned>(delay: Duration, call: fn() -> R) -> R {
+  _ = tasks.sleep(delay)
+  call()
+}
+
+test "items leave in the order they entered" with Numbers = queue_of(3) {
+  for n in 1..=3 { expect push(Numbers, n) == :done }
+  expect Numbers.size() == 3 and Numbers.capacity() == 3
+  for n in 1..=3 { expect pop(Numbers) == :ok(n) }
+  expect Numbers.size() == 0
+}
+
+test "a producer waits until there's room" with Numbers = queue_of(1) {
+  expect push(Numbers, 1) == :done
+  (pushed, popped) =
+    tasks.all(() => timed(() => push(Numbers, 2)), () => after(5s, () => pop(Numbers)))
+  expect pushed == (:done, 5s) and popped == :ok(1)
+  expect pop(Numbers) == :ok(2)
+}
+
+test "a consumer waits until there's an item" with Numbers = queue_of(1) {
+  (popped, _) = tasks.all(() => timed(() => pop(Numbers)), () => after(5s, () => push(Numbers, 7)))
+  expect popped == (:ok(7), 5s)
+}
+
+test "a call gives up at its timeout, and changes nothing" with Numbers = queue_of(1) {
+  timeout = each(-1s, 0s, 1ms, 2h)
+  expect timed(() => pop(Numbers, timeout)) == (:timed_out, max(timeout, 0s))
+  expect push(Numbers, 1, timeout) == :done
+  expect timed(() => push(Numbers, 2, timeout)) == (:timed_out, max(timeout, 0s))
+  expect pop(Numbers, timeout) == :ok(1)
+  expect Numbers.size() == 0
+}
+
+test "a waiter that gives up doesn't leave another asleep" with Numbers = queue_of(1) {
+  (impatient, patient, _) = tasks.all(
+    () => pop(Numbers, 1s),
+    () => timed(() => pop(Numbers)),
+    () => after(2s, () => push(Numbers, 7)),
+  )
+
+  expect impatient == :timed_out and patient == (:ok(7), 2s)
+}
+
+test "a cancel ends a wait, and isn't taken for a timeout" with Numbers = queue_of(1) {
+  expect tasks.cancel_when(() => pop(Numbers, 1h), () => { _ = tasks.sleep(1s) }) == :canceled
+  expect push(Numbers, 1) == :done
+  expect tasks.within(1s, () => push(Numbers, 2, 1h)) == :cut_short(:canceled)
+  expect Numbers.size() == 1
+}
+
+test "a canceled task moves nothing, even if it could" with Numbers = queue_of(2) {
+  expect push(Numbers, 1) == :done
+  expect tasks.limit_waits(1s, () => after(2s, () => push(Numbers, 2))) == :canceled
+  expect tasks.limit_waits(1s, () => after(2s, () => pop(Numbers))) == :canceled
+  expect Numbers.size() == 1
+}
