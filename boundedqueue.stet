@@ -9,6 +9,7 @@
 //     with Tiles = boundedqueue.Queue<Tile>.new(1024, blank_tile) { cores.each(4, work) }
 //
 //     outcome = boundedqueue.push(Tiles, tile, timeout: 1s)       // in a producer
+//     Tiles.close()                                               // after the last producer
 //     while boundedqueue.pop(Tiles) is :ok(tile) { place(tile) }  // in a consumer
 
 pub module
@@ -24,21 +25,32 @@ pub type Capacity = ring.Capacity
 
 // How a call ended.
 // - `done`: it moved all that it was asked to.
+// - `closed`: the queue was closed. A consumer only sees this once the queue is empty too.
 // - `timed_out`: its own timeout ran out first.
 // - `canceled`: its task was canceled, or passed a deadline that was set around the call.
-pub type Outcome = done | timed_out | canceled
+pub type Outcome = done | closed | timed_out | canceled
 
 // The result of `pop`, which is an item or the reason that there's none, as in `Outcome`.
-pub type Popped<T> = ok(T) | timed_out | canceled
+pub type Popped<T> = ok(T) | closed | timed_out | canceled
 
 // The state behind a queue's port. The port holds its one lock for the length of each method, so
 // methods never wait. The functions below them do that, with the lock released.
-pub port type Queue<T: Plain> { items: Ring<T>, has_room: Condition, has_items: Condition }
+pub port type Queue<T: Plain> {
+  items: Ring<T>,
+  has_room: Condition,
+  has_items: Condition,
+  closed: Bool,
+}
 
 // Returns an empty queue. `blank` is any value of the item type. It fills the slots until they're
 // first used, and is never given out.
 pub fn Queue.new(capacity: Capacity, blank: T) -> Queue<T> uses tasks {
-  Queue { items: Ring.new(capacity, blank), has_room: Condition.new(), has_items: Condition.new() }
+  Queue {
+    items: Ring.new(capacity, blank),
+    has_room: Condition.new(),
+    has_items: Condition.new(),
+    closed: false,
+  }
 }
 
 pub fn Queue.capacity(self) -> Size { @items.capacity() }
@@ -46,6 +58,16 @@ pub fn Queue.capacity(self) -> Size { @items.capacity() }
 // Returns how many items are queued. Another thread may change that before the caller can act on
 // it.
 pub fn Queue.size(self) -> Size { @items.size }
+
+pub fn Queue.is_closed(self) -> Bool { @closed }
+
+// Refuses all further items, and wakes everyone who is waiting. Consumers still get the items that
+// are queued. Closing a second time does nothing.
+pub fn Queue.close(edit self) uses tasks {
+  @closed = true
+  @has_room.wake_waiters()
+  @has_items.wake_waiters()
+}
 
 // Adds an item, and waits up to `timeout` for room. The item was accepted if the result is `:done`,
 // and otherwise it wasn't.
@@ -59,13 +81,14 @@ pub fn pop<T: Plain>(queue: port Queue<T>, timeout: Duration = forever) -> Poppe
   var popped: T? = none
   match keep_trying(timeout, () => queue.try_pop(edit popped)) {
     :done => :ok(popped else panic("a pop that's done has an item"))
+    :closed => :closed
     :timed_out => :timed_out
     :canceled => :canceled
   }
 }
 
 // How one attempt under the lock ended. A blocked caller sleeps on the key, and then tries again.
-internal type Attempt = done | blocked(tasks.Notify)
+internal type Attempt = done | closed | blocked(tasks.Notify)
 
 // Makes attempts until one isn't blocked, the time is up or the task is canceled.
 fn keep_trying(timeout: Duration, attempt: nonblocking fn() -> Attempt) -> Outcome {
@@ -84,11 +107,13 @@ fn keep_trying(timeout: Duration, attempt: nonblocking fn() -> Attempt) -> Outco
 
   match latest {
     :done => :done
+    :closed => :closed
     :blocked(_) => if tasks.is_canceled() { :canceled } else { :timed_out }
   }
 }
 
 internal fn Queue.try_push(edit self, item: T) -> Attempt uses tasks {
+  if @closed { return :closed }
   if not @items.push(item) { return :blocked(@has_room.add_waiter()) }
   @has_items.wake_waiters()
   :done
@@ -96,7 +121,10 @@ internal fn Queue.try_push(edit self, item: T) -> Attempt uses tasks {
 
 internal fn Queue.try_pop(edit self, edit popped: T?) -> Attempt uses tasks {
   popped = @items.pop()
-  if popped is none { return :blocked(@has_items.add_waiter()) }
+  if popped is none {
+    return if @closed { :closed } else { :blocked(@has_items.add_waiter()) }
+  }
+
   @has_room.wake_waiters()
   :done
 }

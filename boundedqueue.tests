@@ -71,3 +71,34 @@ test "a canceled task moves nothing, even if it could" with Numbers = queue_of(2
   expect tasks.limit_waits(1s, () => after(2s, () => pop(Numbers))) == :canceled
   expect Numbers.size() == 1
 }
+
+test "a closed queue refuses new items, and gives out the rest" with Numbers = queue_of(3) {
+  expect push(Numbers, 1) == :done and push(Numbers, 2) == :done
+  expect not Numbers.is_closed()
+  for _ in 0..each(1, 2) { Numbers.close() }
+  expect Numbers.is_closed()
+  expect push(Numbers, 3) == :closed
+  expect pop(Numbers) == :ok(1) and pop(Numbers) == :ok(2)
+  expect pop(Numbers) == :closed and pop(Numbers, 0s) == :closed
+}
+
+test "closing wakes every waiting consumer" with Numbers = queue_of(1) {
+  (results, _) = tasks.all(
+    () => tasks.map_index(3, _ => timed(() => pop(Numbers))),
+    () => after(1s, () => Numbers.close()),
+  )
+
+  expect results == [(:closed, 1s), (:closed, 1s), (:closed, 1s)]
+}
+
+test "closing wakes every waiting producer, and takes none of their items"
+    with Numbers = queue_of(1) {
+  expect push(Numbers, 7) == :done
+  (results, _) = tasks.all(
+    () => tasks.map_index(3, n => timed(() => push(Numbers, n))),
+    () => after(1s, () => Numbers.close()),
+  )
+
+  expect results == [(:closed, 1s), (:closed, 1s), (:closed, 1s)]
+  expect pop(Numbers) == :ok(7) and pop(Numbers) == :closed
+}
