@@ -15,3 +15,4 @@
 
 ## Other rules
 - A negative timeout counts as zero.
+- An empty batch never waits. Its outcome is `:done`, except that pushing one to a closed queue gives `:closed`.

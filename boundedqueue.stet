@@ -14,8 +14,6 @@
 
 pub module
 
-must only panic explicitly
-
 import tasks
 import ./condition { Condition }
 import ./ring { Ring }
@@ -32,6 +30,9 @@ pub type Outcome = done | closed | timed_out | canceled
 
 // The result of `pop`, which is an item or the reason that there's none, as in `Outcome`.
 pub type Popped<T> = ok(T) | closed | timed_out | canceled
+
+// The result of a batch call. Whatever the outcome, exactly the first `count` items were moved.
+pub data Moved { count: Size, outcome: Outcome }
 
 // The state behind a queue's port. The port holds its one lock for the length of each method, so
 // methods never wait. The functions below them do that, with the lock released.
@@ -55,8 +56,7 @@ pub fn Queue.new(capacity: Capacity, blank: T) -> Queue<T> uses tasks {
 
 pub fn Queue.capacity(self) -> Size { @items.capacity() }
 
-// Returns how many items are queued. Another thread may change that before the caller can act on
-// it.
+// Returns how many items are queued. Another thread may change that at any moment.
 pub fn Queue.size(self) -> Size { @items.size }
 
 pub fn Queue.is_closed(self) -> Bool { @closed }
@@ -87,13 +87,66 @@ pub fn pop<T: Plain>(queue: port Queue<T>, timeout: Duration = forever) -> Poppe
   }
 }
 
+// Adds all of `batch` in order, and waits up to `timeout` in total for room. It adds as many items
+// as fit each time that it has the lock, so the batch may be larger than the queue, and other
+// producers' items may come between its parts.
+pub fn push_batch<T: Plain>(queue: port Queue<T>, batch: [T], timeout: Duration = forever) -> Moved
+    uses tasks {
+  var count: Size = 0
+  outcome = keep_trying(timeout, () => {
+    (added, attempt) = queue.try_push_batch(batch[count..])
+    count += added
+    attempt
+  })
+
+  Moved { count, outcome }
+}
+
+// Fills `buffer` with the oldest items, and waits up to `timeout` in total for enough of them. If
+// it's cut short, the items in `buffer[..count]` have still left the queue, and are the caller's.
+pub fn pop_batch<T: Plain>(
+  queue: port Queue<T>,
+  edit buffer: [T],
+  timeout: Duration = forever,
+) -> Moved uses tasks {
+  var count: Size = 0
+  outcome = keep_trying(timeout, () => {
+    (removed, attempt) = queue.try_pop_batch(edit buffer[count..], :all)
+    count += removed
+    attempt
+  })
+
+  Moved { count, outcome }
+}
+
+// Waits up to `timeout` for one item, and then moves all that are queued and fit to the start of
+// `buffer`. The outcome is `:done` if it got any, so a consumer can loop until it's something else.
+pub fn pop_some<T: Plain>(
+  queue: port Queue<T>,
+  edit buffer: [T],
+  timeout: Duration = forever,
+) -> Moved uses tasks {
+  require not buffer.is_empty()
+
+  var count: Size = 0
+  outcome = keep_trying(timeout, () => {
+    (removed, attempt) = queue.try_pop_batch(edit buffer, :any)
+    count = removed
+    attempt
+  })
+
+  Moved { count, outcome }
+}
+
 // How one attempt under the lock ended. A blocked caller sleeps on the key, and then tries again.
 internal type Attempt = done | closed | blocked(tasks.Notify)
 
+// How much of its buffer a consumer has to fill before it's done.
+internal type Wanted = all | any
+
 // Makes attempts until one isn't blocked, the time is up or the task is canceled.
 fn keep_trying(timeout: Duration, attempt: nonblocking fn() -> Attempt) -> Outcome {
-  // Without this, a task that's never blocked would never see a cancel or let its core's others
-  // run.
+  // Without this, a task that's never blocked would hog its core, and never see a cancel.
   if not tasks.may_wait() { return :canceled }
 
   var latest = attempt()
@@ -121,10 +174,33 @@ internal fn Queue.try_push(edit self, item: T) -> Attempt uses tasks {
 
 internal fn Queue.try_pop(edit self, edit popped: T?) -> Attempt uses tasks {
   popped = @items.pop()
-  if popped is none {
-    return if @closed { :closed } else { :blocked(@has_items.add_waiter()) }
-  }
-
+  if popped is none { return @ran_dry() }
   @has_room.wake_waiters()
   :done
+}
+
+// Adds as much of `batch` as fits, and returns how many items that was.
+internal fn Queue.try_push_batch(edit self, batch: [T]) -> (Size, Attempt) uses tasks {
+  if @closed { return (0, :closed) }
+  added = @items.push_many(batch)
+  if added > 0 { @has_items.wake_waiters() }
+  (added, if added == batch.size { :done } else { :blocked(@has_room.add_waiter()) })
+}
+
+// Fills as much of `buffer` as it can, and returns how many items that was.
+internal fn Queue.try_pop_batch(edit self, edit buffer: [T], wanted: Wanted) -> (Size, Attempt)
+    uses tasks {
+  removed = @items.pop_many(edit buffer)
+  if removed > 0 { @has_room.wake_waiters() }
+  is_enough = match wanted {
+    :all => removed == buffer.size
+    :any => removed > 0
+  }
+
+  (removed, if is_enough { :done } else { @ran_dry() })
+}
+
+// Ends the attempt of a consumer that wants more than the queue had.
+fn Queue.ran_dry(edit self) -> Attempt {
+  if @closed { :closed } else { :blocked(@has_items.add_waiter()) }
 }

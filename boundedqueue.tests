@@ -102,3 +102,114 @@ test "closing wakes every waiting producer, and takes none of their items"
   expect results == [(:closed, 1s), (:closed, 1s), (:closed, 1s)]
   expect pop(Numbers) == :ok(7) and pop(Numbers) == :closed
 }
+
+test "a batch may be larger than the queue" with Numbers = queue_of(each(1, 2, 3, 7)) {
+  var buffer = [0; 7]
+  (popped, pushed) = tasks.all(
+    () => pop_batch(Numbers, edit buffer),
+    () => push_batch(Numbers, [1, 2, 3, 4, 5, 6, 7]),
+  )
+
+  expect pushed == Moved { count: 7, outcome: :done } and popped == pushed
+  expect buffer == [1, 2, 3, 4, 5, 6, 7]
+}
+
+type Interruption = timeout | close | cancel
+
+// Runs `call` with the timeout to use, interrupts it after 10 s, and returns the count that it
+// gave.
+fn count_when_interrupted(interruption: Interruption, call: fn(Duration) -> Moved) -> Size {
+  (moved, time) = timed(() => match interruption {
+    :timeout => call(10s)
+    :close => tasks.all(() => call(forever), () => after(10s, () => Numbers.close())).0
+    :cancel => tasks.limit_waits(10s, () => call(forever))
+  })
+
+  expect time == 10s
+  expect moved.outcome == match interruption {
+    :timeout => :timed_out
+    :close => :closed
+    :cancel => :canceled
+  }
+
+  moved.count
+}
+
+// In these two tests the batch moves on at 3 s and at 6 s, which mustn't restart its timeout.
+test "a push that's cut short says how many items got in" with Numbers = queue_of(2) {
+  (count, early) = tasks.all(
+    () => count_when_interrupted(
+      each(Interruption.all),
+      timeout => push_batch(Numbers, [1, 2, 3, 4, 5, 6], timeout),
+    ),
+    () => List.filled_by(2, _ => after(3s, () => pop(Numbers))),
+  )
+
+  expect count == 4
+  expect early == [:ok(1), :ok(2)]
+  expect pop(Numbers) == :ok(3) and pop(Numbers) == :ok(4) and Numbers.size() == 0
+}
+
+test "a pop that's cut short says how many items it got" with Numbers = queue_of(2) {
+  var buffer = [0; 4]
+  (count, _) = tasks.all(
+    () => count_when_interrupted(
+      each(Interruption.all),
+      timeout => pop_batch(Numbers, edit buffer, timeout),
+    ),
+    () => for n in 1..=2 { expect after(3s, () => push(Numbers, n)) == :done },
+  )
+
+  expect count == 2 and buffer == [1, 2, 0, 0] and Numbers.size() == 0
+}
+
+test "pop_some waits for one item, and not for a full buffer" with Numbers = queue_of(8) {
+  var buffer = [0; 4]
+  (popped, _) = tasks.all(
+    () => timed(() => pop_some(Numbers, edit buffer)),
+    () => after(1s, () => push_batch(Numbers, [1, 2])),
+  )
+
+  expect popped == (Moved { count: 2, outcome: :done }, 1s) and buffer == [1, 2, 0, 0]
+  expect count_when_interrupted(
+    each(Interruption.all),
+    timeout => pop_some(Numbers, edit buffer, timeout),
+  ) == 0
+}
+
+test "pop_some drains a closed queue before it says that it's closed" with Numbers = queue_of(8) {
+  var buffer = [0; 2]
+  expect push_batch(Numbers, [1, 2, 3]).outcome == :done
+  Numbers.close()
+  expect pop_some(Numbers, edit buffer) == Moved { count: 2, outcome: :done } and buffer == [1, 2]
+  expect pop_some(Numbers, edit buffer) == Moved { count: 1, outcome: :done } and buffer[0] == 3
+  expect pop_some(Numbers, edit buffer) == Moved { count: 0, outcome: :closed }
+}
+
+test "one batch wakes as many waiters as it can serve" with Numbers = queue_of(3) {
+  (popped, _) = tasks.all(
+    () => tasks.map_index(3, _ => pop(Numbers)),
+    () => after(1s, () => push_batch(Numbers, [1, 2, 3])),
+  )
+
+  for n in 1..=3 { expect popped.has(:ok(n)) }
+
+  var buffer = [0; 3]
+  expect push_batch(Numbers, [1, 2, 3]).outcome == :done
+  (_, pushed) = tasks.all(
+    () => after(1s, () => pop_batch(Numbers, edit buffer)),
+    () => tasks.map_index(3, n => push(Numbers, n)),
+  )
+
+  expect pushed == [:done, :done, :done]
+}
+
+test "an empty batch never waits" with Numbers = queue_of(1) {
+  var buffer = List<Int>()
+  expect pop_batch(Numbers, edit buffer) == Moved { count: 0, outcome: :done }
+  expect push(Numbers, 1) == :done
+  expect push_batch(Numbers, []) == Moved { count: 0, outcome: :done }
+  Numbers.close()
+  expect push_batch(Numbers, []) == Moved { count: 0, outcome: :closed }
+  expect pop_batch(Numbers, edit buffer) == Moved { count: 0, outcome: :done }
+}
