@@ -14,5 +14,5 @@
 6. The queue allocates nothing once it has been created.
 
 ## Other rules
-- A negative timeout counts as zero.
+- A call whose timeout is zero or less makes exactly one attempt, so its batch moves in one step.
 - An empty batch never waits. Its outcome is `:done`, except that pushing one to a closed queue gives `:closed`.

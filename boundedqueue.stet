@@ -150,7 +150,7 @@ fn keep_trying(timeout: Duration, attempt: nonblocking fn() -> Attempt) -> Outco
   if not tasks.may_wait() { return :canceled }
 
   var latest = attempt()
-  if latest is :blocked(key) {
+  if latest is :blocked(key) and timeout > 0s {
     // `wait_until` makes an attempt before it sleeps, and misses no wake that comes after that.
     _ = key.wait_until(timeout, () => {
       latest = attempt()

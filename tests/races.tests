@@ -1,0 +1,220 @@
+// Callers on several cores use one queue at once, in many simulated orders. These tests see only
+// what a user of the package sees. A lost wake shows up as a task that waits forever.
+import boundedqueue { Moved, Outcome, Queue }
+import concurrency_check { Call, Timing }
+import cores
+import sim
+import tasks
+
+locked port Numbers = Queue<Int>
+
+type SmallCapacity = Int where 1 <= it <= 4
+type BatchSize = Int where 1 <= it <= 5
+
+// Each kind of call is given the same shape, so that tests can mix them.
+type PushStyle = push | push_batch(BatchSize)
+type PopStyle = pop | pop_batch(BatchSize) | pop_some(BatchSize)
+data Transfer { items: List<Int>, outcome: Outcome }
+
+// Pushes numbers that count up from `first`, and returns those that the queue says it accepted.
+fn push_as(style: PushStyle, first: Int, timeout: Duration) -> Transfer {
+  match style {
+    :push => {
+      outcome = boundedqueue.push(Numbers, first, timeout)
+      Transfer { items: if outcome == :done { [first] } else { [] }, outcome }
+    }
+    :push_batch(size) => {
+      batch = List.filled_by(size, n => first + n)
+      transfer_of(batch, boundedqueue.push_batch(Numbers, batch, timeout))
+    }
+  }
+}
+
+fn pop_as(style: PopStyle, timeout: Duration) -> Transfer {
+  var buffer = [-2; 5]
+  moved = match style {
+    :pop => return match boundedqueue.pop(Numbers, timeout) {
+      :ok(item) => Transfer { items: [item], outcome: :done }
+      :closed => Transfer { items: [], outcome: :closed }
+      :timed_out => Transfer { items: [], outcome: :timed_out }
+      :canceled => Transfer { items: [], outcome: :canceled }
+    }
+    :pop_batch(size) => boundedqueue.pop_batch(Numbers, edit buffer[..size], timeout)
+    :pop_some(size) => boundedqueue.pop_some(Numbers, edit buffer[..size], timeout)
+  }
+
+  transfer_of(buffer, moved)
+}
+
+fn transfer_of(items: [Int], moved: Moved) -> Transfer {
+  Transfer { items: copy items[..moved.count], outcome: moved.outcome }
+}
+
+// Whether a caller waits for as long as it takes, or gives up soon in one of two ways.
+type Patience = endless | timeout | cancel
+
+fn with_patience(patience: Patience, call: fn(Duration) -> Transfer) -> Transfer {
+  match patience {
+    :endless => call(forever)
+    :timeout => call(1ms * Sim.below(4))
+    :cancel => tasks.limit_waits(1ms * (1 + Sim.below(4)), () => call(forever))
+  }
+}
+
+type Role = producer(Int) | consumer(Int) | closer
+
+data Plan {
+  capacity: SmallCapacity,
+  producers: [(PushStyle, Patience); 2],
+  consumers: [(PopStyle, Patience); 2],
+  closes_early: Bool,
+}
+
+locked port Finishers = Tally { add }
+
+type Tally { count: Int = 0 }
+
+fn Tally.add(edit self) -> Int {
+  @count += 1
+  @count
+}
+
+// Plays one part in a plan, and returns the items that it moved. A producer's numbers count up from
+// a hundred times its own.
+fn play(plan: Plan, role: Role) -> List<Int> {
+  var items = List<Int>()
+  match role {
+    :producer(number) => {
+      (style, patience) = plan.producers[number]
+      for _ in 0..3 {
+        pushed =
+          with_patience(patience, timeout => push_as(style, number * 100 + items.size, timeout))
+        if patience == :endless and not plan.closes_early { expect pushed.outcome == :done }
+        items.extend(pushed.items)
+        expect Numbers.size() <= plan.capacity
+      }
+
+      if Finishers.add() == plan.producers.size { Numbers.close() }
+    }
+    :consumer(number) => {
+      (style, patience) = plan.consumers[number]
+      loop {
+        popped = with_patience(patience, timeout => pop_as(style, timeout))
+        items.extend(popped.items)
+        if popped.outcome == :closed { break }
+        if popped.outcome != :done {
+          expect patience != :endless
+          sim.sleep(50ms)
+        }
+      }
+    }
+    :closer => if plan.closes_early {
+      sim.sleep(1ms * Sim.below(5))
+      Numbers.close()
+    }
+  }
+
+  items
+}
+
+fn check_delivery(plan: Plan) {
+  roles: List<Role> = [:producer(0), :producer(1), :consumer(0), :consumer(1), :closer]
+  with Numbers = Queue<Int>.new(plan.capacity, -1), Finishers = Tally {} {
+    moved = simulate(only: [], () => cores.map(roles, role => play(plan, role)))
+    expect (moved[2] + moved[3]).sorted() == moved[0] + moved[1]
+    for received in moved[2..4] {
+      for producer in 0..2 { expect received.filter(n => n / 100 == producer).is_sorted() }
+    }
+  }
+}
+
+test "every accepted item is delivered once, and in its producer's order" (plan: Plan) {
+  check_delivery(plan)
+}
+
+test "nobody is left asleep at a queue of one, where nearly every call waits" {
+  check_delivery(Plan {
+    capacity: 1,
+    producers: [(:push, :endless), (:push_batch(2), :endless)],
+    consumers: [(:pop, :endless), (each(:pop_batch(2), :pop_some(2)), :endless)],
+    closes_early: each(false, true),
+  })
+}
+
+// The calls that take effect in one step. `push_batch` and `pop_batch` only do so if they can't
+// wait.
+type Request = push | push_now(BatchSize) | pop | pop_now(BatchSize) | pop_some(BatchSize) | close
+type Requests = List<Request> where it.size <= 4
+
+fn perform(request: Request, first: Int) -> Transfer {
+  match request {
+    :push => push_as(:push, first, 5ms)
+    :push_now(size) => push_as(:push_batch(size), first, 0s)
+    :pop => pop_as(:pop, 5ms)
+    :pop_now(size) => pop_as(:pop_batch(size), 0s)
+    :pop_some(size) => pop_as(:pop_some(size), 5ms)
+    :close => {
+      Numbers.close()
+      Transfer { items: [], outcome: :done }
+    }
+  }
+}
+
+// A queue for one caller at a time, written from the specification.
+data Model { capacity: Int, items: List<Int> = [], is_closed: Bool = false }
+
+fn Model.perform(edit self, request: Request, first: Int) -> Transfer {
+  match request {
+    :push => @add(first, 1)
+    :push_now(size) => @add(first, size)
+    :pop => @remove(1, 1)
+    :pop_now(size) => @remove(size, size)
+    :pop_some(size) => @remove(1, size)
+    :close => {
+      @is_closed = true
+      Transfer { items: [], outcome: :done }
+    }
+  }
+}
+
+fn Model.add(edit self, first: Int, size: Int) -> Transfer {
+  var items = List<Int>()
+  for item in first..first + size {
+    if @is_closed { return Transfer { items, outcome: :closed } }
+    if @items.size == @capacity { return Transfer { items, outcome: :timed_out } }
+    @items.push(item)
+    items.push(item)
+  }
+
+  Transfer { items, outcome: :done }
+}
+
+fn Model.remove(edit self, at_least: Int, at_most: Int) -> Transfer {
+  var items = List<Int>()
+  while items.size < at_most and not @items.is_empty() { items.push(@items.remove(0)) }
+  if items.size >= at_least { return Transfer { items, outcome: :done } }
+  Transfer { items, outcome: if @is_closed { :closed } else { :timed_out } }
+}
+
+test "overlapping calls act as if they came one at a time" (
+  capacity: SmallCapacity,
+  callers: [Requests; 3],
+) {
+  pace = Timing { gaps: [0ms, 1ms, 3ms] }
+  with Numbers = Queue<Int>.new(capacity, -1) {
+    records = simulate(only: [], () => cores.map([0, 1, 2], caller => {
+      List.filled_by(callers[caller].size, n => {
+        step = (callers[caller][n], caller * 100 + n * 10)
+        concurrency_check.call(step, pace, ((request, first)) => perform(request, first))
+      })
+    }))
+
+    violation = concurrency_check.find_violation(
+      Model { capacity },
+      concurrency_check.merge(records),
+      (edit model, call) => call.result == model.perform(call.request.0, call.request.1),
+    )
+
+    expect violation is none
+  }
+}
