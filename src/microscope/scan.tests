@@ -1,0 +1,53 @@
+type Few = Int where 1 <= it <= 4
+
+test "every tile is stitched, however the work is divided" (
+  scanners: Few,
+  stitchers: Few,
+  capacity: Few,
+  batch: Few,
+) {
+  setup = Setup {
+    rows: 3,
+    columns: 5,
+    scanners,
+    stitchers,
+    capacity: u32(capacity),
+    batch: u32(batch),
+    effort: 2,
+  }
+
+  var mosaic: u64 = 0
+  for row in 0..setup.rows {
+    for column in 0..setup.columns { mosaic +%= Tile { row, column, scanner: 0 }.align(2) }
+  }
+
+  report = simulate(only: [], () => run(setup))
+  expect report.is_intact() and report.stitched.count == 15 and report.mosaic == mosaic
+}
+
+test "a scanner is held up only if the queue fills" {
+  expect run(Setup { rows: 2, columns: 4, capacity: 8, batch: 4 }).holdups == 0
+  expect run(Setup { rows: 2, columns: 4, capacity: 3, batch: 4 }).holdups == 2
+}
+
+// Returns the report for a scan of columns 0 to 2, where the stitcher gets `columns`.
+fn report_on_delivery(columns: [u32]) -> Report {
+  var scanned = Tally {}
+  for column in 0..u32(3) { scanned.add(Tile { ..blank_tile, column }) }
+
+  with Tiles = Queue<Tile>.new(8, blank_tile), Results = Collector { scanners_left: 1 } {
+    _ = boundedqueue.push_batch(Tiles, columns.map(column => Tile { ..blank_tile, column }))
+    _ = Results.finish_scanner(scanned, 0)
+    Tiles.close()
+    stitch(Setup {})
+    Results.report()
+  }
+}
+
+test "the report notices a tile that's lost, repeated, replaced or late" {
+  expect report_on_delivery([0, 1, 2]).is_intact()
+  expect not report_on_delivery([0, 2]).is_intact()
+  expect not report_on_delivery([0, 1, 1, 2]).is_intact()
+  expect not report_on_delivery([0, 1, 3]).is_intact()
+  expect not report_on_delivery([0, 2, 1]).is_intact()
+}
