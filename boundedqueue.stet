@@ -37,33 +37,45 @@ pub data Moved { count: Size, outcome: Outcome }
 // The state behind a queue's port. The port holds its one lock for the length of each method, so
 // methods never wait. The functions below them do that, with the lock released.
 pub port type Queue<T: Plain> {
-  items: Ring<T>,
+  ring: Ring<T>,
   has_room: Condition,
   has_items: Condition,
   closed: Bool,
 }
+  claim every method {
+    @size() <= @capacity() and @capacity() == (old self).capacity()
+  }
+
+  claim every method except [close] { @closed == old @closed }
+
+// The queued items, oldest first.
+internal spec fn Queue.items(self) -> [T] { @ring.items() }
 
 // Returns an empty queue. `blank` is any value of the item type. It fills the slots until they're
 // first used, and is never given out.
 pub fn Queue.new(capacity: Capacity, blank: T) -> Queue<T> uses tasks {
+  claim result.capacity() == capacity and result.size() == 0 and not result.is_closed()
+
   Queue {
-    items: Ring.new(capacity, blank),
+    ring: Ring.new(capacity, blank),
     has_room: Condition.new(),
     has_items: Condition.new(),
     closed: false,
   }
 }
 
-pub fn Queue.capacity(self) -> Size { @items.capacity() }
+pub fn Queue.capacity(self) -> Size { @ring.capacity() }
 
 // Returns how many items are queued. Another thread may change that at any moment.
-pub fn Queue.size(self) -> Size { @items.size }
+pub fn Queue.size(self) -> Size { @ring.size }
 
 pub fn Queue.is_closed(self) -> Bool { @closed }
 
 // Refuses all further items, and wakes everyone who is waiting. Consumers still get the items that
 // are queued. Closing a second time does nothing.
 pub fn Queue.close(edit self) uses tasks {
+  claim @is_closed() and identical(@items(), (old self).items())
+
   @closed = true
   @has_room.wake_waiters()
   @has_items.wake_waiters()
@@ -166,14 +178,28 @@ fn keep_trying(timeout: Duration, attempt: nonblocking fn() -> Attempt) -> Outco
 }
 
 internal fn Queue.try_push(edit self, item: T) -> Attempt uses tasks {
+  claim (result is :done) == (not @closed and (old self).size() < @capacity())
+  claim (result is :closed) == @closed
+  claim identical(
+    @items(),
+    if result is :done { (old self).items() + [item] } else { (old self).items() },
+  )
+
   if @closed { return :closed }
-  if not @items.push(item) { return :blocked(@has_room.add_waiter()) }
+  if not @ring.push(item) { return :blocked(@has_room.add_waiter()) }
   @has_items.wake_waiters()
   :done
 }
 
 internal fn Queue.try_pop(edit self, edit popped: T?) -> Attempt uses tasks {
-  popped = @items.pop()
+  claim (result is :done) == ((old self).size() > 0) and (result is :done) == (popped is not none)
+  claim (result is :closed) == (@closed and popped is none)
+  claim identical(
+    (old self).items(),
+    if popped is some(item) { [item] + @items() } else { @items() },
+  )
+
+  popped = @ring.pop()
   if popped is none { return @ran_dry() }
   @has_room.wake_waiters()
   :done
@@ -181,8 +207,13 @@ internal fn Queue.try_pop(edit self, edit popped: T?) -> Attempt uses tasks {
 
 // Adds as much of `batch` as fits, and returns how many items that was.
 internal fn Queue.try_push_batch(edit self, batch: [T]) -> (Size, Attempt) uses tasks {
+  claim result.0 == if @closed { 0 } else { min(batch.size, @capacity() - (old self).size()) }
+  claim identical(@items(), (old self).items() + batch[..result.0])
+  claim (result.1 is :done) == (not @closed and result.0 == batch.size)
+  claim (result.1 is :closed) == @closed
+
   if @closed { return (0, :closed) }
-  added = @items.push_many(batch)
+  added = @ring.push_many(batch)
   if added > 0 { @has_items.wake_waiters() }
   (added, if added == batch.size { :done } else { :blocked(@has_room.add_waiter()) })
 }
@@ -190,7 +221,13 @@ internal fn Queue.try_push_batch(edit self, batch: [T]) -> (Size, Attempt) uses 
 // Fills as much of `buffer` as it can, and returns how many items that was.
 internal fn Queue.try_pop_batch(edit self, edit buffer: [T], wanted: Wanted) -> (Size, Attempt)
     uses tasks {
-  removed = @items.pop_many(edit buffer)
+  claim result.0 == min(buffer.size, (old self).size())
+  claim identical((old self).items(), buffer[..result.0] + @items())
+  claim identical(buffer[result.0..], (old buffer)[result.0..])
+  claim (result.1 is :done) == if wanted is :all { result.0 == buffer.size } else { result.0 > 0 }
+  claim (result.1 is :closed) == (@closed and result.1 is not :done)
+
+  removed = @ring.pop_many(edit buffer)
   if removed > 0 { @has_room.wake_waiters() }
   is_enough = match wanted {
     :all => removed == buffer.size
