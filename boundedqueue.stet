@@ -48,6 +48,20 @@ pub port type Queue<T: Plain> {
 
   claim every method except [close] { @closed == old @closed }
 
+  // Nobody is left waiting for something that's there, or on a closed queue.
+  claim if @has_room.has_waiters { @ring.size == @ring.capacity() and not @closed }
+  claim if @has_items.has_waiters { @ring.size == 0 and not @closed }
+
+  // Nor is a waiter ever forgotten.
+  claim every method { keeps_or_wakes(old @has_room, @has_room) }
+  claim every method { keeps_or_wakes(old @has_items, @has_items) }
+
+// Whether the waiters from before a method are either still noted, or have been woken by it.
+spec fn keeps_or_wakes(earlier: Condition, later: Condition) -> Bool {
+  later.key == earlier.key
+    and (not earlier.has_waiters or later.has_waiters or condition.wake_all_on(earlier.key) called)
+}
+
 // The queued items, oldest first.
 internal spec fn Queue.items(self) -> [T] { @ring.items() }
 
@@ -75,6 +89,7 @@ pub fn Queue.is_closed(self) -> Bool { @closed }
 // are queued. Closing a second time does nothing.
 pub fn Queue.close(edit self) uses tasks {
   claim @is_closed() and identical(@items(), (old self).items())
+  claim never panics
 
   @closed = true
   @has_room.wake_waiters()
@@ -138,7 +153,7 @@ pub fn pop_some<T: Plain>(
   edit buffer: [T],
   timeout: Duration = forever,
 ) -> Moved uses tasks {
-  require not buffer.is_empty()
+  require not buffer.is_empty()  // A loop around a call that can't get an item would never end.
 
   var count: Size = 0
   outcome = keep_trying(timeout, () => {
@@ -180,10 +195,12 @@ fn keep_trying(timeout: Duration, attempt: nonblocking fn() -> Attempt) -> Outco
 internal fn Queue.try_push(edit self, item: T) -> Attempt uses tasks {
   claim (result is :done) == (not @closed and (old self).size() < @capacity())
   claim (result is :closed) == @closed
+  claim if result is :blocked(key) { @has_room.has_waiters and key == @has_room.key }
   claim identical(
     @items(),
     if result is :done { (old self).items() + [item] } else { (old self).items() },
   )
+  claim never panics
 
   if @closed { return :closed }
   if not @ring.push(item) { return :blocked(@has_room.add_waiter()) }
@@ -194,10 +211,12 @@ internal fn Queue.try_push(edit self, item: T) -> Attempt uses tasks {
 internal fn Queue.try_pop(edit self, edit popped: T?) -> Attempt uses tasks {
   claim (result is :done) == ((old self).size() > 0) and (result is :done) == (popped is not none)
   claim (result is :closed) == (@closed and popped is none)
+  claim if result is :blocked(key) { @has_items.has_waiters and key == @has_items.key }
   claim identical(
     (old self).items(),
     if popped is some(item) { [item] + @items() } else { @items() },
   )
+  claim never panics
 
   popped = @ring.pop()
   if popped is none { return @ran_dry() }
@@ -211,6 +230,8 @@ internal fn Queue.try_push_batch(edit self, batch: [T]) -> (Size, Attempt) uses 
   claim identical(@items(), (old self).items() + batch[..result.0])
   claim (result.1 is :done) == (not @closed and result.0 == batch.size)
   claim (result.1 is :closed) == @closed
+  claim if result.1 is :blocked(key) { @has_room.has_waiters and key == @has_room.key }
+  claim never panics
 
   if @closed { return (0, :closed) }
   added = @ring.push_many(batch)
@@ -224,20 +245,21 @@ internal fn Queue.try_pop_batch(edit self, edit buffer: [T], wanted: Wanted) -> 
   claim result.0 == min(buffer.size, (old self).size())
   claim identical((old self).items(), buffer[..result.0] + @items())
   claim identical(buffer[result.0..], (old buffer)[result.0..])
-  claim (result.1 is :done) == if wanted is :all { result.0 == buffer.size } else { result.0 > 0 }
+  claim (result.1 is :done)
+    == (result.0 >= if wanted is :all { buffer.size } else { min(buffer.size, 1) })
   claim (result.1 is :closed) == (@closed and result.1 is not :done)
+  claim if result.1 is :blocked(key) { @has_items.has_waiters and key == @has_items.key }
+  claim never panics
 
   removed = @ring.pop_many(edit buffer)
   if removed > 0 { @has_room.wake_waiters() }
-  is_enough = match wanted {
-    :all => removed == buffer.size
-    :any => removed > 0
-  }
-
+  is_enough = removed == buffer.size or (wanted is :any and removed > 0)
   (removed, if is_enough { :done } else { @ran_dry() })
 }
 
 // Ends the attempt of a consumer that wants more than the queue had.
 fn Queue.ran_dry(edit self) -> Attempt {
+  proved require @size() == 0
+
   if @closed { :closed } else { :blocked(@has_items.add_waiter()) }
 }

@@ -19,5 +19,8 @@ pub fn Condition.add_waiter(edit self) -> tasks.Notify {
 pub fn Condition.wake_waiters(edit self) {
   if not @has_waiters { return }
   @has_waiters = false
-  @key.wake_all()
+  wake_all_on(@key)
 }
+
+// The queue's claims name this function, since they can't ask about the calls of std/tasks.
+fn wake_all_on(key: tasks.Notify) { key.wake_all() }
