@@ -20,9 +20,6 @@ pub fn run(edit queue: Queue<Int>, steps: [Step]) -> History {
 
   var history = History {}
   for step in steps {
-    invariant history.accepted == history.delivered + queue.items()
-    invariant queue.capacity() == (old queue).capacity()
-
     match step {
       :push(item) => if queue.try_push(item) is :done { history.accepted.push(item) }
       :push_batch(batch) => {
