@@ -14,8 +14,10 @@
 
 pub module
 
+import hint
 import tasks
-import ./condition { Condition }
+import ./condition { Advice, Condition }
+import ./pacing { Sight, Waiter }
 import ./ring { Ring }
 
 // How many items a queue can hold, which is at least one.
@@ -38,9 +40,10 @@ pub data Moved { count: Size, outcome: Outcome }
 // methods never wait. The functions below them do that, with the lock released.
 pub port type Queue<T: Plain> {
   ring: Ring<T>,
+  steps: u32,  // how many have moved items, so that a watcher can tell the pace. It wraps around.
+  closed: Bool,
   has_room: Condition,
   has_items: Condition,
-  closed: Bool,
 }
   claim every method {
     @size() <= @capacity() and @capacity() == (old self).capacity()
@@ -49,8 +52,8 @@ pub port type Queue<T: Plain> {
   claim every method except [close] { @closed == old @closed }
 
   // Nobody is left waiting for something that's there, or on a closed queue.
-  claim if @has_room.has_waiters { @ring.size == @ring.capacity() and not @closed }
-  claim if @has_items.has_waiters { @ring.size == 0 and not @closed }
+  tested claim if @has_room.has_waiters { @ring.size == @ring.capacity() and not @closed }
+  tested claim if @has_items.has_waiters { @ring.size == 0 and not @closed }
 
   // Nor is a waiter ever forgotten.
   claim every method { keeps_or_wakes(old @has_room, @has_room) }
@@ -68,13 +71,14 @@ internal spec fn Queue.items(self) -> [T] { @ring.items() }
 // Returns an empty queue. `blank` is any value of the item type. It fills the slots until they're
 // first used, and is never given out.
 pub fn Queue.new(capacity: Capacity, blank: T) -> Queue<T> uses tasks {
-  claim result.capacity() == capacity and result.size() == 0 and not result.is_closed()
+  tested claim result.capacity() == capacity and result.size() == 0 and not result.is_closed()
 
   Queue {
     ring: Ring.new(capacity, blank),
+    steps: 0,
+    closed: false,
     has_room: Condition.new(),
     has_items: Condition.new(),
-    closed: false,
   }
 }
 
@@ -88,7 +92,7 @@ pub fn Queue.is_closed(self) -> Bool { @closed }
 // Refuses all further items, and wakes everyone who is waiting. Consumers still get the items that
 // are queued. Closing a second time does nothing.
 pub fn Queue.close(edit self) uses tasks {
-  claim @is_closed() and identical(@items(), (old self).items())
+  tested claim @is_closed() and identical(@items(), (old self).items())
   claim never panics
 
   @closed = true
@@ -100,13 +104,13 @@ pub fn Queue.close(edit self) uses tasks {
 // and otherwise it wasn't.
 pub fn push<T: Plain>(queue: port Queue<T>, item: T, timeout: Duration = forever) -> Outcome
     uses tasks {
-  keep_trying(timeout, () => queue.try_push(item))
+  keep_trying(queue, :producers, timeout, () => queue.try_push(item))
 }
 
 // Removes the oldest item, and waits up to `timeout` for there to be one.
 pub fn pop<T: Plain>(queue: port Queue<T>, timeout: Duration = forever) -> Popped<T> uses tasks {
   var popped: T? = none
-  match keep_trying(timeout, () => queue.try_pop(edit popped)) {
+  match keep_trying(queue, :consumers, timeout, () => queue.try_pop(edit popped)) {
     :done => :ok(popped else panic("a pop that's done has an item"))
     :closed => :closed
     :timed_out => :timed_out
@@ -120,7 +124,7 @@ pub fn pop<T: Plain>(queue: port Queue<T>, timeout: Duration = forever) -> Poppe
 pub fn push_batch<T: Plain>(queue: port Queue<T>, batch: [T], timeout: Duration = forever) -> Moved
     uses tasks {
   var count: Size = 0
-  outcome = keep_trying(timeout, () => {
+  outcome = keep_trying(queue, :producers, timeout, () => {
     (added, attempt) = queue.try_push_batch(batch[count..])
     count += added
     attempt
@@ -137,7 +141,7 @@ pub fn pop_batch<T: Plain>(
   timeout: Duration = forever,
 ) -> Moved uses tasks {
   var count: Size = 0
-  outcome = keep_trying(timeout, () => {
+  outcome = keep_trying(queue, :consumers, timeout, () => {
     (removed, attempt) = queue.try_pop_batch(edit buffer[count..], :all)
     count += removed
     attempt
@@ -156,7 +160,7 @@ pub fn pop_some<T: Plain>(
   require not buffer.is_empty()  // A loop around a call that can't get an item would never end.
 
   var count: Size = 0
-  outcome = keep_trying(timeout, () => {
+  outcome = keep_trying(queue, :consumers, timeout, () => {
     (removed, attempt) = queue.try_pop_batch(edit buffer, :any)
     count = removed
     attempt
@@ -165,54 +169,112 @@ pub fn pop_some<T: Plain>(
   Moved { count, outcome }
 }
 
-// How one attempt under the lock ended. A blocked caller sleeps on the key, and then tries again.
-internal type Attempt = done | closed | blocked(tasks.Notify)
+// How one attempt under the lock ended. A blocked caller waits for its turn, and then tries again.
+internal type Attempt = done | closed | blocked
 
 // How much of its buffer a consumer has to fill before it's done.
 internal type Wanted = all | any
 
+internal type Side = producers | consumers
+
 // Makes attempts until one isn't blocked, the time is up or the task is canceled.
-fn keep_trying(timeout: Duration, attempt: nonblocking fn() -> Attempt) -> Outcome {
+inline fn keep_trying<T: Plain>(
+  queue: port Queue<T>,
+  side: Side,
+  timeout: Duration,
+  attempt: nonblocking fn() -> Attempt,
+) -> Outcome uses tasks {
   // Without this, a task that's never blocked would hog its core, and never see a cancel.
   if not tasks.may_wait() { return :canceled }
 
   var latest = attempt()
-  if latest is :blocked(key) and timeout > 0s {
-    // `wait_until` makes an attempt before it sleeps, and misses no wake that comes after that.
-    _ = key.wait_until(timeout, () => {
-      latest = attempt()
-      latest is not :blocked(_)
-    })
-  }
-
+  if latest is :blocked and timeout > 0s { latest = retry(queue, side, timeout, attempt) }
   match latest {
     :done => :done
     :closed => :closed
-    :blocked(_) => if tasks.is_canceled() { :canceled } else { :timed_out }
+    :blocked => if tasks.is_canceled() { :canceled } else { :timed_out }
   }
 }
 
+// Follows an attempt that was blocked, and returns the last one that it makes.
+fn retry<T: Plain>(
+  queue: port Queue<T>,
+  side: Side,
+  timeout: Duration,
+  attempt: nonblocking fn() -> Attempt,
+) -> Attempt uses tasks {
+  hint.no_inline()
+
+  var latest: Attempt = :blocked
+  tasks.limit_waits(timeout, () => {
+    // A long batch may go from watch to watch and never sleep, so it needs `may_wait` too.
+    while latest is :blocked and tasks.may_wait() and wait_for_turn(queue, side) {
+      latest = attempt()
+    }
+  })
+
+  // A call whose own time is up gets one more attempt.
+  if latest is :blocked and not tasks.is_canceled() { attempt() } else { latest }
+}
+
+// Watches or sleeps until another attempt is worth making. Returns false if a deadline or a cancel
+// comes first.
+fn wait_for_turn<T: Plain>(queue: port Queue<T>, side: Side) -> Bool uses tasks {
+  var waiter = Waiter.new()
+  loop {
+    match queue.look(side, edit waiter) {
+      :go => return true
+      :watch => {
+        waiter.spin()
+        if tasks.is_canceled() { waiter.stop_watching() }
+      }
+      // This misses no wake that follows the look, as long as no other wait comes between them.
+      :sleep(key) => if key.wait() is not :woke { return false }
+    }
+  }
+}
+
+// Tells a blocked caller what to do next.
+internal fn Queue.look(edit self, side: Side, edit waiter: Waiter) -> Advice uses tasks {
+  tested claim identical(@items(), (old self).items())
+  tested claim if result is :sleep(key) {
+    match side {
+      :producers => @has_room.has_waiters and key == @has_room.key
+      :consumers => @has_items.has_waiters and key == @has_items.key
+    }
+  }
+
+  match side {
+    :producers => @has_room.advise(edit waiter, @sight_of(@capacity() - @size()))
+    :consumers => @has_items.advise(edit waiter, @sight_of(@size()))
+  }
+}
+
+fn Queue.sight_of(self, available: Size) -> Sight {
+  Sight { available, capacity: @capacity(), is_closed: @closed, steps: @steps }
+}
+
 internal fn Queue.try_push(edit self, item: T) -> Attempt uses tasks {
-  claim (result is :done) == (not @closed and (old self).size() < @capacity())
-  claim (result is :closed) == @closed
-  claim if result is :blocked(key) { @has_room.has_waiters and key == @has_room.key }
-  claim identical(
+  tested claim (result is :done) == (not @closed and (old self).size() < @capacity())
+  tested claim (result is :closed) == @closed
+  tested claim identical(
     @items(),
     if result is :done { (old self).items() + [item] } else { (old self).items() },
   )
   claim never panics
 
   if @closed { return :closed }
-  if not @ring.push(item) { return :blocked(@has_room.add_waiter()) }
+  if not @ring.push(item) { return :blocked }
+  @steps +%= 1
   @has_items.wake_waiters()
   :done
 }
 
 internal fn Queue.try_pop(edit self, edit popped: T?) -> Attempt uses tasks {
-  claim (result is :done) == ((old self).size() > 0) and (result is :done) == (popped is not none)
-  claim (result is :closed) == (@closed and popped is none)
-  claim if result is :blocked(key) { @has_items.has_waiters and key == @has_items.key }
-  claim identical(
+  tested claim (result is :done) == ((old self).size() > 0)
+    and (result is :done) == (popped is not none)
+  tested claim (result is :closed) == (@closed and popped is none)
+  tested claim identical(
     (old self).items(),
     if popped is some(item) { [item] + @items() } else { @items() },
   )
@@ -220,46 +282,54 @@ internal fn Queue.try_pop(edit self, edit popped: T?) -> Attempt uses tasks {
 
   popped = @ring.pop()
   if popped is none { return @ran_dry() }
+  @steps +%= 1
   @has_room.wake_waiters()
   :done
 }
 
 // Adds as much of `batch` as fits, and returns how many items that was.
 internal fn Queue.try_push_batch(edit self, batch: [T]) -> (Size, Attempt) uses tasks {
-  claim result.0 == if @closed { 0 } else { min(batch.size, @capacity() - (old self).size()) }
-  claim identical(@items(), (old self).items() + batch[..result.0])
-  claim (result.1 is :done) == (not @closed and result.0 == batch.size)
-  claim (result.1 is :closed) == @closed
-  claim if result.1 is :blocked(key) { @has_room.has_waiters and key == @has_room.key }
+  tested claim result.0
+    == if @closed { 0 } else { min(batch.size, @capacity() - (old self).size()) }
+  tested claim identical(@items(), (old self).items() + batch[..result.0])
+  tested claim (result.1 is :done) == (not @closed and result.0 == batch.size)
+  tested claim (result.1 is :closed) == @closed
   claim never panics
 
   if @closed { return (0, :closed) }
   added = @ring.push_many(batch)
-  if added > 0 { @has_items.wake_waiters() }
-  (added, if added == batch.size { :done } else { :blocked(@has_room.add_waiter()) })
+  if added > 0 {
+    @steps +%= 1
+    @has_items.wake_waiters()
+  }
+
+  (added, if added == batch.size { :done } else { :blocked })
 }
 
 // Fills as much of `buffer` as it can, and returns how many items that was.
 internal fn Queue.try_pop_batch(edit self, edit buffer: [T], wanted: Wanted) -> (Size, Attempt)
     uses tasks {
-  claim result.0 == min(buffer.size, (old self).size())
-  claim identical((old self).items(), buffer[..result.0] + @items())
-  claim identical(buffer[result.0..], (old buffer)[result.0..])
-  claim (result.1 is :done)
+  tested claim result.0 == min(buffer.size, (old self).size())
+  tested claim identical((old self).items(), buffer[..result.0] + @items())
+  tested claim identical(buffer[result.0..], (old buffer)[result.0..])
+  tested claim (result.1 is :done)
     == (result.0 >= if wanted is :all { buffer.size } else { min(buffer.size, 1) })
-  claim (result.1 is :closed) == (@closed and result.1 is not :done)
-  claim if result.1 is :blocked(key) { @has_items.has_waiters and key == @has_items.key }
+  tested claim (result.1 is :closed) == (@closed and result.1 is not :done)
   claim never panics
 
   removed = @ring.pop_many(edit buffer)
-  if removed > 0 { @has_room.wake_waiters() }
+  if removed > 0 {
+    @steps +%= 1
+    @has_room.wake_waiters()
+  }
+
   is_enough = removed == buffer.size or (wanted is :any and removed > 0)
   (removed, if is_enough { :done } else { @ran_dry() })
 }
 
 // Ends the attempt of a consumer that wants more than the queue had.
-fn Queue.ran_dry(edit self) -> Attempt {
+fn Queue.ran_dry(self) -> Attempt {
   proved require @size() == 0
 
-  if @closed { :closed } else { :blocked(@has_items.add_waiter()) }
+  if @closed { :closed } else { :blocked }
 }

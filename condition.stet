@@ -1,17 +1,28 @@
 // A condition variable, to be kept under the lock of the state that it's about.
 
 import tasks
+import ./pacing { Pacer, Sight, Waiter }
 
-// `has_waiters` is true if anyone has been told to wait since the last wake. A waiter that gives up
-// leaves it set, which costs one needless wake, so a task that's stopped has nothing to undo.
-pub type Condition { pub readonly key: tasks.Notify, pub readonly has_waiters: Bool }
+// What a blocked caller does next: make another attempt, spin and look again, or sleep on a key and
+// look again.
+pub type Advice = go | watch | sleep(tasks.Notify)
 
-pub fn Condition.new() -> Condition { Condition { key: tasks.Notify.new(), has_waiters: false } }
+// `has_waiters` is true if anyone has been told to sleep since the last wake. A waiter that gives
+// up leaves it set, which costs one needless wake, so a task that's stopped has nothing to undo.
+pub type Condition { pub readonly key: tasks.Notify, pub readonly has_waiters: Bool, pacer: Pacer }
 
-// Notes that the caller is about to sleep, and returns the key to sleep on.
-pub fn Condition.add_waiter(edit self) -> tasks.Notify {
+pub fn Condition.new() -> Condition {
+  Condition { key: tasks.Notify.new(), has_waiters: false, pacer: Pacer.new() }
+}
+
+// Gives a blocked caller one look. The pacer may have it watch, but has no say in whether it
+// sleeps.
+pub fn Condition.advise(edit self, edit waiter: Waiter, sight: Sight) -> Advice {
+  @pacer.plan(edit waiter, sight)
+  if waiter.is_watching() { return :watch }
+  if sight.available > 0 or sight.is_closed { return :go }
   @has_waiters = true
-  @key
+  :sleep(@key)
 }
 
 // Wakes everyone who is waiting, and costs only a test if nobody is. Waking just one wouldn't do,

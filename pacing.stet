@@ -1,0 +1,150 @@
+// Decides whether a blocked caller *watches* the queue for a while before it sleeps, and how often
+// it looks. A bad choice here only costs time.
+//
+// A step under the lock takes several times as long when cores compete for it, and a sleep and its
+// wake take as long as hundreds of steps. So a watcher stays awake, and stays out of the way while
+// the other side has a *burst*, in which it takes steps about as fast as the lock allows. Under a
+// heavy load the sides then take turns, and each fills or drains the whole queue undisturbed.
+//
+// Times are rough nanoseconds, which `Waiter.spin` counts out. To read the clock, this package
+// would need another grant from each of its users.
+
+const shortest_pause = 300      // Each look takes the lock from a caller that has work to do.
+const longest_pause = 30_000    // This is about how long a wake takes to arrive.
+const short_pause = 1000        // between looks, when there's no burst
+const opening_pause = 4000      // before the first look, when a burst is likely
+const burst_gap = 250           // the longest average time between the steps of a burst
+const burst_steps = 5           // the fewest steps that are taken for a burst
+const longest_silence = 20_000  // A watcher sleeps if the queue stands still for this long.
+const most_misses = 13
+
+// A watcher holds up the other tasks on its thread, so it stops after as long as they'd wait for
+// any busy caller.
+const longest_watch = 4_000_000
+
+type Pause = Int where 0 <= it <= longest_pause
+
+// What a caller sees at a look. `available` is the room for a producer, or the items for a
+// consumer. `steps` counts the steps of both sides that moved items, and wraps around.
+pub data Sight { available: Size, capacity: Size, is_closed: Bool, steps: u32 }
+
+// - `blocked`: its attempt has just failed.
+// - `lead`: it's the one watcher on its side, and goes next.
+// - `off_duty`: it goes if it can, and otherwise sleeps.
+pub type Role = blocked | lead | off_duty
+
+// One caller's state from a failed attempt to its next attempt.
+pub type Waiter {
+  pub readonly role: Role = :blocked,
+  pause: Pause = 0,      // before its next look
+  watched: Size = 0,     // all of its pauses so far
+  last_moved: Size = 0,  // what `watched` was when it last saw that a step had been taken
+  seen_available: Size = 0,
+  seen_steps: u32 = 0,
+  must_stop: Bool = false,
+}
+
+pub fn Waiter.new() -> Waiter { Waiter {} }
+
+pub fn Waiter.is_watching(self) -> Bool { @role is :lead }
+
+// Has the next look end this caller's watch.
+pub fn Waiter.stop_watching(edit self) { @must_stop = true }
+
+// Passes the time until the next look, without touching any memory that cores share.
+pub fn Waiter.spin(edit self) {
+  // Stet has no instruction for this. Each square root has to wait for the last, which takes about
+  // 8 ns and leaves the rest of the core to its other hardware thread.
+  var elapsed = 0.0
+  while elapsed < F64(@pause) {
+    elapsed = (elapsed * elapsed).sqrt() + 8.0
+    @watched += 8
+  }
+}
+
+// What one side of a queue has learned from its watchers.
+pub type Pacer {
+  has_lead: Bool = false,
+  // A look that finds a burst sets this to 2, and any other lowers it. So a burst survives one
+  // stumble, such as the one that a look itself causes.
+  heat: Int where 0 <= it <= 2 = 0,
+  // Watching is wasted if traffic is light, or if the other side needs this thread or its core. So
+  // each miss in a row doubles the number of blocked calls that don't try it.
+  misses: Int where 0 <= it <= most_misses = 0,
+  skips: Size = 0,
+}
+
+pub fn Pacer.new() -> Pacer { Pacer {} }
+
+// Gives `waiter` its role until its next look, and its pause if that's to watch.
+pub fn Pacer.plan(edit self, edit waiter: Waiter, sight: Sight) {
+  if sight.steps != waiter.seen_steps { waiter.last_moved = waiter.watched }
+  pause: Pause? = if sight.is_closed or waiter.must_stop or waiter.watched >= longest_watch {
+    none
+  } else {
+    match waiter.role {
+      :blocked => @begin_watch(edit waiter, sight)
+      :lead => @next_pause_of_lead(waiter, sight)
+      :off_duty => none
+    }
+  }
+
+  if pause is some(time) {
+    waiter.pause = time
+    waiter.seen_available = sight.available
+    waiter.seen_steps = sight.steps
+  } else {
+    if waiter.role is :lead { @has_lead = false }
+    waiter.role = :off_duty
+  }
+}
+
+fn Pacer.begin_watch(edit self, edit waiter: Waiter, sight: Sight) -> Pause? {
+  if sight.available == sight.capacity or (sight.available > 0 and @heat == 0) { return none }
+  if @skips > 0 {
+    @skips -= 1
+    return none
+  }
+
+  if @has_lead { return none }
+  @has_lead = true
+  waiter.role = :lead
+  if @heat > 0 { opening_pause } else { usual_pause(sight) }
+}
+
+fn Pacer.next_pause_of_lead(edit self, waiter: Waiter, sight: Sight) -> Pause? {
+  steps = waiter.steps_since_look(sight)
+  if steps > 0 { @misses = 0 }
+  if sight.available == sight.capacity { return none }
+
+  is_burst = steps >= burst_steps and steps * burst_gap >= waiter.pause
+  @heat = if is_burst { 2 } else { max(@heat - 1, 0) }
+  if sight.available == 0 {
+    silence = waiter.watched - waiter.last_moved
+    if silence < longest_silence { return max(usual_pause(sight), silence / 4) }
+    @note_miss()
+    return none
+  }
+
+  if is_burst { return time_to_end_of_burst(waiter, sight) }
+  if @heat > 0 { usual_pause(sight) } else { none }
+}
+
+fn Pacer.note_miss(edit self) {
+  @misses = min(@misses + 1, most_misses)
+  @skips = (1 << @misses) / 8
+}
+
+fn Waiter.steps_since_look(self, sight: Sight) -> Int { sight.steps -% @seen_steps }
+
+// The other side soon fills or drains a small queue.
+fn usual_pause(sight: Sight) -> Pause { min(shortest_pause + sight.capacity, short_pause) }
+
+// Estimates when the burst will have filled or drained the queue. It aims a little late, since a
+// look that comes early slows the burst, and has to be repeated.
+fn time_to_end_of_burst(waiter: Waiter, sight: Sight) -> Pause {
+  gain = sight.available - waiter.seen_available
+  left = sight.capacity - sight.available
+  if gain <= 0 or left <= 0 { return longest_pause }
+  Int(min(i128(left) * waiter.pause / gain + 500, longest_pause))
+}

@@ -1,0 +1,74 @@
+const capacity = 1000
+
+fn sight(available: Size, steps: u32) -> Sight {
+  Sight { available, capacity, is_closed: false, steps }
+}
+
+// Returns a caller that has just been blocked, and has had its first look.
+fn blocked_at(edit pacer: Pacer, steps: u32 = 0) -> Waiter {
+  var waiter = Waiter.new()
+  pacer.plan(edit waiter, sight(0, steps))
+  waiter
+}
+
+// Stands for a spin and the look that follows it, and returns whether the caller is still watching.
+fn looks_again(edit pacer: Pacer, edit waiter: Waiter, seen: Sight) -> Bool {
+  waiter.watched += waiter.pause
+  pacer.plan(edit waiter, seen)
+  waiter.is_watching()
+}
+
+test "a spin counts at least its pause" {
+  var waiter = Waiter { pause: each(0, 1, 300, longest_pause) }
+  waiter.spin()
+  expect waiter.pause <= waiter.watched < waiter.pause + 8
+}
+
+test "a lead goes at its first look if an item comes by itself" {
+  var pacer = Pacer.new(), lead = blocked_at(edit pacer)
+  expect lead.role == :lead
+  expect not looks_again(edit pacer, edit lead, sight(1, 1))
+  expect blocked_at(edit pacer, 1).role == :lead
+}
+
+test "a lead waits out a burst, and looks again about when it should end" {
+  start: u32 = each(0, 0xffff_fff0)  // The count of steps may wrap.
+  var pacer = Pacer.new(), lead = blocked_at(edit pacer, start)
+  expect looks_again(edit pacer, edit lead, sight(40, start +% 40))
+  expect lead.pause == 24_500
+  expect not looks_again(edit pacer, edit lead, sight(capacity, start +% capacity))
+}
+
+test "a lead goes soon after a burst stops short" {
+  var pacer = Pacer.new(), lead = blocked_at(edit pacer)
+  expect looks_again(edit pacer, edit lead, sight(40, 40))
+  expect looks_again(edit pacer, edit lead, sight(41, 41)) and lead.pause == short_pause
+  expect not looks_again(edit pacer, edit lead, sight(41, 41))
+}
+
+test "a close, a cancel or the longest watch ends a watch even in a burst" {
+  var pacer = Pacer.new(), lead = blocked_at(edit pacer), seen = sight(40, 40)
+  match each(0..3) {
+    0 => seen.is_closed = true
+    1 => lead.stop_watching()
+    else => lead.watched = longest_watch
+  }
+
+  expect not looks_again(edit pacer, edit lead, seen)
+}
+
+test "a side whose watches are wasted seldom makes one, until one pays" {
+  var pacer = Pacer.new(), watched = 0
+  for _ in 0..10_000 {
+    var waiter = blocked_at(edit pacer)
+    while waiter.is_watching() { _ = looks_again(edit pacer, edit waiter, sight(0, 0)) }
+    watched += waiter.watched
+  }
+
+  expect watched / 10_000 < 60
+
+  var lead = blocked_at(edit pacer)
+  while not lead.is_watching() { lead = blocked_at(edit pacer) }
+  expect not looks_again(edit pacer, edit lead, sight(1, 1))
+  expect pacer.misses == 0 and blocked_at(edit pacer, 1).is_watching()
+}
