@@ -51,9 +51,14 @@ pub port type Queue<T: Plain> {
 
   claim every method except [close] { @closed == old @closed }
 
-  // Nobody is left waiting for something that's there, or on a closed queue.
-  tested claim if @has_room.has_waiters { @ring.size == @ring.capacity() and not @closed }
-  tested claim if @has_items.has_waiters { @ring.size == 0 and not @closed }
+  // Nobody is left asleep on a closed queue. Nor is anyone while there's something for them, unless
+  // a standby is awake in their place.
+  tested claim if @has_room.has_waiters {
+    not @closed and (@ring.size == @ring.capacity() or @has_room.has_standby())
+  }
+  tested claim if @has_items.has_waiters {
+    not @closed and (@ring.size == 0 or @has_items.has_standby())
+  }
 
   // Nor is a waiter ever forgotten.
   claim every method { keeps_or_wakes(old @has_room, @has_room) }
@@ -266,7 +271,7 @@ internal fn Queue.try_push(edit self, item: T) -> Attempt uses tasks {
   if @closed { return :closed }
   if not @ring.push(item) { return :blocked }
   @steps +%= 1
-  @has_items.wake_waiters()
+  @has_items.signal()
   :done
 }
 
@@ -283,7 +288,7 @@ internal fn Queue.try_pop(edit self, edit popped: T?) -> Attempt uses tasks {
   popped = @ring.pop()
   if popped is none { return @ran_dry() }
   @steps +%= 1
-  @has_room.wake_waiters()
+  @has_room.signal()
   :done
 }
 
@@ -300,7 +305,7 @@ internal fn Queue.try_push_batch(edit self, batch: [T]) -> (Size, Attempt) uses 
   added = @ring.push_many(batch)
   if added > 0 {
     @steps +%= 1
-    @has_items.wake_waiters()
+    @has_items.signal()
   }
 
   (added, if added == batch.size { :done } else { :blocked })
@@ -320,7 +325,7 @@ internal fn Queue.try_pop_batch(edit self, edit buffer: [T], wanted: Wanted) -> 
   removed = @ring.pop_many(edit buffer)
   if removed > 0 {
     @steps +%= 1
-    @has_room.wake_waiters()
+    @has_room.signal()
   }
 
   is_enough = removed == buffer.size or (wanted is :any and removed > 0)

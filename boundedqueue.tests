@@ -65,6 +65,10 @@ test "a cancel ends a wait, and isn't taken for a timeout" with Numbers = queue_
   expect Numbers.size() == 1
 }
 
+test "a call's own timeout isn't taken for a deadline around it" with Numbers = queue_of(1) {
+  expect tasks.within(1h, () => pop(Numbers, 1s)) == :whole(:timed_out)
+}
+
 test "a canceled task moves nothing, even if it could" with Numbers = queue_of(2) {
   expect push(Numbers, 1) == :done
   expect tasks.limit_waits(1s, () => after(2s, () => push(Numbers, 2))) == :canceled
@@ -212,4 +216,53 @@ test "an empty batch never waits" with Numbers = queue_of(1) {
   Numbers.close()
   expect push_batch(Numbers, []) == Moved { count: 0, outcome: :closed }
   expect pop_batch(Numbers, edit buffer) == Moved { count: 0, outcome: :done }
+}
+
+// Makes the caller the standby of the consumers, beside a lead that never looks again.
+fn become_standby() -> Waiter {
+  var lead = Waiter.new(), standby = Waiter.new()
+  expect Numbers.look(:consumers, edit lead) is :watch and lead.role == :lead
+  expect Numbers.look(:consumers, edit standby) is :watch and standby.role == :standby
+  standby
+}
+
+// Starts two consumers after 1 s, runs `f` beside them, and returns when each of them got an item.
+fn times_of_two_pops(f: concurrent fn()) -> List<Duration> {
+  pops = tasks.all(() => tasks.map_index(2, _ => timed(() => after(1s, () => pop(Numbers)))), f).0
+  expect pops.all(((popped, _)) => popped is :ok(_))
+  pops.map(((_, time)) => time)
+}
+
+// A real standby never sleeps. These do, to show whose wake the sleepers get.
+test "a standby that leaves wakes the sleepers behind it" with Numbers = queue_of(2) {
+  times = times_of_two_pops(() => {
+    var standby = become_standby()
+    expect after(2s, () => push_batch(Numbers, [1, 2])).outcome == :done
+    standby.spin()
+    expect after(1s, () => Numbers.look(:consumers, edit standby)) is :go
+  })
+
+  expect times == [3s, 3s]
+}
+
+test "a standby whose work is stopped leaves nobody asleep" with Numbers = queue_of(2) {
+  sim.allow_panics(1)
+  (stop, pushes) = each((500ms, 2s), (2s, 3s), (3s, 2s))
+  times = times_of_two_pops(() => {
+    _ = tasks.all(
+      () => tasks.isolated(() => {
+        _ = become_standby()
+        if tasks.sleep(stop) is :woke { panic("stopped") }
+      }) catch tasks.StopReport(_) {},
+      () => after(pushes, () => push_batch(Numbers, [1, 2])),
+    )
+  })
+
+  expect times == [max(stop, pushes), max(stop, pushes)]
+}
+
+test "closing wakes the sleepers without waiting for a standby" with Numbers = queue_of(2) {
+  _ = become_standby()
+  (popped, _) = tasks.all(() => timed(() => pop(Numbers)), () => after(1s, () => Numbers.close()))
+  expect popped == (:closed, 1s)
 }

@@ -6,20 +6,25 @@
 // the other side has a *burst*, in which it takes steps about as fast as the lock allows. Under a
 // heavy load the sides then take turns, and each fills or drains the whole queue undisturbed.
 //
+// A side has up to two watchers. The *lead* goes next. The *standby* looks now and then on behalf
+// of the sleepers, which would otherwise be woken at every turn to find that there's nothing left.
+//
 // Times are rough nanoseconds, which `Waiter.spin` counts out. To read the clock, this package
 // would need another grant from each of its users.
 
-const shortest_pause = 300      // Each look takes the lock from a caller that has work to do.
-const longest_pause = 30_000    // This is about how long a wake takes to arrive.
-const short_pause = 1000        // between looks, when there's no burst
-const opening_pause = 4000      // before the first look, when a burst is likely
-const burst_gap = 250           // the longest average time between the steps of a burst
-const burst_steps = 5           // the fewest steps that are taken for a burst
+const shortest_pause = 300  // Each look takes the lock from a caller that has work to do.
+const longest_pause = 30_000  // This is about how long a wake takes to arrive.
+const short_pause = 1000  // between looks, when there's no burst
+const opening_pause = 4000  // before the first look, when a burst is likely
+const burst_gap = 250  // the longest average time between the steps of a burst
+const burst_steps = 5  // the fewest steps that are taken for a burst
 const longest_silence = 20_000  // A watcher sleeps if the queue stands still for this long.
+const brisk_gap = 5000  // With steps further apart than this, a standby isn't worth its core.
+const longest_lag = 150_000  // A standby joins in if its side hasn't caught up for this long.
 const most_misses = 13
 
 // A watcher holds up the other tasks on its thread, so it stops after as long as they'd wait for
-// any busy caller.
+// any busy caller. That also gives the sleepers behind a standby their chance.
 const longest_watch = 4_000_000
 
 type Pause = Int where 0 <= it <= longest_pause
@@ -28,25 +33,26 @@ type Pause = Int where 0 <= it <= longest_pause
 // consumer. `steps` counts the steps of both sides that moved items, and wraps around.
 pub data Sight { available: Size, capacity: Size, is_closed: Bool, steps: u32 }
 
-// - `blocked`: its attempt has just failed.
-// - `lead`: it's the one watcher on its side, and goes next.
-// - `off_duty`: it goes if it can, and otherwise sleeps.
-pub type Role = blocked | lead | off_duty
+// A caller is `blocked` until its first look. Once it's `off_duty`, it goes if it can, and
+// otherwise sleeps.
+pub type Role = blocked | lead | standby | off_duty
 
 // One caller's state from a failed attempt to its next attempt.
 pub type Waiter {
   pub readonly role: Role = :blocked,
-  pause: Pause = 0,      // before its next look
-  watched: Size = 0,     // all of its pauses so far
-  last_moved: Size = 0,  // what `watched` was when it last saw that a step had been taken
+  pause: Pause = 0,          // before its next look
+  watched: Size = 0,         // all of its pauses so far
+  last_moved: Size = 0,      // what `watched` was when it last saw that a step had been taken
+  last_caught_up: Size = 0,  // and when it last saw that its side was keeping up
   seen_available: Size = 0,
   seen_steps: u32 = 0,
+  seen_blocks: u32 = 0,
   must_stop: Bool = false,
 }
 
 pub fn Waiter.new() -> Waiter { Waiter {} }
 
-pub fn Waiter.is_watching(self) -> Bool { @role is :lead }
+pub fn Waiter.is_watching(self) -> Bool { @role is :lead | :standby }
 
 // Has the next look end this caller's watch.
 pub fn Waiter.stop_watching(edit self) { @must_stop = true }
@@ -65,6 +71,7 @@ pub fn Waiter.spin(edit self) {
 // What one side of a queue has learned from its watchers.
 pub type Pacer {
   has_lead: Bool = false,
+  blocks: u32 = 0,  // how often this side has run out of room or items. It wraps around.
   // A look that finds a burst sets this to 2, and any other lowers it. So a burst survives one
   // stumble, such as the one that a look itself causes.
   heat: Int where 0 <= it <= 2 = 0,
@@ -77,15 +84,17 @@ pub type Pacer {
 pub fn Pacer.new() -> Pacer { Pacer {} }
 
 // Gives `waiter` its role until its next look, and its pause if that's to watch.
-pub fn Pacer.plan(edit self, edit waiter: Waiter, sight: Sight) {
+pub fn Pacer.plan(edit self, edit waiter: Waiter, sight: Sight, has_standby: Bool) {
   if sight.steps != waiter.seen_steps { waiter.last_moved = waiter.watched }
   pause: Pause? = if sight.is_closed or waiter.must_stop or waiter.watched >= longest_watch {
     none
   } else {
     match waiter.role {
-      :blocked => @begin_watch(edit waiter, sight)
+      // A sleeper that's woken gets to make an attempt even in a burst, so that it isn't starved.
+      :off_duty if sight.available > 0 => none
+      :blocked | :off_duty => @begin_watch(edit waiter, sight, has_standby)
       :lead => @next_pause_of_lead(waiter, sight)
-      :off_duty => none
+      :standby => @next_pause_of_standby(edit waiter, sight)
     }
   }
 
@@ -93,31 +102,37 @@ pub fn Pacer.plan(edit self, edit waiter: Waiter, sight: Sight) {
     waiter.pause = time
     waiter.seen_available = sight.available
     waiter.seen_steps = sight.steps
+    waiter.seen_blocks = @blocks
   } else {
     if waiter.role is :lead { @has_lead = false }
-    waiter.role = :off_duty
+    waiter = Waiter { role: :off_duty }
   }
 }
 
-fn Pacer.begin_watch(edit self, edit waiter: Waiter, sight: Sight) -> Pause? {
+fn Pacer.begin_watch(edit self, edit waiter: Waiter, sight: Sight, has_standby: Bool) -> Pause? {
+  if waiter.role is :blocked { @blocks +%= 1 }
   if sight.available == sight.capacity or (sight.available > 0 and @heat == 0) { return none }
   if @skips > 0 {
     @skips -= 1
     return none
   }
 
-  if @has_lead { return none }
-  @has_lead = true
-  waiter.role = :lead
-  if @heat > 0 { opening_pause } else { usual_pause(sight) }
+  if not @has_lead {
+    @has_lead = true
+    waiter.role = :lead
+    return if @heat > 0 { opening_pause } else { usual_pause(sight) }
+  }
+
+  if has_standby { return none }
+  waiter.role = :standby
+  longest_pause
 }
 
 fn Pacer.next_pause_of_lead(edit self, waiter: Waiter, sight: Sight) -> Pause? {
-  steps = waiter.steps_since_look(sight)
-  if steps > 0 { @misses = 0 }
+  if waiter.steps_since_look(sight) > 0 { @misses = 0 }
   if sight.available == sight.capacity { return none }
 
-  is_burst = steps >= burst_steps and steps * burst_gap >= waiter.pause
+  is_burst = waiter.sees_burst(sight)
   @heat = if is_burst { 2 } else { max(@heat - 1, 0) }
   if sight.available == 0 {
     silence = waiter.watched - waiter.last_moved
@@ -130,12 +145,34 @@ fn Pacer.next_pause_of_lead(edit self, waiter: Waiter, sight: Sight) -> Pause? {
   if @heat > 0 { usual_pause(sight) } else { none }
 }
 
+// A standby stays for as long as more callers on its side would move nothing sooner. That's while
+// the side keeps running out, or a burst has the lock fully used.
+fn Pacer.next_pause_of_standby(edit self, edit waiter: Waiter, sight: Sight) -> Pause? {
+  if waiter.steps_since_look(sight) * brisk_gap < waiter.pause {
+    // This also frees the place of a lead whose task was stopped. If it wasn't, there may be two.
+    @has_lead = false
+    @note_miss()
+    return none
+  }
+
+  if @blocks != waiter.seen_blocks or waiter.sees_burst(sight) {
+    waiter.last_caught_up = waiter.watched
+  }
+
+  if waiter.watched - waiter.last_caught_up < longest_lag { longest_pause } else { none }
+}
+
 fn Pacer.note_miss(edit self) {
   @misses = min(@misses + 1, most_misses)
   @skips = (1 << @misses) / 8
 }
 
 fn Waiter.steps_since_look(self, sight: Sight) -> Int { sight.steps -% @seen_steps }
+
+fn Waiter.sees_burst(self, sight: Sight) -> Bool {
+  steps = @steps_since_look(sight)
+  steps >= burst_steps and steps * burst_gap >= @pause
+}
 
 // The other side soon fills or drains a small queue.
 fn usual_pause(sight: Sight) -> Pause { min(shortest_pause + sight.capacity, short_pause) }

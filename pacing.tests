@@ -7,14 +7,14 @@ fn sight(available: Size, steps: u32) -> Sight {
 // Returns a caller that has just been blocked, and has had its first look.
 fn blocked_at(edit pacer: Pacer, steps: u32 = 0) -> Waiter {
   var waiter = Waiter.new()
-  pacer.plan(edit waiter, sight(0, steps))
+  pacer.plan(edit waiter, sight(0, steps), has_standby: false)
   waiter
 }
 
 // Stands for a spin and the look that follows it, and returns whether the caller is still watching.
 fn looks_again(edit pacer: Pacer, edit waiter: Waiter, seen: Sight) -> Bool {
   waiter.watched += waiter.pause
-  pacer.plan(edit waiter, seen)
+  pacer.plan(edit waiter, seen, has_standby: waiter.role is :standby)
   waiter.is_watching()
 }
 
@@ -71,4 +71,44 @@ test "a side whose watches are wasted seldom makes one, until one pays" {
   while not lead.is_watching() { lead = blocked_at(edit pacer) }
   expect not looks_again(edit pacer, edit lead, sight(1, 1))
   expect pacer.misses == 0 and blocked_at(edit pacer, 1).is_watching()
+}
+
+fn new_standby(edit pacer: Pacer) -> Waiter {
+  _ = blocked_at(edit pacer)
+  standby = blocked_at(edit pacer)
+  expect standby.role == :standby
+  standby
+}
+
+// Returns how long a standby watches, if it finds `steps` more steps at each look.
+fn time_on_standby(steps: u32, is_caught_up: Bool) -> Int {
+  var pacer = Pacer.new(), standby = new_standby(edit pacer), time = 0
+  loop {
+    time += standby.pause
+    if is_caught_up { pacer.blocks +%= 1 }
+    if not looks_again(edit pacer, edit standby, sight(1, standby.seen_steps + steps)) { break }
+  }
+
+  time
+}
+
+test "a standby leaves at its first look if traffic is slow" {
+  expect time_on_standby(each(0, 5), each(false, true)) == longest_pause
+}
+
+test "a standby joins in if its side is falling behind" {
+  expect time_on_standby(20, is_caught_up: false) == longest_lag
+}
+
+test "a standby stays for the longest watch if it couldn't help" {
+  (steps, is_caught_up) = each((u32(20), true), (u32(1000), false))
+  expect longest_watch <= time_on_standby(steps, is_caught_up) < longest_watch + longest_pause
+}
+
+test "a third caller doesn't watch, and once it's woken it goes even in a burst" {
+  var pacer = Pacer { heat: 2 }, third = Waiter.new()
+  _ = new_standby(edit pacer)
+  pacer.plan(edit third, sight(0, 0), has_standby: true)
+  expect not third.is_watching()
+  expect not looks_again(edit pacer, edit third, sight(40, 40))
 }
