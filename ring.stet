@@ -4,6 +4,8 @@ must only panic explicitly
 
 pub type Capacity = Size where it >= 1
 
+const stretch = 64  // how many slots `Ring.warm_up` covers at a time
+
 // The oldest item is at `head`, and the rest follow it, wrapping around at the end of `slots`.
 pub type Ring<T: Plain> { slots: List<T>, head: Size, pub readonly size: Size }
   where head < slots.size, size <= slots.size
@@ -27,12 +29,16 @@ pub spec fn Ring.items(self) -> [T] {
 // Adds an item, or returns false if the ring is full.
 pub fn Ring.push(edit self, item: T) -> Bool {
   claim result == (old @size < @capacity()) and @capacity() == (old self).capacity()
-  claim identical(@items(), if result { (old self).items() + [item] } else { (old self).items() })
+  tested claim identical(
+    @items(),
+    if result { (old self).items() + [item] } else { (old self).items() },
+  )
   claim never allocates
 
   if @size == @slots.size { return false }
   @slots[@slot_of(@size)] = item
   @size += 1
+  @warm_up(1)
   true
 }
 
@@ -55,7 +61,7 @@ pub fn Ring.pop(edit self) -> T? {
 // Adds as many of `batch`'s first items as fit, and returns how many that was.
 pub fn Ring.push_many(edit self, batch: [T]) -> Size {
   claim result == min(batch.size, @capacity() - old @size) and @capacity() == (old self).capacity()
-  claim identical(@items(), (old self).items() + batch[..result])
+  tested claim identical(@items(), (old self).items() + batch[..result])
   claim never allocates
 
   count = min(batch.size, @slots.size - @size)
@@ -64,6 +70,7 @@ pub fn Ring.push_many(edit self, batch: [T]) -> Size {
   @slots[tail..tail + before_wrap].copy_from(batch[..before_wrap])
   @slots[..count - before_wrap].copy_from(batch[before_wrap..count])
   @size += count
+  @warm_up(count)
   count
 }
 
@@ -81,6 +88,21 @@ pub fn Ring.pop_many(edit self, edit buffer: [T]) -> Size {
   @head = @slot_of(count)
   @size -= count
   count
+}
+
+// A consumer's core has read the free slots, so the first write to each cache line has to wait for
+// that core, and the lock can't be released until it's done. So when the `added` newest items have
+// begun a stretch of slots, this writes to the free ones in the rest of it, and those waits
+// overlap. A prefetch wouldn't do, since it only gets a line for reading.
+inline fn Ring.warm_up(edit self, added: Size) {
+  tested claim identical(@items(), (old self).items()) and @capacity() == (old self).capacity()
+
+  tail = @slot_of(@size)
+  if tail == 0 or (tail - 1) % stretch >= added { return }
+  free = min(@slots.size - tail, @slots.size - @size)
+  count = min(free, stretch - 1 - (tail - 1) % stretch)
+  newest = @slots[tail - 1]
+  @slots[tail..tail + count].fill(newest)
 }
 
 // Returns the slot that's `offset` places after the head. Subtracting is cheaper than `%`, and

@@ -15,6 +15,19 @@ type BatchSize = Int where 0 <= it <= 9
 type Step = push | pop | push_many(BatchSize) | pop_many(BatchSize)
 
 test "a ring agrees with a plain list" (capacity: SmallCapacity, steps: List<Step>) {
+  compare_with_list(capacity, steps)
+}
+
+test "warming up never overwrites an item, wherever the head is" {
+  capacity = each(stretch - 1, stretch, stretch + 1, 2 * stretch + 9)
+  var steps = List<Step>()
+  for _ in 0..each(0..capacity) { steps.extend([:push, :pop]) }
+  steps.grow_by(capacity + 1, each(:push, :push_many(7)))
+  steps.grow_by(capacity / 9 + 1, :pop_many(9))
+  compare_with_list(capacity, steps)
+}
+
+fn compare_with_list(capacity: Capacity, steps: [Step]) {
   var ring = Ring<Int>.new(capacity, -1), model = List<Int>()
   for index, step in steps {
     match step {
