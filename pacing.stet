@@ -15,7 +15,6 @@
 const shortest_pause = 300  // Each look takes the lock from a caller that has work to do.
 const longest_pause = 30_000  // This is about how long a wake takes to arrive.
 const short_pause = 1000  // between looks, when there's no burst
-const opening_pause = 4000  // before the first look, when a burst is likely
 const burst_gap = 250  // the longest average time between the steps of a burst
 const burst_steps = 5  // the fewest steps that are taken for a burst
 const longest_silence = 20_000  // A watcher sleeps if the queue stands still for this long.
@@ -32,6 +31,7 @@ type Pause = Int where 0 <= it <= longest_pause
 // What a caller sees at a look. `available` is the room for a producer, or the items for a
 // consumer. `steps` counts the steps of both sides that moved items, and wraps around.
 pub data Sight { available: Size, capacity: Size, is_closed: Bool, steps: u32 }
+  where available <= capacity
 
 // A caller is `blocked` until its first look. Once it's `off_duty`, it goes if it can, and
 // otherwise sleeps.
@@ -79,6 +79,9 @@ pub type Pacer {
   // each miss in a row doubles the number of blocked calls that don't try it.
   misses: Int where 0 <= it <= most_misses = 0,
   skips: Size = 0,
+  // How long a burst takes for a thousand items. A measurement is often too slow, since it includes
+  // a change of turns, so this falls to a faster one at once, and only creeps up.
+  time_per_thousand: Int where 0 <= it <= 1000 * longest_pause = 1000 * burst_gap,
 }
 
 pub fn Pacer.new() -> Pacer { Pacer {} }
@@ -120,7 +123,7 @@ fn Pacer.begin_watch(edit self, edit waiter: Waiter, sight: Sight, has_standby: 
   if not @has_lead {
     @has_lead = true
     waiter.role = :lead
-    return if @heat > 0 { opening_pause } else { usual_pause(sight) }
+    return if @heat > 0 { @time_to_end_of_burst(sight) } else { usual_pause(sight) }
   }
 
   if has_standby { return none }
@@ -130,7 +133,11 @@ fn Pacer.begin_watch(edit self, edit waiter: Waiter, sight: Sight, has_standby: 
 
 fn Pacer.next_pause_of_lead(edit self, waiter: Waiter, sight: Sight) -> Pause? {
   if waiter.steps_since_look(sight) > 0 { @misses = 0 }
-  if sight.available == sight.capacity { return none }
+  if sight.available == sight.capacity {
+    // If it saw none of the burst, it came late, and there's no telling by how much.
+    if waiter.seen_available == 0 { @time_per_thousand -= @time_per_thousand / 16 }
+    return none
+  }
 
   is_burst = waiter.sees_burst(sight)
   @heat = if is_burst { 2 } else { max(@heat - 1, 0) }
@@ -141,8 +148,14 @@ fn Pacer.next_pause_of_lead(edit self, waiter: Waiter, sight: Sight) -> Pause? {
     return none
   }
 
-  if is_burst { return time_to_end_of_burst(waiter, sight) }
-  if @heat > 0 { usual_pause(sight) } else { none }
+  if not is_burst {
+    return if @heat > 0 { usual_pause(sight) } else { none }
+  }
+
+  gain = sight.available - waiter.seen_available
+  if gain <= 0 { return longest_pause }  // Another caller on this side is having the turn.
+  @time_per_thousand = min(1000 * waiter.pause / gain, @time_per_thousand * 9 / 8 + 1)
+  @time_to_end_of_burst(sight)
 }
 
 // A standby stays for as long as more callers on its side would move nothing sooner. That's while
@@ -177,11 +190,9 @@ fn Waiter.sees_burst(self, sight: Sight) -> Bool {
 // The other side soon fills or drains a small queue.
 fn usual_pause(sight: Sight) -> Pause { min(shortest_pause + sight.capacity, short_pause) }
 
-// Estimates when the burst will have filled or drained the queue. It aims a little late, since a
-// look that comes early slows the burst, and has to be repeated.
-fn time_to_end_of_burst(waiter: Waiter, sight: Sight) -> Pause {
-  gain = sight.available - waiter.seen_available
+// Estimates when a burst will have filled or drained the queue. It aims a little late, since a look
+// that comes early slows the burst, and has to be repeated.
+fn Pacer.time_to_end_of_burst(self, sight: Sight) -> Pause {
   left = sight.capacity - sight.available
-  if gain <= 0 or left <= 0 { return longest_pause }
-  Int(min(i128(left) * waiter.pause / gain + 500, longest_pause))
+  Int(min(i128(left) * @time_per_thousand / 1000 + shortest_pause, longest_pause))
 }

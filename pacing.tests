@@ -35,8 +35,28 @@ test "a lead waits out a burst, and looks again about when it should end" {
   start: u32 = each(0, 0xffff_fff0)  // The count of steps may wrap.
   var pacer = Pacer.new(), lead = blocked_at(edit pacer, start)
   expect looks_again(edit pacer, edit lead, sight(40, start +% 40))
-  expect lead.pause == 24_500
+  expect lead.pause == 24_300
   expect not looks_again(edit pacer, edit lead, sight(capacity, start +% capacity))
+}
+
+test "a side learns how long a burst takes, and then looks about once in each" {
+  item_time = each(8, 25)
+  var pacer = Pacer.new(), steps: u32 = 0, looks = 0, time = 0
+  for _ in 0..100 {
+    var lead = blocked_at(edit pacer, steps), elapsed = 0
+    loop {
+      elapsed += lead.pause
+      looks += 1
+      items = min(elapsed / item_time, capacity)
+      if not looks_again(edit pacer, edit lead, sight(items, steps + u32(items))) { break }
+    }
+
+    expect elapsed >= capacity * item_time
+    time += elapsed
+    steps += capacity
+  }
+
+  expect looks < 200 and time < 110 * capacity * item_time
 }
 
 test "a lead goes soon after a burst stops short" {
