@@ -12,9 +12,8 @@
 // Times are rough nanoseconds, which `Waiter.spin` counts out. To read the clock, this package
 // would need another grant from each of its users.
 
-const shortest_pause = 300  // Each look takes the lock from a caller that has work to do.
+const shortest_pause = 500  // Each look takes the lock from a caller that has work to do.
 const longest_pause = 30_000  // This is about how long a wake takes to arrive.
-const short_pause = 1000  // between looks, when there's no burst
 const burst_gap = 250  // the longest average time between the steps of a burst
 const burst_steps = 5  // the fewest steps that are taken for a burst
 const longest_silence = 20_000  // A watcher sleeps if the queue stands still for this long.
@@ -123,7 +122,7 @@ fn Pacer.begin_watch(edit self, edit waiter: Waiter, sight: Sight, has_standby: 
   if not @has_lead {
     @has_lead = true
     waiter.role = :lead
-    return if @heat > 0 { @time_to_end_of_burst(sight) } else { usual_pause(sight) }
+    return if @heat > 0 { @time_to_end_of_burst(sight) } else { shortest_pause }
   }
 
   if has_standby { return none }
@@ -143,13 +142,13 @@ fn Pacer.next_pause_of_lead(edit self, waiter: Waiter, sight: Sight) -> Pause? {
   @heat = if is_burst { 2 } else { max(@heat - 1, 0) }
   if sight.available == 0 {
     silence = waiter.watched - waiter.last_moved
-    if silence < longest_silence { return max(usual_pause(sight), silence / 4) }
+    if silence < longest_silence { return max(shortest_pause, silence / 4) }
     @note_miss()
     return none
   }
 
   if not is_burst {
-    return if @heat > 0 { usual_pause(sight) } else { none }
+    return if @heat > 0 { shortest_pause } else { none }
   }
 
   gain = sight.available - waiter.seen_available
@@ -186,9 +185,6 @@ fn Waiter.sees_burst(self, sight: Sight) -> Bool {
   steps = @steps_since_look(sight)
   steps >= burst_steps and steps * burst_gap >= @pause
 }
-
-// The other side soon fills or drains a small queue.
-fn usual_pause(sight: Sight) -> Pause { min(shortest_pause + sight.capacity, short_pause) }
 
 // Estimates when a burst will have filled or drained the queue. It aims a little late, since a look
 // that comes early slows the burst, and has to be repeated.

@@ -35,7 +35,7 @@ test "a lead waits out a burst, and looks again about when it should end" {
   start: u32 = each(0, 0xffff_fff0)  // The count of steps may wrap.
   var pacer = Pacer.new(), lead = blocked_at(edit pacer, start)
   expect looks_again(edit pacer, edit lead, sight(40, start +% 40))
-  expect lead.pause == 24_300
+  expect lead.pause == 12_500
   expect not looks_again(edit pacer, edit lead, sight(capacity, start +% capacity))
 }
 
@@ -62,7 +62,7 @@ test "a side learns how long a burst takes, and then looks about once in each" {
 test "a lead goes soon after a burst stops short" {
   var pacer = Pacer.new(), lead = blocked_at(edit pacer)
   expect looks_again(edit pacer, edit lead, sight(40, 40))
-  expect looks_again(edit pacer, edit lead, sight(41, 41)) and lead.pause == short_pause
+  expect looks_again(edit pacer, edit lead, sight(41, 41)) and lead.pause == shortest_pause
   expect not looks_again(edit pacer, edit lead, sight(41, 41))
 }
 
