@@ -53,14 +53,20 @@ pub port type Queue<T: Plain> {
 
   // Nobody is left asleep on a closed queue. Nor is anyone while there's something for them, unless
   // a standby is awake in their place.
-  tested claim if @has_room.has_waiters {
+  claim if @has_room.has_waiters {
     not @closed and (@ring.size == @ring.capacity() or @has_room.has_standby())
   }
-  tested claim if @has_items.has_waiters {
+  claim if @has_items.has_waiters {
     not @closed and (@ring.size == 0 or @has_items.has_standby())
   }
 
-  // Nor is a waiter ever forgotten.
+  // Only a look appoints a standby.
+  claim every method except [look] {
+    @has_room.has_standby() == (old @has_room).has_standby()
+      and @has_items.has_standby() == (old @has_items).has_standby()
+  }
+
+  // A sleeper is never forgotten.
   claim every method { keeps_or_wakes(old @has_room, @has_room) }
   claim every method { keeps_or_wakes(old @has_items, @has_items) }
 
@@ -76,7 +82,7 @@ internal spec fn Queue.items(self) -> [T] { @ring.items() }
 // Returns an empty queue. `blank` is any value of the item type. It fills the slots until they're
 // first used, and is never given out.
 pub fn Queue.new(capacity: Capacity, blank: T) -> Queue<T> uses tasks {
-  tested claim result.capacity() == capacity and result.size() == 0 and not result.is_closed()
+  claim result.capacity() == capacity and result.size() == 0 and not result.is_closed()
 
   Queue {
     ring: Ring.new(capacity, blank),
@@ -97,7 +103,7 @@ pub fn Queue.is_closed(self) -> Bool { @closed }
 // Refuses all further items, and wakes everyone who is waiting. Consumers still get the items that
 // are queued. Closing a second time does nothing.
 pub fn Queue.close(edit self) uses tasks {
-  tested claim @is_closed() and identical(@items(), (old self).items())
+  claim @is_closed() and identical(@items(), (old self).items())
   claim never panics
 
   @closed = true
@@ -241,17 +247,39 @@ fn wait_for_turn<T: Plain>(queue: port Queue<T>, side: Side) -> Bool uses tasks 
 
 // Tells a blocked caller what to do next.
 internal fn Queue.look(edit self, side: Side, edit waiter: Waiter) -> Advice uses tasks {
-  tested claim identical(@items(), (old self).items())
-  tested claim if result is :sleep(key) {
-    match side {
-      :producers => @has_room.has_waiters and key == @has_room.key
-      :consumers => @has_items.has_waiters and key == @has_items.key
-    }
+  claim identical(@items(), (old self).items())
+  claim if result is :sleep(key) {
+    @condition_of(side).has_waiters and key == @condition_of(side).key
   }
+
+  // A standby is always a caller that's awake. It's appointed only by being told to watch, and its
+  // place is free again by the time that it's told anything else.
+  claim if @condition_of(side).has_standby() and not (old self).condition_of(side).has_standby() {
+    waiter.role is :standby
+  }
+
+  claim if waiter.role is :standby { result is :watch }
+  claim if (old waiter).role is :standby and waiter.role is not :standby {
+    not @condition_of(side).has_standby()
+  }
+
+  // Nor does it stay if the queue has stood still since its last look.
+  claim if (old waiter).role is :standby and (old waiter).seen_steps == @steps {
+    waiter.role is not :standby
+  }
+
+  claim never panics
 
   match side {
     :producers => @has_room.advise(edit waiter, @sight_of(@capacity() - @size()))
     :consumers => @has_items.advise(edit waiter, @sight_of(@size()))
+  }
+}
+
+spec fn Queue.condition_of(self, side: Side) -> Condition {
+  match side {
+    :producers => @has_room
+    :consumers => @has_items
   }
 }
 
@@ -260,9 +288,9 @@ fn Queue.sight_of(self, available: Size) -> Sight {
 }
 
 internal fn Queue.try_push(edit self, item: T) -> Attempt uses tasks {
-  tested claim (result is :done) == (not @closed and (old self).size() < @capacity())
-  tested claim (result is :closed) == @closed
-  tested claim identical(
+  claim (result is :done) == (not @closed and (old self).size() < @capacity())
+  claim (result is :closed) == @closed
+  claim identical(
     @items(),
     if result is :done { (old self).items() + [item] } else { (old self).items() },
   )
@@ -276,10 +304,9 @@ internal fn Queue.try_push(edit self, item: T) -> Attempt uses tasks {
 }
 
 internal fn Queue.try_pop(edit self, edit popped: T?) -> Attempt uses tasks {
-  tested claim (result is :done) == ((old self).size() > 0)
-    and (result is :done) == (popped is not none)
-  tested claim (result is :closed) == (@closed and popped is none)
-  tested claim identical(
+  claim (result is :done) == ((old self).size() > 0) and (result is :done) == (popped is not none)
+  claim (result is :closed) == (@closed and popped is none)
+  claim identical(
     (old self).items(),
     if popped is some(item) { [item] + @items() } else { @items() },
   )
@@ -294,11 +321,10 @@ internal fn Queue.try_pop(edit self, edit popped: T?) -> Attempt uses tasks {
 
 // Adds as much of `batch` as fits, and returns how many items that was.
 internal fn Queue.try_push_batch(edit self, batch: [T]) -> (Size, Attempt) uses tasks {
-  tested claim result.0
-    == if @closed { 0 } else { min(batch.size, @capacity() - (old self).size()) }
-  tested claim identical(@items(), (old self).items() + batch[..result.0])
-  tested claim (result.1 is :done) == (not @closed and result.0 == batch.size)
-  tested claim (result.1 is :closed) == @closed
+  claim result.0 == if @closed { 0 } else { min(batch.size, @capacity() - (old self).size()) }
+  claim identical(@items(), (old self).items() + batch[..result.0])
+  claim (result.1 is :done) == (not @closed and result.0 == batch.size)
+  claim (result.1 is :closed) == @closed
   claim never panics
 
   if @closed { return (0, :closed) }
@@ -314,12 +340,12 @@ internal fn Queue.try_push_batch(edit self, batch: [T]) -> (Size, Attempt) uses 
 // Fills as much of `buffer` as it can, and returns how many items that was.
 internal fn Queue.try_pop_batch(edit self, edit buffer: [T], wanted: Wanted) -> (Size, Attempt)
     uses tasks {
-  tested claim result.0 == min(buffer.size, (old self).size())
-  tested claim identical((old self).items(), buffer[..result.0] + @items())
-  tested claim identical(buffer[result.0..], (old buffer)[result.0..])
-  tested claim (result.1 is :done)
+  claim result.0 == min(buffer.size, (old self).size())
+  claim identical((old self).items(), buffer[..result.0] + @items())
+  claim identical(buffer[result.0..], (old buffer)[result.0..])
+  claim (result.1 is :done)
     == (result.0 >= if wanted is :all { buffer.size } else { min(buffer.size, 1) })
-  tested claim (result.1 is :closed) == (@closed and result.1 is not :done)
+  claim (result.1 is :closed) == (@closed and result.1 is not :done)
   claim never panics
 
   removed = @ring.pop_many(edit buffer)

@@ -25,7 +25,7 @@ const most_misses = 13
 // any busy caller. That also gives the sleepers behind a standby their chance.
 const longest_watch = 4_000_000
 
-type Pause = Int where 0 <= it <= longest_pause
+type Pause = Int where shortest_pause <= it <= longest_pause
 
 // What a caller sees at a look. `available` is the room for a producer, or the items for a
 // consumer. `steps` counts the steps of both sides that moved items, and wraps around.
@@ -39,12 +39,12 @@ pub type Role = blocked | lead | standby | off_duty
 // One caller's state from a failed attempt to its next attempt.
 pub type Waiter {
   pub readonly role: Role = :blocked,
-  pause: Pause = 0,          // before its next look
-  watched: Size = 0,         // all of its pauses so far
-  last_moved: Size = 0,      // what `watched` was when it last saw that a step had been taken
-  last_caught_up: Size = 0,  // and when it last saw that its side was keeping up
+  pause: Pause = shortest_pause,  // before its next look
+  watched: Size = 0,              // all of its pauses so far
+  last_moved: Size = 0,           // what `watched` was when it last saw that a step had been taken
+  last_caught_up: Size = 0,       // and when it last saw that its side was keeping up
   seen_available: Size = 0,
-  seen_steps: u32 = 0,
+  pub readonly seen_steps: u32 = 0,
   seen_blocks: u32 = 0,
   must_stop: Bool = false,
 }

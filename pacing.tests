@@ -19,7 +19,7 @@ fn looks_again(edit pacer: Pacer, edit waiter: Waiter, seen: Sight) -> Bool {
 }
 
 test "a spin counts at least its pause" {
-  var waiter = Waiter { pause: each(0, 1, 300, longest_pause) }
+  var waiter = Waiter { pause: each(shortest_pause, 1001, longest_pause) }
   waiter.spin()
   expect waiter.pause <= waiter.watched < waiter.pause + 8
 }

@@ -29,10 +29,7 @@ pub spec fn Ring.items(self) -> [T] {
 // Adds an item, or returns false if the ring is full.
 pub fn Ring.push(edit self, item: T) -> Bool {
   claim result == (old @size < @capacity()) and @capacity() == (old self).capacity()
-  tested claim identical(
-    @items(),
-    if result { (old self).items() + [item] } else { (old self).items() },
-  )
+  claim identical(@items(), if result { (old self).items() + [item] } else { (old self).items() })
   claim never allocates
 
   if @size == @slots.size { return false }
@@ -61,7 +58,7 @@ pub fn Ring.pop(edit self) -> T? {
 // Adds as many of `batch`'s first items as fit, and returns how many that was.
 pub fn Ring.push_many(edit self, batch: [T]) -> Size {
   claim result == min(batch.size, @capacity() - old @size) and @capacity() == (old self).capacity()
-  tested claim identical(@items(), (old self).items() + batch[..result])
+  claim identical(@items(), (old self).items() + batch[..result])
   claim never allocates
 
   count = min(batch.size, @slots.size - @size)
@@ -95,7 +92,7 @@ pub fn Ring.pop_many(edit self, edit buffer: [T]) -> Size {
 // begun a stretch of slots, this writes to the free ones in the rest of it, and those waits
 // overlap. A prefetch wouldn't do, since it only gets a line for reading.
 inline fn Ring.warm_up(edit self, added: Size) {
-  tested claim identical(@items(), (old self).items()) and @capacity() == (old self).capacity()
+  claim identical(@items(), (old self).items()) and @capacity() == (old self).capacity()
 
   tail = @slot_of(@size)
   if tail == 0 or (tail - 1) % stretch >= added { return }
