@@ -14,7 +14,6 @@
 
 pub module
 
-import hint
 import tasks
 import ./condition { Advice, Condition }
 import ./pacing { Sight, Waiter }
@@ -121,12 +120,12 @@ pub fn push<T: Plain>(queue: port Queue<T>, item: T, timeout: Duration = forever
 // Removes the oldest item, and waits up to `timeout` for there to be one.
 pub fn pop<T: Plain>(queue: port Queue<T>, timeout: Duration = forever) -> Popped<T> uses tasks {
   var popped: T? = none
-  match keep_trying(queue, :consumers, timeout, () => queue.try_pop(edit popped)) {
-    :done => :ok(popped else panic("a pop that's done has an item"))
-    :closed => :closed
-    :timed_out => :timed_out
-    :canceled => :canceled
-  }
+  outcome = keep_trying(queue, :consumers, timeout, () => queue.try_pop(edit popped))
+
+  // `try_pop` claims that it gives an item exactly when it's done.
+  if popped is some(item) { return :ok(item) }
+  if outcome is :closed { return :closed }
+  if outcome is :canceled { :canceled } else { :timed_out }
 }
 
 // Adds all of `batch` in order, and waits up to `timeout` in total for room. It adds as many items
@@ -214,14 +213,9 @@ fn retry<T: Plain>(
   timeout: Duration,
   attempt: nonblocking fn() -> Attempt,
 ) -> Attempt uses tasks {
-  hint.no_inline()
-
   var latest: Attempt = :blocked
   tasks.limit_waits(timeout, () => {
-    // A long batch may go from watch to watch and never sleep, so it needs `may_wait` too.
-    while latest is :blocked and tasks.may_wait() and wait_for_turn(queue, side) {
-      latest = attempt()
-    }
+    while latest is :blocked and wait_for_turn(queue, side) { latest = attempt() }
   })
 
   // A call whose own time is up gets one more attempt.
@@ -231,16 +225,32 @@ fn retry<T: Plain>(
 // Watches or sleeps until another attempt is worth making. Returns false if a deadline or a cancel
 // comes first.
 fn wait_for_turn<T: Plain>(queue: port Queue<T>, side: Side) -> Bool uses tasks {
-  var waiter = Waiter.new()
+  // A long batch may go from watch to watch and never sleep, so it needs this too.
+  if not tasks.may_wait() { return false }
+
+  // The wait misses no wake that follows the last look, as long as no other wait comes between
+  // them.
+  var was_woken = false
+  while watch(queue, side, was_woken) is some(key) {
+    if key.wait() is not :woke { return false }
+    was_woken = true
+  }
+
+  true
+}
+
+// Looks until the caller is told to go, or is given a key to sleep on. Nothing here may wait, since
+// sleepers can be counting on this caller.
+fn watch<T: Plain>(queue: port Queue<T>, side: Side, was_woken: Bool) -> tasks.Notify? uses tasks {
+  var waiter = Waiter.new(was_woken)
   loop {
     match queue.look(side, edit waiter) {
-      :go => return true
+      :go => return none
+      :sleep(key) => return key
       :watch => {
         waiter.spin()
         if tasks.is_canceled() { waiter.stop_watching() }
       }
-      // This misses no wake that follows the look, as long as no other wait comes between them.
-      :sleep(key) => if key.wait() is not :woke { return false }
     }
   }
 }
@@ -284,6 +294,8 @@ spec fn Queue.condition_of(self, side: Side) -> Condition {
 }
 
 fn Queue.sight_of(self, available: Size) -> Sight {
+  require available <= @capacity()
+
   Sight { available, capacity: @capacity(), is_closed: @closed, steps: @steps }
 }
 

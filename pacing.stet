@@ -12,6 +12,8 @@
 // Times are rough nanoseconds, which `Waiter.spin` counts out. To read the clock, this package
 // would need another grant from each of its users.
 
+must only panic explicitly
+
 const shortest_pause = 500  // Each look takes the lock from a caller that has work to do.
 const longest_pause = 30_000  // This is about how long a wake takes to arrive.
 const burst_gap = 250  // the longest average time between the steps of a burst
@@ -40,7 +42,7 @@ pub type Role = blocked | lead | standby | off_duty
 pub type Waiter {
   pub readonly role: Role = :blocked,
   pause: Pause = shortest_pause,  // before its next look
-  watched: Size = 0,              // all of its pauses so far
+  watched: Size = 0,              // all of its pauses so far, up to the longest watch
   last_moved: Size = 0,           // what `watched` was when it last saw that a step had been taken
   last_caught_up: Size = 0,       // and when it last saw that its side was keeping up
   seen_available: Size = 0,
@@ -49,7 +51,9 @@ pub type Waiter {
   must_stop: Bool = false,
 }
 
-pub fn Waiter.new() -> Waiter { Waiter {} }
+pub fn Waiter.new(was_woken: Bool = false) -> Waiter {
+  Waiter { role: if was_woken { :off_duty } else { :blocked } }
+}
 
 pub fn Waiter.is_watching(self) -> Bool { @role is :lead | :standby }
 
@@ -61,10 +65,10 @@ pub fn Waiter.spin(edit self) {
   // Stet has no instruction for this. Each square root has to wait for the last, which takes about
   // 8 ns and leaves the rest of the core to its other hardware thread.
   var elapsed = 0.0
-  while elapsed < F64(@pause) {
-    elapsed = (elapsed * elapsed).sqrt() + 8.0
-    @watched += 8
-  }
+  for _ in 0..@pause.ceil_div(8) { elapsed = (elapsed * elapsed).sqrt() + 8.0 }
+
+  // If this added `@pause`, the compiler would drop the loop.
+  @watched = min(@watched + elapsed.to_int_clamped(0, longest_pause), longest_watch)
 }
 
 // What one side of a queue has learned from its watchers.
