@@ -228,8 +228,7 @@ fn wait_for_turn<T: Plain>(queue: port Queue<T>, side: Side) -> Bool uses tasks 
   // A long batch may go from watch to watch and never sleep, so it needs this too.
   if not tasks.may_wait() { return false }
 
-  // The wait misses no wake that follows the last look, as long as no other wait comes between
-  // them.
+  // No wake is missed between the last look and the sleep, as long as nothing else waits there.
   var was_woken = false
   while watch(queue, side, was_woken) is some(key) {
     if key.wait() is not :woke { return false }
@@ -262,10 +261,19 @@ internal fn Queue.look(edit self, side: Side, edit waiter: Waiter) -> Advice use
     @condition_of(side).has_waiters and key == @condition_of(side).key
   }
 
+  claim if result is :sleep(_) {
+    @size() == if side is :producers { @capacity() } else { 0 }
+  }
+
   // A standby is always a caller that's awake. It's appointed only by being told to watch, and its
   // place is free again by the time that it's told anything else.
   claim if @condition_of(side).has_standby() and not (old self).condition_of(side).has_standby() {
     waiter.role is :standby
+  }
+
+  claim every other: Side {
+    other == side
+      or @condition_of(other).has_standby() == (old self).condition_of(other).has_standby()
   }
 
   claim if waiter.role is :standby { result is :watch }

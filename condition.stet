@@ -19,8 +19,8 @@ pub type Condition {
   pacer: Pacer,
 }
 
-// A standby never waits, so nothing can keep it from its next look unless its unit of work is
-// stopped, as by a limit on CPU time. Then `alarm` wakes a sleeper, whose look dismisses it.
+// A standby never waits, so it will look again unless its unit of work is stopped, as by a limit on
+// CPU time. Then `alarm` wakes a sleeper, whose look dismisses it.
 type Standby { unit: tasks.UnitId, alarm: tasks.EndWake }
 
 pub fn Condition.new() -> Condition { Condition { key: tasks.Notify.new(), pacer: Pacer.new() } }
