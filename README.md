@@ -80,13 +80,24 @@ It prints something like this:
     every tile arrived once, and in order
 
 ## Speed
-A batch takes the lock once for all the items that it can move. These are the times for those four million tiles on four cores, with `--effort 0`, which leaves little but the queue's own cost.
+A batch takes the lock once for all the items that it can move. bench/scans.stet passes four million 16-byte tiles through a queue of 1,024, with almost no work for each. These are its times in seconds on four cores of a busy machine.
 
-| `--batch` | 1 | 4 | 16 | 64 | 256 |
-|-|-|-|-|-|-|
-| Seconds | 2.0 | 0.56 | 0.18 | 0.09 | 0.04 |
+    stet build bench/scans.stet -o tmp/scans
+    tmp/scans
 
-Keep the number of threads near the number of cores. A change wakes everyone who was waiting for it, so each idle thread adds to the cost. On four cores, the demo takes under a second with 32 stitchers and 7 s with 96. With over a hundred threads, some runs take ten to a hundred times as long as others, as they do on any busy Stet lock.
+| Producers and consumers | One at a time | Batches of 16 | Batches of 256 |
+|-|-|-|-|
+| 1 and 3 | 0.43 | 0.10 | 0.05 |
+| 4 and 4 | 0.44 | 0.09 | 0.04 |
+| 2 and 32 | 0.58 | 0.12 | 0.06 |
+
+Cores that compete for a lock slow each other down, so a blocked caller may spin before it sleeps. At most two on each side normally do.
+- **The lead** keeps off the lock while the other side is using it flat out, and goes when that stops or the queue has filled or drained. So under a heavy load the sides take turns.
+- **The standby** looks about every 30 µs on behalf of those who are asleep, and they aren't woken while it does. It wakes them when traffic slows or its side falls behind.
+
+A spin ends within some tens of microseconds if the queue stands still, and after about 4 ms in any case. Other tasks on its thread don't run meanwhile. A queue whose spins are wasted, as when traffic is light or both sides share a thread, soon all but stops making them.
+
+If each item takes real work, keep the number of threads near the number of cores. A wake reaches everyone who is asleep, so each idle thread adds to its cost. On four cores, the demo takes under a second with 32 stitchers and 5 s with 96. With over a hundred threads, some runs take ten to a hundred times as long as others, as they do on any busy Stet lock.
 
 ## What's proved
 Every call is made of steps that each hold the lock. These hold for any capacity and any order of steps. The proofs are checked for the item types that this project uses, and the law about a whole history (proved.stet) for Int.
@@ -95,12 +106,14 @@ Every call is made of steps that each hold the lock. These hold for any capacity
 - A step moves as many items as it can, says exactly how many, and leaves the rest of a consumer's buffer alone.
 - The queue never holds more than its capacity.
 - A closed queue stays closed, accepts nothing, and gives out all that it holds before it tells a consumer that it's closed.
-- A step tells its caller to wait only if the queue is open, and is full for a producer or empty for a consumer. Whichever step ends that state sends a wake to the key that the caller was told to wait on.
+- A caller is told to sleep only if the queue is open, and is full for a producer or empty for a consumer. Whichever step ends that state sends a wake to the key that the caller was given, unless its side has a standby. Then the wake is sent when the standby leaves, if there's still something to wake for. Closing always sends it at once.
+- A caller only becomes the standby by being told to stay awake, and has given up that place by the time it's told to go or to sleep. It gives it up at any look that finds no step taken since its last.
 - No step panics, and the ring buffer doesn't allocate after it's made.
 
 ## What's only tested
-- The loops around those steps: sleeping and being woken, timeouts, cancels, and adding up the count of a batch that takes several steps. They're tested with exact simulated times, with racing cores against a plain model, and on real threads.
-- That nothing else allocates. A script checks that memory doesn't grow with the number of tiles. A count of the allocator's calls, made by hand, found none that grew with the number of pushes, pops or waits.
+- The loops around those steps: spinning, sleeping and being woken, timeouts, cancels, and adding up the count of a batch that takes several steps. They're tested with exact simulated times, with racing cores against a plain model and a plain queue, and on real threads.
+- That a standby keeps looking, that it leaves a busy queue in time, and that its sleepers are woken if its work is stopped, as by a limit on CPU time.
+- That nothing else allocates. A script checks that memory doesn't grow with the number of tiles. A count of the allocator's calls, made by hand, found none that grew with the number of pushes, pops or waits. Stet's runtime makes a few tables for each thread as it first needs them.
 - The microscope. It checks the order of tiles as it runs, and checks for lost or repeated ones by a count and a 64-bit checksum.
 
 Stet's lock and its delivery of wakes are taken on trust.
