@@ -4,13 +4,12 @@
 - **Must the queue carry items that own memory, such as Text?** Decided: no. Such an item may be copied on the heap as it passes a lock, and the spec says that the queue allocates nothing after creation. Items are plain values, so a large tile travels as its index in a pool.
 - **Must a batch stay in one piece?** Decided: no. The spec lets a batch be cut short, so a batch moves as much as it can at each turn, and other callers' items may come between its parts.
 - **Are waiting callers served in turn?** Decided: no. The spec orders the items, and not the callers.
-- **May a caller stay asleep while another on its side is awake and watching the queue for it?** Decided: yes, while traffic is brisk and more callers would move nothing sooner. Waking them all at each change only has them race for items that are already being taken. The watcher wakes them within about 60 µs of the queue standing still, and about 4 ms at most.
 
 ## Rules that must always hold
 1. Every item that the queue accepted comes out exactly once, in the order it went in.
 2. A call that's cut short says exactly how many items got through, and they're the first ones.
 3. The queue never holds more than its capacity.
-4. Nobody stays asleep when the queue has closed. Nor does anyone who could proceed, unless a standby is awake in their place, and will wake them.
+4. Nobody stays asleep when they could proceed, or when the queue has closed.
 5. A closed queue accepts nothing more, and still gives out all that it holds.
 6. The queue allocates nothing once it has been created.
 

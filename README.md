@@ -91,9 +91,7 @@ A batch takes the lock once for all the items that it can move. bench/scans.stet
 | 4 and 4 | 0.44 | 0.09 | 0.04 |
 | 2 and 32 | 0.58 | 0.12 | 0.06 |
 
-Cores that compete for a lock slow each other down, so a blocked caller may spin before it sleeps. At most two on each side normally do.
-- **The lead** keeps off the lock while the other side is using it flat out, and goes when that stops or the queue has filled or drained. So under a heavy load the sides take turns.
-- **The standby** looks about every 30 µs on behalf of those who are asleep, and they aren't woken while it does. It wakes them when traffic slows or its side falls behind.
+Cores that compete for a lock slow each other down, so a blocked caller may spin before it sleeps. It keeps off the lock while the other side is using it flat out, and goes when that stops or the queue has filled or drained. So under a heavy load the sides take turns. Sleepers are woken whether or not anyone is spinning.
 
 A spin ends within some tens of microseconds if the queue stands still, and after about 4 ms in any case. Other tasks on its thread don't run meanwhile. A queue whose spins are wasted, as when traffic is light or both sides share a thread, soon all but stops making them.
 
@@ -106,13 +104,11 @@ Every call is made of steps that each hold the lock. These hold for any capacity
 - A step moves as many items as it can, says exactly how many, and leaves the rest of a consumer's buffer alone.
 - The queue never holds more than its capacity.
 - A closed queue stays closed, accepts nothing, and gives out all that it holds before it tells a consumer that it's closed.
-- A caller is told to sleep only if the queue is open, and is full for a producer or empty for a consumer. Whichever step ends that state sends a wake to the key that the caller was given, unless its side has a standby. Then the wake is sent when the standby leaves, if there's still something to wake for. Closing always sends it at once.
-- A caller only becomes the standby by being told to stay awake, and has given up that place by the time it's told to go or to sleep. It gives it up at any look that finds no step taken since its last.
+- A caller is told to sleep only if the queue is open, and is full for a producer or empty for a consumer. Whichever step ends that state sends a wake to the key that the caller was given.
 - No step panics, and the ring buffer doesn't allocate after it's made.
 
 ## What's only tested
 - The loops around those steps: spinning, sleeping and being woken, timeouts, cancels, and adding up the count of a batch that takes several steps. They're tested with exact simulated times, with racing cores against a plain model and a plain queue, and on real threads.
-- That a standby keeps looking, that it leaves a busy queue in time, and that its sleepers are woken if its work is stopped, as by a limit on CPU time.
 - That nothing else allocates. A script checks that memory doesn't grow with the number of tiles. A count of the allocator's calls, made by hand, found none that grew with the number of pushes, pops or waits. Stet's runtime makes a few tables for each thread as it first needs them.
 - The microscope. It checks the order of tiles as it runs, and checks for lost or repeated ones by a count and a 64-bit checksum.
 

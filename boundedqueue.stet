@@ -50,24 +50,26 @@ pub port type Queue<T: Plain> {
 
   claim every method except [close] { @closed == old @closed }
 
-  // Nobody is left asleep on a closed queue. Nor is anyone while there's something for them, unless
-  // a standby is awake in their place.
-  claim if @has_room.has_waiters {
-    not @closed and (@ring.size == @ring.capacity() or @has_room.has_standby())
-  }
-  claim if @has_items.has_waiters {
-    not @closed and (@ring.size == 0 or @has_items.has_standby())
-  }
+  // Nobody is left waiting for something that's there, or on a closed queue.
+  claim if @has_room.has_waiters { @ring.size == @ring.capacity() and not @closed }
+  claim if @has_items.has_waiters { @ring.size == 0 and not @closed }
 
-  // Only a look appoints a standby.
-  claim every method except [look] {
-    @has_room.has_standby() == (old @has_room).has_standby()
-      and @has_items.has_standby() == (old @has_items).has_standby()
-  }
-
-  // A sleeper is never forgotten.
+  // Nor is a waiter ever forgotten.
   claim every method { keeps_or_wakes(old @has_room, @has_room) }
   claim every method { keeps_or_wakes(old @has_items, @has_items) }
+
+  // So the very step that brings room or items, or closes the queue, sends the wake.
+  claim every method {
+    if (old @has_room).has_waiters and (@size() < @capacity() or @closed) {
+      condition.wake_all_on((old @has_room).key) called
+    }
+  }
+
+  claim every method {
+    if (old @has_items).has_waiters and (@size() > 0 or @closed) {
+      condition.wake_all_on((old @has_items).key) called
+    }
+  }
 
 // Whether the waiters from before a method are either still noted, or have been woken by it.
 spec fn keeps_or_wakes(earlier: Condition, later: Condition) -> Bool {
@@ -238,8 +240,7 @@ fn wait_for_turn<T: Plain>(queue: port Queue<T>, side: Side) -> Bool uses tasks 
   true
 }
 
-// Looks until the caller is told to go, or is given a key to sleep on. Nothing here may wait, since
-// sleepers can be counting on this caller.
+// Looks until the caller is told to go, or is given a key to sleep on.
 fn watch<T: Plain>(queue: port Queue<T>, side: Side, was_woken: Bool) -> tasks.Notify? uses tasks {
   var waiter = Waiter.new(was_woken)
   loop {
@@ -262,28 +263,7 @@ internal fn Queue.look(edit self, side: Side, edit waiter: Waiter) -> Advice use
   }
 
   claim if result is :sleep(_) {
-    @size() == if side is :producers { @capacity() } else { 0 }
-  }
-
-  // A standby is always a caller that's awake. It's appointed only by being told to watch, and its
-  // place is free again by the time that it's told anything else.
-  claim if @condition_of(side).has_standby() and not (old self).condition_of(side).has_standby() {
-    waiter.role is :standby
-  }
-
-  claim every other: Side {
-    other == side
-      or @condition_of(other).has_standby() == (old self).condition_of(other).has_standby()
-  }
-
-  claim if waiter.role is :standby { result is :watch }
-  claim if (old waiter).role is :standby and waiter.role is not :standby {
-    not @condition_of(side).has_standby()
-  }
-
-  // Nor does it stay if the queue has stood still since its last look.
-  claim if (old waiter).role is :standby and (old waiter).seen_steps == @steps {
-    waiter.role is not :standby
+    not @closed and @size() == if side is :producers { @capacity() } else { 0 }
   }
 
   claim never panics
@@ -319,7 +299,7 @@ internal fn Queue.try_push(edit self, item: T) -> Attempt uses tasks {
   if @closed { return :closed }
   if not @ring.push(item) { return :blocked }
   @steps +%= 1
-  @has_items.signal()
+  @has_items.wake_waiters()
   :done
 }
 
@@ -335,7 +315,7 @@ internal fn Queue.try_pop(edit self, edit popped: T?) -> Attempt uses tasks {
   popped = @ring.pop()
   if popped is none { return @ran_dry() }
   @steps +%= 1
-  @has_room.signal()
+  @has_room.wake_waiters()
   :done
 }
 
@@ -351,7 +331,7 @@ internal fn Queue.try_push_batch(edit self, batch: [T]) -> (Size, Attempt) uses 
   added = @ring.push_many(batch)
   if added > 0 {
     @steps +%= 1
-    @has_items.signal()
+    @has_items.wake_waiters()
   }
 
   (added, if added == batch.size { :done } else { :blocked })
@@ -371,7 +351,7 @@ internal fn Queue.try_pop_batch(edit self, edit buffer: [T], wanted: Wanted) -> 
   removed = @ring.pop_many(edit buffer)
   if removed > 0 {
     @steps +%= 1
-    @has_room.signal()
+    @has_room.wake_waiters()
   }
 
   is_enough = removed == buffer.size or (wanted is :any and removed > 0)

@@ -218,51 +218,46 @@ test "an empty batch never waits" with Numbers = queue_of(1) {
   expect pop_batch(Numbers, edit buffer) == Moved { count: 0, outcome: :done }
 }
 
-// Makes the caller the standby of the consumers, beside a lead that never looks again.
-fn become_standby() -> Waiter {
-  var lead = Waiter.new(), standby = Waiter.new()
-  expect Numbers.look(:consumers, edit lead) is :watch and lead.role == :lead
-  expect Numbers.look(:consumers, edit standby) is :watch and standby.role == :standby
-  standby
+// Leaves callers on one side that were told to watch, and never look again.
+fn stall_watchers(side: Side, count: Int) {
+  for _ in 0..count {
+    var waiter = Waiter.new()
+    expect Numbers.look(side, edit waiter) is :watch
+  }
 }
 
-// Starts two consumers after 1 s, runs `f` beside them, and returns when each of them got an item.
-fn times_of_two_pops(f: concurrent fn()) -> List<Duration> {
-  pops = tasks.all(() => tasks.map_index(2, _ => timed(() => after(1s, () => pop(Numbers)))), f).0
-  expect pops.all(((popped, _)) => popped is :ok(_))
-  pops.map(((_, time)) => time)
+test "an item wakes a consumer at once, whoever is watching" with Numbers = queue_of(2) {
+  stall_watchers(:consumers, each(1..4))
+  (popped, _) = tasks.all(
+    () => timed(() => pop(Numbers)),
+    () => after(1s, () => if each(false, true) {
+      push_batch(Numbers, [7]).outcome
+    } else {
+      push(Numbers, 7)
+    }),
+  )
+
+  expect popped == (:ok(7), 1s)
 }
 
-// A real standby never sleeps. These do, to show whose wake the sleepers get.
-test "a standby that leaves wakes the sleepers behind it" with Numbers = queue_of(2) {
-  times = times_of_two_pops(() => {
-    var standby = become_standby()
-    expect after(2s, () => push_batch(Numbers, [1, 2])).outcome == :done
-    standby.spin()
-    expect after(1s, () => Numbers.look(:consumers, edit standby)) is :go
-  })
+test "room wakes a producer at once, whoever is watching" with Numbers = queue_of(2) {
+  var buffer = [0]
+  expect push_batch(Numbers, [1, 2]).outcome == :done
+  stall_watchers(:producers, each(1..4))
+  (_, pushed) = tasks.all(
+    () => after(1s, () => if each(false, true) {
+      _ = pop_batch(Numbers, edit buffer)
+    } else {
+      _ = pop(Numbers)
+    }),
+    () => timed(() => push(Numbers, 3)),
+  )
 
-  expect times == [3s, 3s]
+  expect pushed == (:done, 1s)
 }
 
-test "a standby whose work is stopped leaves nobody asleep" with Numbers = queue_of(2) {
-  sim.allow_panics(1)
-  (stop, pushes) = each((500ms, 2s), (2s, 3s), (3s, 2s))
-  times = times_of_two_pops(() => {
-    _ = tasks.all(
-      () => tasks.isolated(() => {
-        _ = become_standby()
-        if tasks.sleep(stop) is :woke { panic("stopped") }
-      }) catch tasks.StopReport(_) {},
-      () => after(pushes, () => push_batch(Numbers, [1, 2])),
-    )
-  })
-
-  expect times == [max(stop, pushes), max(stop, pushes)]
-}
-
-test "closing wakes the sleepers without waiting for a standby" with Numbers = queue_of(2) {
-  _ = become_standby()
+test "closing wakes a sleeper at once, whoever is watching" with Numbers = queue_of(2) {
+  stall_watchers(:consumers, each(1..4))
   (popped, _) = tasks.all(() => timed(() => pop(Numbers)), () => after(1s, () => Numbers.close()))
   expect popped == (:closed, 1s)
 }

@@ -6,25 +6,23 @@
 // the other side has a *burst*, in which it takes steps about as fast as the lock allows. Under a
 // heavy load the sides then take turns, and each fills or drains the whole queue undisturbed.
 //
-// A side has up to two watchers. The *lead* goes next. The *standby* looks now and then on behalf
-// of the sleepers, which would otherwise be woken at every turn to find that there's nothing left.
+// Each caller watches only for itself, and nobody waits on a watcher. Any number may watch at once,
+// since one that slept instead would have to be woken at the very next turn.
 //
 // Times are rough nanoseconds, which `Waiter.spin` counts out. To read the clock, this package
 // would need another grant from each of its users.
 
 must only panic explicitly
 
-const shortest_pause = 500  // Each look takes the lock from a caller that has work to do.
-const longest_pause = 30_000  // This is about how long a wake takes to arrive.
-const burst_gap = 250  // the longest average time between the steps of a burst
-const burst_steps = 5  // the fewest steps that are taken for a burst
+const shortest_pause = 500      // Each look takes the lock from a caller that has work to do.
+const longest_pause = 30_000    // This is about how long a wake takes to arrive.
+const burst_gap = 250           // the longest average time between the steps of a burst
+const burst_steps = 5           // the fewest steps that are taken for a burst
 const longest_silence = 20_000  // A watcher sleeps if the queue stands still for this long.
-const brisk_gap = 5000  // With steps further apart than this, a standby isn't worth its core.
-const longest_lag = 150_000  // A standby joins in if its side hasn't caught up for this long.
 const most_misses = 13
 
 // A watcher holds up the other tasks on its thread, so it stops after as long as they'd wait for
-// any busy caller. That also gives the sleepers behind a standby their chance.
+// any busy caller.
 const longest_watch = 4_000_000
 
 type Pause = Int where shortest_pause <= it <= longest_pause
@@ -36,7 +34,7 @@ pub data Sight { available: Size, capacity: Size, is_closed: Bool, steps: u32 }
 
 // A caller is `blocked` until its first look. Once it's `off_duty`, it goes if it can, and
 // otherwise sleeps.
-pub type Role = blocked | lead | standby | off_duty
+pub type Role = blocked | watching | off_duty
 
 // One caller's state from a failed attempt to its next attempt.
 pub type Waiter {
@@ -44,10 +42,8 @@ pub type Waiter {
   pause: Pause = shortest_pause,  // before its next look
   watched: Size = 0,              // all of its pauses so far, up to the longest watch
   last_moved: Size = 0,           // what `watched` was when it last saw that a step had been taken
-  last_caught_up: Size = 0,       // and when it last saw that its side was keeping up
   seen_available: Size = 0,
-  pub readonly seen_steps: u32 = 0,
-  seen_blocks: u32 = 0,
+  seen_steps: u32 = 0,
   must_stop: Bool = false,
 }
 
@@ -55,7 +51,7 @@ pub fn Waiter.new(was_woken: Bool = false) -> Waiter {
   Waiter { role: if was_woken { :off_duty } else { :blocked } }
 }
 
-pub fn Waiter.is_watching(self) -> Bool { @role is :lead | :standby }
+pub fn Waiter.is_watching(self) -> Bool { @role is :watching }
 
 // Has the next look end this caller's watch.
 pub fn Waiter.stop_watching(edit self) { @must_stop = true }
@@ -73,8 +69,6 @@ pub fn Waiter.spin(edit self) {
 
 // What one side of a queue has learned from its watchers.
 pub type Pacer {
-  has_lead: Bool = false,
-  blocks: u32 = 0,  // how often this side has run out of room or items. It wraps around.
   // A look that finds a burst sets this to 2, and any other lowers it. So a burst survives one
   // stumble, such as the one that a look itself causes.
   heat: Int where 0 <= it <= 2 = 0,
@@ -90,7 +84,7 @@ pub type Pacer {
 pub fn Pacer.new() -> Pacer { Pacer {} }
 
 // Gives `waiter` its role until its next look, and its pause if that's to watch.
-pub fn Pacer.plan(edit self, edit waiter: Waiter, sight: Sight, has_standby: Bool) {
+pub fn Pacer.plan(edit self, edit waiter: Waiter, sight: Sight) {
   if sight.steps != waiter.seen_steps { waiter.last_moved = waiter.watched }
   pause: Pause? = if sight.is_closed or waiter.must_stop or waiter.watched >= longest_watch {
     none
@@ -98,43 +92,32 @@ pub fn Pacer.plan(edit self, edit waiter: Waiter, sight: Sight, has_standby: Boo
     match waiter.role {
       // A sleeper that's woken gets to make an attempt even in a burst, so that it isn't starved.
       :off_duty if sight.available > 0 => none
-      :blocked | :off_duty => @begin_watch(edit waiter, sight, has_standby)
-      :lead => @next_pause_of_lead(waiter, sight)
-      :standby => @next_pause_of_standby(edit waiter, sight)
+      :blocked | :off_duty => @first_pause(sight)
+      :watching => @next_pause(waiter, sight)
     }
   }
 
   if pause is some(time) {
+    waiter.role = :watching
     waiter.pause = time
     waiter.seen_available = sight.available
     waiter.seen_steps = sight.steps
-    waiter.seen_blocks = @blocks
   } else {
-    if waiter.role is :lead { @has_lead = false }
     waiter = Waiter { role: :off_duty }
   }
 }
 
-fn Pacer.begin_watch(edit self, edit waiter: Waiter, sight: Sight, has_standby: Bool) -> Pause? {
-  if waiter.role is :blocked { @blocks +%= 1 }
+fn Pacer.first_pause(edit self, sight: Sight) -> Pause? {
   if sight.available == sight.capacity or (sight.available > 0 and @heat == 0) { return none }
   if @skips > 0 {
     @skips -= 1
     return none
   }
 
-  if not @has_lead {
-    @has_lead = true
-    waiter.role = :lead
-    return if @heat > 0 { @time_to_end_of_burst(sight) } else { shortest_pause }
-  }
-
-  if has_standby { return none }
-  waiter.role = :standby
-  longest_pause
+  if @heat > 0 { @time_to_end_of_burst(sight) } else { shortest_pause }
 }
 
-fn Pacer.next_pause_of_lead(edit self, waiter: Waiter, sight: Sight) -> Pause? {
+fn Pacer.next_pause(edit self, waiter: Waiter, sight: Sight) -> Pause? {
   if waiter.steps_since_look(sight) > 0 { @misses = 0 }
   if sight.available == sight.capacity {
     // If it saw none of the burst, it came late, and there's no telling by how much.
@@ -159,23 +142,6 @@ fn Pacer.next_pause_of_lead(edit self, waiter: Waiter, sight: Sight) -> Pause? {
   if gain <= 0 { return longest_pause }  // Another caller on this side is having the turn.
   @time_per_thousand = min(1000 * waiter.pause / gain, @time_per_thousand * 9 / 8 + 1)
   @time_to_end_of_burst(sight)
-}
-
-// A standby stays for as long as more callers on its side would move nothing sooner. That's while
-// the side keeps running out, or a burst has the lock fully used.
-fn Pacer.next_pause_of_standby(edit self, edit waiter: Waiter, sight: Sight) -> Pause? {
-  if waiter.steps_since_look(sight) * brisk_gap < waiter.pause {
-    // This also frees the place of a lead whose task was stopped. If it wasn't, there may be two.
-    @has_lead = false
-    @note_miss()
-    return none
-  }
-
-  if @blocks != waiter.seen_blocks or waiter.sees_burst(sight) {
-    waiter.last_caught_up = waiter.watched
-  }
-
-  if waiter.watched - waiter.last_caught_up < longest_lag { longest_pause } else { none }
 }
 
 fn Pacer.note_miss(edit self) {

@@ -17,8 +17,8 @@ fn Counter.count(self) -> Int { @total }
 const consumers = 12
 const last_item = -1
 
-// A flood puts most consumers to sleep behind a standby. It ends with one last item for each, and
-// a consumer stops at that. The queue is never closed, so a lost wake would leave one asleep.
+// A flood has some consumers watching and others asleep. It ends with one last item for each, and a
+// consumer stops at that. The queue is never closed, so a lost wake would leave one asleep.
 fn check_that_every_sleeper_is_woken(flood: Int) {
   with Numbers = Queue<Int>.new(1024, 0) {
     cores.each(1 + consumers, thread => if thread == 0 {
