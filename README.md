@@ -65,6 +65,8 @@ Each push and pop takes a `timeout` for the whole call. It's `forever` by defaul
 
 The three batch calls return `Moved { count, outcome }`. **Whatever the outcome, exactly the first `count` items were moved,** so handle those before you look at the outcome. A batch may be larger than the queue. If it has to wait, other callers' items may come between its parts. Waiting callers aren't served in any set order.
 
+A program that says `must not panic` can use every call, and can slice its batch or buffer by `count`.
+
 ## The microscope
 The demo scans a slide of 2,000 by 2,000 tiles as fast as the queue lets it, while three threads stitch them. It exits with 1 if a tile was lost, repeated or out of order. `--help` lists its options for the slide, the threads, the queue and the work for each tile.
 

@@ -14,6 +14,8 @@
 
 pub module
 
+must not panic
+
 import tasks
 import ./condition { Advice, Condition }
 import ./pacing { Sight, Waiter }
@@ -135,13 +137,10 @@ pub fn pop<T: Plain>(queue: port Queue<T>, timeout: Duration = forever) -> Poppe
 // producers' items may come between its parts.
 pub fn push_batch<T: Plain>(queue: port Queue<T>, batch: [T], timeout: Duration = forever) -> Moved
     uses tasks {
-  var count: Size = 0
-  outcome = keep_trying(queue, :producers, timeout, () => {
-    (added, attempt) = queue.try_push_batch(batch[count..])
-    count += added
-    attempt
-  })
+  claim result.count <= batch.size
 
+  var count: Size = 0
+  outcome = keep_trying(queue, :producers, timeout, () => push_rest(queue, batch, edit count))
   Moved { count, outcome }
 }
 
@@ -152,13 +151,11 @@ pub fn pop_batch<T: Plain>(
   edit buffer: [T],
   timeout: Duration = forever,
 ) -> Moved uses tasks {
-  var count: Size = 0
-  outcome = keep_trying(queue, :consumers, timeout, () => {
-    (removed, attempt) = queue.try_pop_batch(edit buffer[count..], :all)
-    count += removed
-    attempt
-  })
+  claim result.count <= buffer.size
 
+  var count: Size = 0
+  outcome =
+    keep_trying(queue, :consumers, timeout, () => pop_rest(queue, edit buffer, edit count, :all))
   Moved { count, outcome }
 }
 
@@ -171,13 +168,11 @@ pub fn pop_some<T: Plain>(
 ) -> Moved uses tasks {
   require not buffer.is_empty()  // A loop around a call that can't get an item would never end.
 
-  var count: Size = 0
-  outcome = keep_trying(queue, :consumers, timeout, () => {
-    (removed, attempt) = queue.try_pop_batch(edit buffer, :any)
-    count = removed
-    attempt
-  })
+  claim result.count <= buffer.size
 
+  var count: Size = 0
+  outcome =
+    keep_trying(queue, :consumers, timeout, () => pop_rest(queue, edit buffer, edit count, :any))
   Moved { count, outcome }
 }
 
@@ -188,6 +183,34 @@ internal type Attempt = done | closed | blocked
 internal type Wanted = all | any
 
 internal type Side = producers | consumers
+
+// Attempts what's left of `batch` after its first `count` items, and counts those that get in.
+//
+// With a real Queue, no `min` here or in `pop_rest` changes a value. But a port may have any
+// provider, and an importer's `must not panic` can't use an invariant of the loop around these.
+fn push_rest<T: Plain>(queue: port Queue<T>, batch: [T], edit count: Size) -> Attempt {
+  claim count <= batch.size
+
+  start = min(count, batch.size)
+  (added, attempt) = queue.try_push_batch(batch[start..])
+  count = min(start + added, batch.size)
+  attempt
+}
+
+// Attempts to fill what's left of `buffer` after its first `count` items, and counts those it gets.
+fn pop_rest<T: Plain>(
+  queue: port Queue<T>,
+  edit buffer: [T],
+  edit count: Size,
+  wanted: Wanted,
+) -> Attempt {
+  claim count <= buffer.size
+
+  start = min(count, buffer.size)
+  (removed, attempt) = queue.try_pop_batch(edit buffer[start..], wanted)
+  count = min(start + removed, buffer.size)
+  attempt
+}
 
 // Makes attempts until one isn't blocked, the time is up or the task is canceled.
 inline fn keep_trying<T: Plain>(
@@ -208,8 +231,9 @@ inline fn keep_trying<T: Plain>(
   }
 }
 
-// Follows an attempt that was blocked, and returns the last one that it makes.
-fn retry<T: Plain>(
+// Follows an attempt that was blocked, and returns the last one that it makes. It's inline so that
+// an importer's proof can follow a batch's count through this loop.
+inline fn retry<T: Plain>(
   queue: port Queue<T>,
   side: Side,
   timeout: Duration,

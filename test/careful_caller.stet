@@ -1,5 +1,5 @@
-// A caller that rules out panics can use these calls. `stet prove` fails here if a change to the
-// package leaves a guard in one of them.
+// A caller that rules out panics can use every call, and slice by the count that it gets.
+// importer.sh proves this file from outside the package.
 
 must not panic
 
@@ -8,11 +8,18 @@ import boundedqueue { Queue }
 locked port Numbers = Queue<Int>
 
 fn main() -> u8 {
-  var buffer = [0; 2]
+  // The sizes are random so that no proof can rely on them.
+  batch = List.filled(Random.below(6), 7)
+  var buffer = List.filled(batch.size + 1 + Random.below(3), 0)
   with Numbers = Queue<Int>.new(2, blank: 0) {
     for number in 1..=2 { _ = boundedqueue.push(Numbers, number, 1s) }
-    popped = boundedqueue.pop(Numbers, 1s)
-    moved = boundedqueue.pop_some(Numbers, edit buffer, 1s)
-    if popped == :ok(1) and moved.count == 1 and buffer[0] == 2 { 0 } else { 1 }
+    if boundedqueue.pop(Numbers, 1s) != :ok(1) { return 1 }
+    rest = boundedqueue.pop_some(Numbers, edit buffer, 1s)
+    if buffer[..rest.count] != [2] { return 1 }
+
+    pushed = boundedqueue.push_batch(Numbers, batch, 1ms)
+    popped = boundedqueue.pop_batch(Numbers, edit buffer, 1ms)
+    if pushed.count != min(batch.size, 2) { return 1 }
+    if buffer[..popped.count] == batch[..pushed.count] { 0 } else { 1 }
   }
 }
