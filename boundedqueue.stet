@@ -223,7 +223,10 @@ inline fn keep_trying<T: Plain>(
   if not tasks.may_wait() { return :canceled }
 
   var latest = attempt()
-  if latest is :blocked and timeout > 0s { latest = retry(queue, side, timeout, attempt) }
+  if latest is :blocked and timeout > 0s {
+    latest = retry(queue, side, timeout, attempt) else return :canceled
+  }
+
   match latest {
     :done => :done
     :closed => :closed
@@ -231,21 +234,26 @@ inline fn keep_trying<T: Plain>(
   }
 }
 
-// Follows an attempt that was blocked, and returns the last one that it makes. It's inline so that
-// an importer's proof can follow a batch's count through this loop.
+// Follows an attempt that was blocked, and returns the last one that it makes, or none if the task
+// is canceled. It's inline so that an importer's proof can follow a count through its loop.
 inline fn retry<T: Plain>(
   queue: port Queue<T>,
   side: Side,
   timeout: Duration,
   attempt: nonblocking fn() -> Attempt,
-) -> Attempt uses tasks {
+) -> Attempt? uses tasks {
   var latest: Attempt = :blocked
   tasks.limit_waits(timeout, () => {
-    while latest is :blocked and wait_for_turn(queue, side) { latest = attempt() }
+    while wait_for_turn(queue, side) {
+      latest = attempt()
+      if latest is not :blocked { break }
+    }
   })
 
+  if latest is not :blocked { return latest }
+
   // A call whose own time is up gets one more attempt.
-  if latest is :blocked and not tasks.is_canceled() { attempt() } else { latest }
+  if tasks.is_canceled() { none } else { attempt() }
 }
 
 // Watches or sleeps until another attempt is worth making. Returns false if a deadline or a cancel

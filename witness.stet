@@ -1,0 +1,124 @@
+// This file is only here for its proofs, and the package's users can't import it.
+//
+// A public call only sees a port, so its own claims can't say what became of the queue. Here each
+// one runs against a witness, which hands every step to a real Queue and notes how the queued items
+// changed. It never reads what a step returns, so a call's report is compared with the facts.
+
+import ./boundedqueue { Attempt, Moved, Outcome, Popped, Queue, Side, Wanted }
+import ./condition { Advice }
+import ./pacing { Waiter }
+
+// Stands for all the other threads, between two steps of the call. Nothing provides it, so a proof
+// has to allow for it leaving the queue in any state.
+pub port Others {
+  take_steps(edit queue: Queue<Int>)
+}
+
+// `added` and `removed` are the items that this call's steps put in the queue and took from it.
+pub type Witness { queue: Queue<Int>, added: ProofOnly<List<Int>>, removed: ProofOnly<List<Int>> }
+
+port Witnessed = Queue<Int>
+
+pub fn push(edit witness: Witness, item: Int, timeout: Duration) -> Outcome {
+  claim witness.added == (if result is :done { [item] } else { [] }) and witness.removed == []
+  claim if result is :closed { witness.queue.is_closed() }
+  claim if result is :timed_out { witness.blocks(:producers) }
+
+  witness.begin()
+  with Witnessed = edit witness { boundedqueue.push(Witnessed, item, timeout) }
+}
+
+pub fn pop(edit witness: Witness, timeout: Duration) -> Popped<Int> {
+  claim witness.removed == (if result is :ok(item) { [item] } else { [] }) and witness.added == []
+  claim if result is :closed { witness.is_drained() }
+  claim if result is :timed_out { witness.blocks(:consumers) }
+
+  witness.begin()
+  with Witnessed = edit witness { boundedqueue.pop(Witnessed, timeout) }
+}
+
+pub fn push_batch(edit witness: Witness, batch: [Int], timeout: Duration) -> Moved {
+  claim witness.added == batch[..result.count] and witness.removed == []
+  claim batch.is_empty() or (result.outcome is :done) == (result.count == batch.size)
+  claim if result.outcome is :closed { witness.queue.is_closed() }
+  claim if result.outcome is :timed_out { witness.blocks(:producers) }
+
+  witness.begin()
+  with Witnessed = edit witness { boundedqueue.push_batch(Witnessed, batch, timeout) }
+}
+
+pub fn pop_batch(edit witness: Witness, edit buffer: [Int], timeout: Duration) -> Moved {
+  claim witness.removed == buffer[..result.count] and witness.added == []
+  claim buffer[result.count..] == (old buffer)[result.count..]
+  claim buffer.is_empty() or (result.outcome is :done) == (result.count == buffer.size)
+  claim if result.outcome is :closed { witness.is_drained() }
+  claim if result.outcome is :timed_out { witness.blocks(:consumers) }
+
+  witness.begin()
+  with Witnessed = edit witness { boundedqueue.pop_batch(Witnessed, edit buffer, timeout) }
+}
+
+pub fn pop_some(edit witness: Witness, edit buffer: [Int], timeout: Duration) -> Moved {
+  require not buffer.is_empty()
+
+  claim witness.removed == buffer[..result.count] and witness.added == []
+  claim buffer[result.count..] == (old buffer)[result.count..]
+  claim (result.outcome is :done) == (result.count > 0)
+  claim if result.outcome is :closed { witness.is_drained() }
+  claim if result.outcome is :timed_out { witness.blocks(:consumers) }
+
+  witness.begin()
+  with Witnessed = edit witness { boundedqueue.pop_some(Witnessed, edit buffer, timeout) }
+}
+
+spec fn Witness.blocks(self, side: Side) -> Bool {
+  not @queue.is_closed() and @queue.size() == if side is :producers { @queue.capacity() } else { 0 }
+}
+
+spec fn Witness.is_drained(self) -> Bool { @queue.is_closed() and @queue.size() == 0 }
+
+fn Witness.begin(edit self) {
+  @added = proof_only([])
+  @removed = proof_only([])
+}
+
+// Lets the others go first, and then takes one step of the call.
+inline fn Witness.observe<R: Owned>(edit self, step: fn(edit Queue<Int>) -> R) -> R {
+  Others.take_steps(edit @queue)
+  spec earlier = @queue.items()
+  answer = step(edit @queue)
+  spec later = @queue.items()
+  @added = proof_only(@added + later[min(earlier.size, later.size)..])
+  @removed = proof_only(@removed + earlier[..max(earlier.size - later.size, 0)])
+  answer
+}
+
+Witness is Witnessed {
+  fn capacity(self) -> Size { @queue.capacity() }
+
+  fn size(self) -> Size { @queue.size() }
+
+  fn is_closed(self) -> Bool { @queue.is_closed() }
+
+  fn close(edit self) { @observe((edit queue) => queue.close()) }
+
+  // `Queue.look` claims that it leaves the items alone, so there's nothing to note.
+  fn look(edit self, side: Side, edit waiter: Waiter) -> Advice {
+    Others.take_steps(edit @queue)
+    @queue.look(side, edit waiter)
+  }
+
+  fn try_push(edit self, item: Int) -> Attempt { @observe((edit queue) => queue.try_push(item)) }
+
+  fn try_pop(edit self, edit popped: Int?) -> Attempt {
+    @observe((edit queue) => queue.try_pop(edit popped))
+  }
+
+  fn try_push_batch(edit self, batch: [Int]) -> (Size, Attempt) {
+    @observe((edit queue) => queue.try_push_batch(batch))
+  }
+
+  fn try_pop_batch(edit self, edit buffer: [Int], wanted: Wanted) -> (Size, Attempt) {
+    @observe((edit queue) => queue.try_pop_batch(edit buffer, wanted))
+  }
+}
