@@ -11,6 +11,8 @@
 //     outcome = boundedqueue.push(Tiles, tile, timeout: 1s)       // in a producer
 //     Tiles.close()                                               // after the last producer
 //     while boundedqueue.pop(Tiles) is :ok(tile) { place(tile) }  // in a consumer
+//
+// witness.stet has each push's and pop's claims about the items that it moves, over all its steps.
 
 pub module
 
@@ -99,7 +101,11 @@ pub fn Queue.new(capacity: Capacity, blank: T) -> Queue<T> uses tasks {
 pub fn Queue.capacity(self) -> Size { @ring.capacity() }
 
 // Returns how many items are queued. Another thread may change that at any moment.
-pub fn Queue.size(self) -> Size { @ring.size }
+pub fn Queue.size(self) -> Size {
+  claim result == @items().size
+
+  @ring.size
+}
 
 pub fn Queue.is_closed(self) -> Bool { @closed }
 
@@ -118,11 +124,15 @@ pub fn Queue.close(edit self) uses tasks {
 // and otherwise it wasn't.
 pub fn push<T: Plain>(queue: port Queue<T>, item: T, timeout: Duration = forever) -> Outcome
     uses tasks {
+  claim before look(_, side, _) { side is :producers }
+
   keep_trying(queue, :producers, timeout, () => queue.try_push(item))
 }
 
 // Removes the oldest item, and waits up to `timeout` for there to be one.
 pub fn pop<T: Plain>(queue: port Queue<T>, timeout: Duration = forever) -> Popped<T> uses tasks {
+  claim before look(_, side, _) { side is :consumers }
+
   var popped: T? = none
   outcome = keep_trying(queue, :consumers, timeout, () => queue.try_pop(edit popped))
 
@@ -138,6 +148,7 @@ pub fn pop<T: Plain>(queue: port Queue<T>, timeout: Duration = forever) -> Poppe
 pub fn push_batch<T: Plain>(queue: port Queue<T>, batch: [T], timeout: Duration = forever) -> Moved
     uses tasks {
   claim result.count <= batch.size
+  claim before look(_, side, _) { side is :producers }
 
   var count: Size = 0
   outcome = keep_trying(queue, :producers, timeout, () => push_rest(queue, batch, edit count))
@@ -152,6 +163,7 @@ pub fn pop_batch<T: Plain>(
   timeout: Duration = forever,
 ) -> Moved uses tasks {
   claim result.count <= buffer.size
+  claim before look(_, side, _) { side is :consumers }
 
   var count: Size = 0
   outcome =
@@ -169,6 +181,7 @@ pub fn pop_some<T: Plain>(
   require not buffer.is_empty()  // A loop around a call that can't get an item would never end.
 
   claim result.count <= buffer.size
+  claim before look(_, side, _) { side is :consumers }
 
   var count: Size = 0
   outcome =
@@ -259,13 +272,24 @@ inline fn retry<T: Plain>(
 // Watches or sleeps until another attempt is worth making. Returns false if a deadline or a cancel
 // comes first.
 fn wait_for_turn<T: Plain>(queue: port Queue<T>, side: Side) -> Bool uses tasks {
+  // A caller only sleeps on the key that a look just gave it, so Queue's claims cover its sleep.
+  claim before sleep_on(key) { last look returned :sleep(given) and given == key }
+
+  // One that has been woken says so, or it could be made to wait out every burst.
+  claim before watch(_, _, woken) { woken == (sleep_on called) }
+
+  // One whose sleep is cut short gives up.
+  claim before look(_, _, _) { not sleep_on returned false }
+
   // A long batch may go from watch to watch and never sleep, so it needs this too.
   if not tasks.may_wait() { return false }
 
   // No wake is missed between the last look and the sleep, as long as nothing else waits there.
   var was_woken = false
   while watch(queue, side, was_woken) is some(key) {
-    if key.wait() is not :woke { return false }
+    invariant was_woken == (sleep_on called)
+
+    if not sleep_on(key) { return false }
     was_woken = true
   }
 
@@ -276,7 +300,7 @@ fn wait_for_turn<T: Plain>(queue: port Queue<T>, side: Side) -> Bool uses tasks 
 fn watch<T: Plain>(queue: port Queue<T>, side: Side, was_woken: Bool) -> tasks.Notify? uses tasks {
   var waiter = Waiter.new(was_woken)
   loop {
-    match queue.look(side, edit waiter) {
+    match look(queue, side, edit waiter) {
       :go => return none
       :sleep(key) => return key
       :watch => {
@@ -287,6 +311,13 @@ fn watch<T: Plain>(queue: port Queue<T>, side: Side, was_woken: Bool) -> tasks.N
   }
 }
 
+// Claims name these two, since they can't ask about the calls of a port parameter or of std/tasks.
+fn look<T: Plain>(queue: port Queue<T>, side: Side, edit waiter: Waiter) -> Advice {
+  queue.look(side, edit waiter)
+}
+
+fn sleep_on(key: tasks.Notify) -> Bool uses tasks { key.wait() is :woke }
+
 // Tells a blocked caller what to do next.
 internal fn Queue.look(edit self, side: Side, edit waiter: Waiter) -> Advice uses tasks {
   claim identical(@items(), (old self).items())
@@ -294,16 +325,23 @@ internal fn Queue.look(edit self, side: Side, edit waiter: Waiter) -> Advice use
     @condition_of(side).has_waiters and key == @condition_of(side).key
   }
 
-  claim if result is :sleep(_) {
-    not @closed and @size() == if side is :producers { @capacity() } else { 0 }
-  }
+  claim if result is not :watch { (result is :sleep(_)) == @blocks(side) }
 
+  // A close or a cancel ends a watch, and a woken caller that can proceed doesn't begin one.
+  claim if @closed { result is :go }
+  claim if (old waiter).must_stop { result is not :watch }
+  claim if (old waiter).role is :off_duty and not @blocks(side) { result is :go }
   claim never panics
 
   match side {
     :producers => @has_room.advise(edit waiter, @sight_of(@capacity() - @size()))
     :consumers => @has_items.advise(edit waiter, @sight_of(@size()))
   }
+}
+
+// Whether a caller on that side has to wait.
+internal spec fn Queue.blocks(self, side: Side) -> Bool {
+  not @closed and @size() == if side is :producers { @capacity() } else { 0 }
 }
 
 spec fn Queue.condition_of(self, side: Side) -> Condition {

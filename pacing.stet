@@ -44,7 +44,7 @@ pub type Waiter {
   last_moved: Size = 0,           // what `watched` was when it last saw that a step had been taken
   seen_available: Size = 0,
   seen_steps: u32 = 0,
-  must_stop: Bool = false,
+  pub readonly must_stop: Bool = false,
 }
 
 pub fn Waiter.new(was_woken: Bool = false) -> Waiter {

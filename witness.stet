@@ -22,7 +22,7 @@ port Witnessed = Queue<Int>
 pub fn push(edit witness: Witness, item: Int, timeout: Duration) -> Outcome {
   claim witness.added == (if result is :done { [item] } else { [] }) and witness.removed == []
   claim if result is :closed { witness.queue.is_closed() }
-  claim if result is :timed_out { witness.blocks(:producers) }
+  claim if result is :timed_out { witness.queue.blocks(:producers) }
 
   witness.begin()
   with Witnessed = edit witness { boundedqueue.push(Witnessed, item, timeout) }
@@ -31,7 +31,7 @@ pub fn push(edit witness: Witness, item: Int, timeout: Duration) -> Outcome {
 pub fn pop(edit witness: Witness, timeout: Duration) -> Popped<Int> {
   claim witness.removed == (if result is :ok(item) { [item] } else { [] }) and witness.added == []
   claim if result is :closed { witness.is_drained() }
-  claim if result is :timed_out { witness.blocks(:consumers) }
+  claim if result is :timed_out { witness.queue.blocks(:consumers) }
 
   witness.begin()
   with Witnessed = edit witness { boundedqueue.pop(Witnessed, timeout) }
@@ -41,7 +41,7 @@ pub fn push_batch(edit witness: Witness, batch: [Int], timeout: Duration) -> Mov
   claim witness.added == batch[..result.count] and witness.removed == []
   claim batch.is_empty() or (result.outcome is :done) == (result.count == batch.size)
   claim if result.outcome is :closed { witness.queue.is_closed() }
-  claim if result.outcome is :timed_out { witness.blocks(:producers) }
+  claim if result.outcome is :timed_out { witness.queue.blocks(:producers) }
 
   witness.begin()
   with Witnessed = edit witness { boundedqueue.push_batch(Witnessed, batch, timeout) }
@@ -52,7 +52,7 @@ pub fn pop_batch(edit witness: Witness, edit buffer: [Int], timeout: Duration) -
   claim buffer[result.count..] == (old buffer)[result.count..]
   claim buffer.is_empty() or (result.outcome is :done) == (result.count == buffer.size)
   claim if result.outcome is :closed { witness.is_drained() }
-  claim if result.outcome is :timed_out { witness.blocks(:consumers) }
+  claim if result.outcome is :timed_out { witness.queue.blocks(:consumers) }
 
   witness.begin()
   with Witnessed = edit witness { boundedqueue.pop_batch(Witnessed, edit buffer, timeout) }
@@ -65,14 +65,10 @@ pub fn pop_some(edit witness: Witness, edit buffer: [Int], timeout: Duration) ->
   claim buffer[result.count..] == (old buffer)[result.count..]
   claim (result.outcome is :done) == (result.count > 0)
   claim if result.outcome is :closed { witness.is_drained() }
-  claim if result.outcome is :timed_out { witness.blocks(:consumers) }
+  claim if result.outcome is :timed_out { witness.queue.blocks(:consumers) }
 
   witness.begin()
   with Witnessed = edit witness { boundedqueue.pop_some(Witnessed, edit buffer, timeout) }
-}
-
-spec fn Witness.blocks(self, side: Side) -> Bool {
-  not @queue.is_closed() and @queue.size() == if side is :producers { @queue.capacity() } else { 0 }
 }
 
 spec fn Witness.is_drained(self) -> Bool { @queue.is_closed() and @queue.size() == 0 }
