@@ -261,3 +261,61 @@ test "closing wakes a sleeper at once, whoever is watching" with Numbers = queue
   (popped, _) = tasks.all(() => timed(() => pop(Numbers)), () => after(1s, () => Numbers.close()))
   expect popped == (:closed, 1s)
 }
+
+// Wraps the queue so that each look takes a millisecond, in which other callers push an item and
+// pop it again. There's never one to be had, but the queue never stands still either.
+type Traffic {}
+
+Traffic is Numbers {
+  forward capacity, size, is_closed, close, try_push, try_pop, try_push_batch, try_pop_batch
+
+  fn look(self, side: Side, edit waiter: Waiter) -> Advice {
+    Sim.delay(1)
+    var popped: Int? = none
+    _ = Numbers.try_push(7)
+    _ = Numbers.try_pop(edit popped)
+    Numbers.look(side, edit waiter)
+  }
+}
+
+test "a watch ends at the first look after a cancel or a timeout" with Numbers = queue_of(2) {
+  with Numbers = Traffic {} {
+    expect timed(() => tasks.limit_waits(10ms, () => pop(Numbers))) == (:canceled, 11ms)
+    expect timed(() => pop(Numbers, 10ms)) == (:timed_out, 11ms)
+  }
+}
+
+// Has the next call find the queue empty, and sleep where no wake comes. That's how it goes when an
+// item arrives after its sleep has run out, but before its thread runs again.
+fn miss_the_next_item() {
+  Numbers.try_pop.answer_next(:blocked)
+  Numbers.look.answer_next(:sleep(tasks.Notify.new()))
+}
+
+test "a call whose time is up makes a last attempt" with Numbers = queue_of(1) {
+  miss_the_next_item()
+  expect push(Numbers, 7) == :done
+  expect timed(() => pop(Numbers, 1s)) == (:ok(7), 1s)
+}
+
+test "a call that's canceled makes no last attempt" with Numbers = queue_of(1) {
+  miss_the_next_item()
+  expect push(Numbers, 7) == :done
+  expect timed(() => tasks.limit_waits(1s, () => pop(Numbers, 1h))) == (:canceled, 1s)
+  expect Numbers.size() == 1
+}
+
+test "a sleeper that's woken takes its turn even in a burst" with Numbers = queue_of(100) {
+  (popped, looks) = tasks.all(
+    () => pop(Numbers),
+    () => after(1s, () => {
+      var watcher = Waiter.new()
+      expect Numbers.look(:consumers, edit watcher) is :watch
+      for n in 1..=40 { expect push(Numbers, n) == :done }
+      expect Numbers.look(:consumers, edit watcher) is :watch  // It's waiting out the burst.
+      Numbers.look.calls.size
+    }),
+  )
+
+  expect popped == :ok(1) and Numbers.look.calls.size == looks + 1
+}
