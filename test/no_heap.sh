@@ -1,0 +1,45 @@
+#!/bin/sh
+# Has the compiler check that none of the package's own code allocates once a queue is made.
+#
+# The calls can't say `claim never allocates` themselves, since it counts every sleep and wake as an
+# allocation. So this makes that claim of a copy, in which std/tasks is swapped for a stand-in.
+set -eu
+
+copy=$(mktemp -d)
+trap 'rm -rf "$copy"' EXIT
+for file in *.stet; do
+  sed -e 's|^import tasks$|import ./tasks|' -e 's| uses tasks||' "$file" > "$copy/$file"
+done
+cp test/no_heap/tasks.stet "$copy"
+cd "$copy"
+
+cat > every_call.stet <<'END'
+import ./boundedqueue { Queue }
+
+locked port Numbers = Queue<Int>
+
+fn make_every_call(edit buffer: [Int], timeout: Duration) {
+  claim never allocates
+
+  _ = boundedqueue.push(Numbers, 7, timeout)
+  _ = boundedqueue.pop(Numbers, timeout)
+  _ = boundedqueue.push_batch(Numbers, buffer, timeout)
+  _ = boundedqueue.pop_batch(Numbers, edit buffer, timeout)
+  if not buffer.is_empty() { _ = boundedqueue.pop_some(Numbers, edit buffer, timeout) }
+  _ = (Numbers.size(), Numbers.capacity(), Numbers.is_closed())
+  Numbers.close()
+}
+
+fn main() {
+  var buffer = [0; 3]
+  with Numbers = Queue<Int>.new(2, blank: 0) { make_every_call(edit buffer, 1s) }
+}
+END
+
+stet prove every_call.stet make_every_call
+
+# To show that the check reaches a blocked call's sleep, it has to refuse one that allocates.
+sed 's|{ :woke }|{ if List.filled(@id, 0).is_empty() { :woke } else { :canceled } }|' \
+  tasks.stet > tasks.new
+mv tasks.new tasks.stet
+stet prove every_call.stet make_every_call 2>&1 | grep may-allocate
