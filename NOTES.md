@@ -15,5 +15,6 @@
 
 ## Other rules
 - A call whose timeout is zero or less makes exactly one attempt, so its batch moves in one step.
+- A call that has waited makes one last attempt when its own timeout runs out, but not when it's canceled.
 - The package needs only the grant `may use tasks`, so it can't read the clock.
 - An empty batch never waits. Its outcome is `:done`, except that pushing one to a closed queue gives `:closed`.

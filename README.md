@@ -76,42 +76,62 @@ The demo scans a slide of 2,000 by 2,000 tiles as fast as the queue lets it, whi
 It prints something like this:
 
     scanned   4,000,000 tiles
-    stitched  4,000,000 tiles in 0.550 s
-    held up   11,172 times by a full queue
+    stitched  4,000,000 tiles in 0.796 s
+    held up   12,539 times by a full queue
     mosaic    7ca5d7877f14beab
     every tile arrived once, and in order
 
 ## Speed
-A batch takes the lock once for all the items that it can move. bench/scans.stet passes four million 16-byte tiles through a queue of 1,024, with almost no work for each. These are its times in seconds on four cores of a busy machine.
+A batch takes the lock once for all the items that it can move. bench/scans.stet passes four million 16-byte tiles through a queue of 1,024, with almost no work for each. These are its times in seconds on four cores of a busy machine, as medians of nine runs.
 
     stet build bench/scans.stet -o tmp/scans
     tmp/scans
 
 | Producers and consumers | One at a time | Batches of 16 | Batches of 256 |
 |-|-|-|-|
-| 1 and 3 | 0.43 | 0.10 | 0.05 |
-| 4 and 4 | 0.44 | 0.09 | 0.04 |
-| 2 and 32 | 0.58 | 0.12 | 0.06 |
+| 1 and 3 | 0.71 | 0.16 | 0.06 |
+| 4 and 4 | 0.72 | 0.16 | 0.05 |
+| 2 and 32 | 2.02 | 0.49 | 0.21 |
+
+The nine take 4.6 s in all. Timed in turn with them, a version whose callers never spin took 6.9 s. One that put off its wakes took 2.6 s, but it left callers asleep who could have proceeded.
 
 Cores that compete for a lock slow each other down, so a blocked caller may spin before it sleeps. It keeps off the lock while the other side is using it flat out, and goes when that stops or the queue has filled or drained. So under a heavy load the sides take turns. Sleepers are woken whether or not anyone is spinning.
 
 A spin ends within some tens of microseconds if the queue stands still, and after about 4 ms in any case. Other tasks on its thread don't run meanwhile. A queue whose spins are wasted, as when traffic is light or both sides share a thread, soon all but stops making them.
 
-If each item takes real work, keep the number of threads near the number of cores. A wake reaches everyone who is asleep, so each idle thread adds to its cost. On four cores, the demo takes under a second with 32 stitchers and 5 s with 96. With over a hundred threads, some runs take ten to a hundred times as long as others, as they do on any busy Stet lock.
+Keep the number of threads near the number of cores. A wake reaches everyone who is asleep, so each idle thread adds to its cost. On four cores, the demo takes under a second with 32 stitchers and 4 to 5 s with 96. With over a hundred threads, some runs take ten to a hundred times as long as others, as they do on any busy Stet lock.
 
 ## What's proved
-Every call is made of steps that each hold the lock. These hold for any capacity and any order of steps. The proofs are checked for the item types that this project uses, and the law about a whole history (proved.stet) for Int.
+Every call is made of steps that each hold the lock. The proofs hold for any capacity and any order of steps.
 
+**The steps** (boundedqueue.stet and proved.stet)
 - Every item that a step accepted has left exactly once or is still queued, and items leave in the order they entered.
-- A step moves as many items as it can, says exactly how many, and leaves the rest of a consumer's buffer alone.
+- A step moves as many items as it can, and says exactly how many.
 - The queue never holds more than its capacity.
 - A closed queue stays closed, accepts nothing, and gives out all that it holds before it tells a consumer that it's closed.
-- A caller is told to sleep only if the queue is open, and is full for a producer or empty for a consumer. Whichever step ends that state sends a wake to the key that the caller was given.
-- No step panics, and the ring buffer doesn't allocate after it's made.
+
+**Whole calls,** whatever other threads do between their steps (witness.stet)
+- `push` has added its item once if it says `:done`, and otherwise not at all. `pop` has removed just the item that it returns, or none.
+- Whatever its outcome, `push_batch` has added exactly its first `count` items, in order. `pop_batch` and `pop_some` have removed exactly the items in `buffer[..count]`, in order, and left the rest of the buffer alone.
+- A batch that isn't empty is `:done` exactly when all of it was moved, and `pop_some` exactly when it got anything.
+- A call says `:closed` only if the queue is closed, and for a consumer empty too. It says `:timed_out` only if its last step found the queue open, and full for a producer or empty for a consumer.
+
+**Sleeping** (boundedqueue.stet)
+- A caller is told to sleep only if the queue is open, and is full for a producer or empty for a consumer. The very step that brings room or items, or closes the queue, sends a wake to the key that the caller was given.
+- A blocked call asks as the producer or consumer that it is, and sleeps on the key that it was last given.
+
+**Panics.** No call panics, except `pop_some` with an empty buffer.
+
+### Where the proofs stop
+- They're checked for the item types that this project uses. Those in proved.stet and witness.stet are checked for Int alone.
+- They say what's true when a call returns, and not that it returns, or when.
+- Stet's lock and its delivery of wakes are taken on trust, as is its promise that a wake between a caller's last look and its sleep isn't lost.
+- A claim can't name std's sleeps and wakes, so these name two one-line wrappers, `sleep_on` and `wake_all_on`. That those do their jobs, and that a call doesn't sleep in some other way, is only tested.
+
+## What the compiler checks
+None of the package's own code allocates once a queue is made, on any path of any call. `claim never allocates` counts every sleep and wake as an allocation, so only the ring can say it directly. test/no_heap.sh makes that claim of all the calls, for Int, on a copy with a stand-in for std/tasks.
 
 ## What's only tested
-- The loops around those steps: spinning, sleeping and being woken, timeouts, cancels, and adding up the count of a batch that takes several steps. They're tested with exact simulated times, with racing cores against a plain model and a plain queue, and on real threads.
-- That nothing else allocates. A script checks that memory doesn't grow with the number of tiles. A count of the allocator's calls, made by hand, found none that grew with the number of pushes, pops or waits. Stet's runtime makes a few tables for each thread as it first needs them.
+- That sleepers do wake, that a spin ends, and that timeouts and cancels end a call when they should, with the right one of those two outcomes. They're tested with exact simulated times, with racing cores against a plain model and a plain queue, and on real threads.
+- That Stet's runtime doesn't allocate for each lock, sleep or wake. It makes a few tables for each thread as it first needs them. test/heap_log.sh passes 50,000 items through a queue of two, and checks that no thread asks for as much as 64 KB in all.
 - The microscope. It checks the order of tiles as it runs, and checks for lost or repeated ones by a count and a 64-bit checksum.
-
-Stet's lock and its delivery of wakes are taken on trust.
