@@ -4,6 +4,7 @@
 - **Must the queue carry items that own memory, such as Text?** Decided: no. Such an item may be copied on the heap as it passes a lock, and the spec says that the queue allocates nothing after creation. Items are plain values, so a large tile travels as its index in a pool.
 - **Must a batch stay in one piece?** Decided: no. The spec lets a batch be cut short, so a batch moves as much as it can at each turn, and other callers' items may come between its parts.
 - **Are waiting callers served in turn?** Decided: no. The spec orders the items, and not the callers.
+- **Does a caller that spins count as asleep?** Decided: no. It's awake and needs nobody's wake, though it may sit out the other side's burst for up to about 4 ms. A woken task on the same thread waits that long to run, as it would behind any busy task.
 
 ## Rules that must always hold
 1. Every item that the queue accepted comes out exactly once, in the order it went in.

@@ -120,13 +120,13 @@ Every call is made of steps that each hold the lock. The proofs hold for any cap
 - A caller is told to sleep only if the queue is open, and is full for a producer or empty for a consumer. The very step that brings room or items, or closes the queue, sends a wake to the key that the caller was given.
 - A blocked call asks as the producer or consumer that it is, and sleeps on the key that it was last given.
 
-**Panics.** No call panics, except `pop_some` with an empty buffer.
+**Panics.** The package's code never panics, except in `pop_some` with an empty buffer. Stet itself still stops a canceled task that goes on calling.
 
 ### Where the proofs stop
 - They're checked for the item types that this project uses. Those in proved.stet and witness.stet are checked for Int alone.
-- They say what's true when a call returns, and not that it returns, or when.
+- They say what's true when a call returns, and not that it returns, or when. Nor do they say when a call may give `:canceled`.
 - Stet's lock and its delivery of wakes are taken on trust, as is its promise that a wake between a caller's last look and its sleep isn't lost.
-- A claim can't name std's sleeps and wakes, so these name two one-line wrappers, `sleep_on` and `wake_all_on`. That those do their jobs, and that a call doesn't sleep in some other way, is only tested.
+- A claim can't name std's sleeps and wakes, or a port parameter's calls, so these name three one-line wrappers: `sleep_on`, `wake_all_on` and `look`. That those do their jobs, and that a call doesn't sleep in some other way, is only tested.
 
 ## What the compiler checks
 None of the package's own code allocates once a queue is made, on any path of any call. `claim never allocates` counts every sleep and wake as an allocation, so only the ring can say it directly. test/no_heap.sh makes that claim of all the calls, for Int, on a copy with a stand-in for std/tasks.

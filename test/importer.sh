@@ -9,7 +9,8 @@ trap 'rm -rf "$program"' EXIT
 cd "$program"
 
 mkdir src
-sed 's|^import boundedqueue|import lab/boundedqueue|' "$package/test/careful_caller.stet" > src/main.stet
+sed 's|^import boundedqueue|import lab/boundedqueue|' \
+  "$package/test/careful_caller.stet" > src/main.stet
 head -n 1 "$package/package.stet" > package.stet
 
 # This reports that the grant is missing. If it fails for another reason, so does the proof.
