@@ -305,6 +305,39 @@ test "a call that's canceled makes no last attempt" with Numbers = queue_of(1) {
   expect Numbers.size() == 1
 }
 
+test "a sleeper that's woken, and canceled before it runs, takes nothing"
+    with Numbers = queue_of(1) {
+  popped = tasks.cancel_when(() => pop(Numbers), () => { _ = after(1s, () => push(Numbers, 7)) })
+  expect popped == :canceled and Numbers.size() == 1
+}
+
+// Wraps the queue so that each look takes a millisecond, in which a producer has a burst.
+type Flood {}
+
+Flood is Numbers {
+  forward capacity, size, is_closed, close, try_push, try_pop, try_push_batch, try_pop_batch
+
+  fn look(self, side: Side, edit waiter: Waiter) -> Advice {
+    Sim.delay(1)
+    if waiter.is_watching() {
+      for _ in 0..200 { _ = Numbers.try_push(7) }
+    }
+
+    Numbers.look(side, edit waiter)
+  }
+}
+
+test "a watcher that passes a deadline takes nothing, unless it's the call's own timeout"
+    with Numbers = queue_of(10_000) {
+  with Numbers = Flood {} {
+    if each(false, true) {
+      expect tasks.within(5ms, () => pop(Numbers)) == :cut_short(:canceled)
+    } else {
+      expect tasks.within(1h, () => pop(Numbers, 5ms)) == :whole(:ok(7))
+    }
+  }
+}
+
 test "a sleeper that's woken takes its turn even in a burst" with Numbers = queue_of(100) {
   (popped, looks) = tasks.all(
     () => pop(Numbers),
