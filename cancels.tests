@@ -1,0 +1,127 @@
+// Cancels each kind of call at some point in its wait, with the other side idle or at work. Whoever
+// canceled a call may drop its result, so an item that it moved afterward would be lost, or be sent
+// again.
+import sim
+import tasks
+import ./boundedqueue { Attempt, Outcome, Queue, Side, Wanted }
+import ./condition { Advice }
+import ./pacing { Waiter }
+
+locked port Numbers = Queue<Int>
+
+const capacity = 500
+
+table Call   | side: Side {
+  push       | :producers
+  push_batch | :producers
+  pop        | :consumers
+  pop_batch  | :consumers
+  pop_some   | :consumers
+}
+
+// The batches are larger than the queue, so they have to wait more than once.
+fn make(call: Call) -> Outcome {
+  var items = [7; 2 * capacity]
+  match call {
+    :push => boundedqueue.push(Numbers, 7)
+    :push_batch => boundedqueue.push_batch(Numbers, items).outcome
+    :pop => match boundedqueue.pop(Numbers) {
+      :ok(_) => :done
+      :closed => :closed
+      :timed_out => :timed_out
+      :canceled => :canceled
+    }
+    :pop_batch => boundedqueue.pop_batch(Numbers, edit items).outcome
+    :pop_some => boundedqueue.pop_some(Numbers, edit items).outcome
+  }
+}
+
+// How many steps the other side takes at a time. A burst keeps a watcher watching.
+table Pace | steps: Int {
+  idle     | 0
+  single   | 1
+  burst    | 150
+}
+
+// Makes room or items for the callers on `side`.
+fn serve(side: Side, pace: Pace) {
+  var popped: Int? = none
+  for _ in 0..pace.steps {
+    _ = if side is :producers { Numbers.try_pop(edit popped) } else { Numbers.try_push(7) }
+  }
+}
+
+// Wraps the queue so that each look takes a millisecond, in which the other side is at work, and so
+// that an attempt by a canceled task fails the test.
+type Strict { paces: [Pace; 4] }
+
+Strict is Numbers {
+  forward capacity, size, is_closed, close
+
+  fn look(self, side: Side, edit waiter: Waiter) -> Advice {
+    Sim.delay(1)
+    serve(side, @paces[Numbers.look.calls.size % @paces.size])
+    Numbers.look(side, edit waiter)
+  }
+
+  fn try_push(self, item: Int) -> Attempt {
+    expect not tasks.is_canceled()
+    Numbers.try_push(item)
+  }
+
+  fn try_pop(self, edit popped: Int?) -> Attempt {
+    expect not tasks.is_canceled()
+    Numbers.try_pop(edit popped)
+  }
+
+  fn try_push_batch(self, batch: [Int]) -> (Size, Attempt) {
+    expect not tasks.is_canceled()
+    Numbers.try_push_batch(batch)
+  }
+
+  fn try_pop_batch(self, edit buffer: [Int], wanted: Wanted) -> (Size, Attempt) {
+    expect not tasks.is_canceled()
+    Numbers.try_pop_batch(edit buffer, wanted)
+  }
+}
+
+// Returns a queue at which a caller on `side` has to wait.
+fn queue_that_blocks(side: Side) -> Queue<Int> {
+  sim.set_max_delay(0ms)
+  var queue = Queue<Int>.new(capacity, -1)
+  if side is :producers { _ = queue.try_push_batch([7; capacity]) }
+  queue
+}
+
+type Millis = Int where 1 <= it <= 40
+
+test "a call makes no attempt after a deadline, and says :canceled just if it's cut short" (
+  paces: [Pace; 4],
+  deadline: Millis,
+) {
+  call = each(Call.all)
+  with Numbers = queue_that_blocks(call.side) {
+    with Numbers = Strict { paces } {
+      expect tasks.within(1ms * deadline, () => make(call)) is :whole(:done) | :cut_short(:canceled)
+    }
+  }
+}
+
+test "a call makes no attempt after a cancel, even one that comes with its wake" (
+  paces: [Pace; 4],
+  delay: Millis,
+  last_pace: Pace,
+) {
+  call = each(Call.all)
+  with Numbers = queue_that_blocks(call.side) {
+    outcome = tasks.cancel_when(
+      () => with Numbers = Strict { paces } { make(call) },
+      () => {
+        _ = tasks.sleep(1ms * delay)
+        serve(call.side, last_pace)
+      },
+    )
+
+    expect outcome is :done | :canceled
+  }
+}
