@@ -293,7 +293,9 @@ fn wait_for_turn<T: Plain>(queue: port Queue<T>, side: Side) -> Bool uses tasks 
     was_woken = true
   }
 
-  true
+  // A deadline may have ended the watch, or a cancel may have come after the wake. An item that was
+  // moved then could be lost, since whoever cancels a call may drop its result.
+  not tasks.is_canceled()
 }
 
 // Looks until the caller is told to go, or is given a key to sleep on.
