@@ -281,7 +281,7 @@ fn wait_for_turn<T: Plain>(queue: port Queue<T>, side: Side) -> Bool uses tasks 
   // One whose sleep is cut short gives up.
   claim before look(_, _, _) { not sleep_on returned false }
 
-  // A long batch may go from watch to watch and never sleep, so it needs this too.
+  // A long batch may go from watch to watch and never sleep, so this lets other tasks run.
   if not tasks.may_wait() { return false }
 
   // No wake is missed between the last look and the sleep, as long as nothing else waits there.

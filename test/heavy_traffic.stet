@@ -68,9 +68,32 @@ fn check_that_a_busy_call_gives_up(timeout: Duration, deadline: Duration) {
   }
 }
 
+// Such a batch also has to let the other tasks on its thread run, or none of them could cancel it.
+// Each of its turns takes about a millisecond, so it should stop long before it's half done.
+fn check_that_a_busy_call_shares_its_thread() {
+  batch = List.filled(5_000_000, 7)
+  with Numbers = Queue<Int>.new(20_000, 0) {
+    cores.each(2, thread => if thread == 0 {
+      moved = tasks.cancel_when(
+        () => boundedqueue.push_batch(Numbers, batch),
+        () => { _ = tasks.sleep(2ms) },
+      )
+
+      if moved.outcome != :canceled or moved.count > batch.size / 2 {
+        panic("a batch that should have been canceled ended with {moved}")
+      }
+
+      Numbers.close()
+    } else {
+      while boundedqueue.pop(Numbers) is :ok(_) {}
+    })
+  }
+}
+
 fn main() {
   for _ in 0..100 { check_that_every_sleeper_is_woken(Random.below(50_000)) }
   check_that_nobody_is_starved()
   check_that_a_busy_call_gives_up(timeout: 2ms, deadline: 1h)
   check_that_a_busy_call_gives_up(timeout: 1h, deadline: 2ms)
+  for _ in 0..10 { check_that_a_busy_call_shares_its_thread() }
 }
