@@ -23,6 +23,7 @@ pub fn push(edit witness: Witness, item: Int, timeout: Duration) -> Outcome {
   claim witness.added == (if result is :done { [item] } else { [] }) and witness.removed == []
   claim if result is :closed { witness.queue.is_closed() }
   claim if result is :timed_out { witness.queue.blocks(:producers) }
+  claim Queue.close never called
 
   witness.begin()
   with Witnessed = edit witness { boundedqueue.push(Witnessed, item, timeout) }
@@ -32,6 +33,7 @@ pub fn pop(edit witness: Witness, timeout: Duration) -> Popped<Int> {
   claim witness.removed == (if result is :ok(item) { [item] } else { [] }) and witness.added == []
   claim if result is :closed { witness.is_drained() }
   claim if result is :timed_out { witness.queue.blocks(:consumers) }
+  claim Queue.close never called
 
   witness.begin()
   with Witnessed = edit witness { boundedqueue.pop(Witnessed, timeout) }
@@ -42,6 +44,7 @@ pub fn push_batch(edit witness: Witness, batch: [Int], timeout: Duration) -> Mov
   claim batch.is_empty() or (result.outcome is :done) == (result.count == batch.size)
   claim if result.outcome is :closed { witness.queue.is_closed() }
   claim if result.outcome is :timed_out { witness.queue.blocks(:producers) }
+  claim Queue.close never called
 
   witness.begin()
   with Witnessed = edit witness { boundedqueue.push_batch(Witnessed, batch, timeout) }
@@ -53,6 +56,7 @@ pub fn pop_batch(edit witness: Witness, edit buffer: [Int], timeout: Duration) -
   claim buffer.is_empty() or (result.outcome is :done) == (result.count == buffer.size)
   claim if result.outcome is :closed { witness.is_drained() }
   claim if result.outcome is :timed_out { witness.queue.blocks(:consumers) }
+  claim Queue.close never called
 
   witness.begin()
   with Witnessed = edit witness { boundedqueue.pop_batch(Witnessed, edit buffer, timeout) }
@@ -66,6 +70,7 @@ pub fn pop_some(edit witness: Witness, edit buffer: [Int], timeout: Duration) ->
   claim (result.outcome is :done) == (result.count > 0)
   claim if result.outcome is :closed { witness.is_drained() }
   claim if result.outcome is :timed_out { witness.queue.blocks(:consumers) }
+  claim Queue.close never called
 
   witness.begin()
   with Witnessed = edit witness { boundedqueue.pop_some(Witnessed, edit buffer, timeout) }
