@@ -45,7 +45,7 @@ A queue is a `locked port`, so declare one for each queue, and put its `with` ar
 
 | Call | What it does |
 |-|-|
-| `Queue<T>.new(capacity, blank)` | Makes a queue for at least one item. `blank` is any T. It fills the unused slots, and is never given out. |
+| `Queue<T>.new(capacity, blank)` | Makes a queue. A capacity below 1 panics. `blank` is any T. It fills the unused slots, and is never given out. |
 | `push(queue, item)` | Waits for room, adds the item, and returns an outcome. |
 | `pop(queue)` | Waits for an item, and returns `:ok(item)` or the reason that there's none. |
 | `push_batch(queue, items)` | Adds all of the items, waiting for room as often as it has to. |
@@ -54,16 +54,18 @@ A queue is a `locked port`, so declare one for each queue, and put its `with` ar
 | `queue.close()` | Refuses new items, and wakes everyone. Consumers still get what's queued. With several producers, have the last one call it. |
 | `queue.size()`, `capacity()`, `is_closed()` | Report the queue's state at that moment. |
 
-Each push and pop takes a `timeout` for the whole call. It's `forever` by default, and `0s` tries once without waiting for room or items. A call's outcome is one of these:
+Each push and pop takes a `timeout` for the whole call. It's `forever` by default, and `0s` tries once without waiting for room or items. Any longer one is rounded up to a whole millisecond. A call's outcome is one of these:
 
 | Outcome | Meaning |
 |-|-|
 | `:done` | It moved all that it was asked to. |
 | `:closed` | The queue is closed. A consumer only sees this once the queue is empty too. |
 | `:timed_out` | Its timeout ran out first. |
-| `:canceled` | Its task was canceled, or passed a deadline such as `tasks.within`'s. A task that's already canceled moves nothing. |
+| `:canceled` | Its task was canceled, or passed a deadline such as `tasks.within`'s. Once a call sees that, it moves nothing more, even if it could. |
 
-The three batch calls return `Moved { count, outcome }`. **Whatever the outcome, exactly the first `count` items were moved,** so handle those before you look at the outcome. A batch may be larger than the queue. If it has to wait, other callers' items may come between its parts. Waiting callers aren't served in any set order.
+The three batch calls return `Moved { count, outcome }`. **Whatever the outcome, exactly the first `count` items were moved,** so handle those before you look at the outcome, even if `tasks.within` returns them as `:cut_short`. A batch may be larger than the queue. If it has to wait, other callers' items may come between its parts.
+
+**Waiting callers don't take turns.** Among tasks on one thread, a producer that never pauses can take all the room, so that the others wait until it stops or they time out. Threads get uneven shares.
 
 A program that says `must not panic` can use every call, and can slice its batch or buffer by `count`.
 
@@ -97,9 +99,9 @@ The nine take 4.6 s in all. Timed in turn with them, a version whose callers nev
 
 Cores that compete for a lock slow each other down, so a blocked caller may spin before it sleeps. It keeps off the lock while the other side is using it flat out, and goes when that stops or the queue has filled or drained. So under a heavy load the sides take turns. Sleepers are woken whether or not anyone is spinning.
 
-A spin ends within some tens of microseconds if the queue stands still, and after about 4 ms in any case. Other tasks on its thread don't run meanwhile. A queue whose spins are wasted, as when traffic is light or both sides share a thread, soon all but stops making them.
+A spin ends within some tens of microseconds if the queue stands still. Otherwise it's limited by a count and not by a clock, and the longest took 6 to 10 ms on that machine. Other tasks on its thread don't run meanwhile, and at a busy queue of 100,000 or more they ran 10 to 25 ms late. A queue whose spins are wasted, as when both sides share a thread or items come 100 µs or more apart, soon all but stops making them. At 30 µs apart, each waiting consumer keeps a core busy.
 
-Keep the number of threads near the number of cores. A wake reaches everyone who is asleep, so each idle thread adds to its cost. On four cores, the demo takes under a second with 32 stitchers and 4 to 5 s with 96. With over a hundred threads, some runs take ten to a hundred times as long as others, as they do on any busy Stet lock.
+Keep the number of threads near the number of cores. A wake reaches everyone who is asleep, so each idle thread adds to its cost. On four cores, the demo takes under a second with 32 stitchers and 4 to 5 s with 96. With 128 stitchers or 128 scanners it takes 10 to 30 s. Sleeping tasks cost in the same way, so limit how many push at once: 4,000 that push one item each take 0.1 s, and 16,000 take 1.4 s.
 
 ## What's proved
 Every call is made of steps that each hold the lock. The proofs hold for any capacity and any order of steps.
@@ -114,6 +116,7 @@ Every call is made of steps that each hold the lock. The proofs hold for any cap
 - `push` has added its item once if it says `:done`, and otherwise not at all. `pop` has removed just the item that it returns, or none.
 - Whatever its outcome, `push_batch` has added exactly its first `count` items, in order. `pop_batch` and `pop_some` have removed exactly the items in `buffer[..count]`, in order, and left the rest of the buffer alone.
 - A batch that isn't empty is `:done` exactly when all of it was moved, and `pop_some` exactly when it got anything.
+- No push or pop closes the queue.
 - A call says `:closed` only if the queue is closed, and for a consumer empty too. It says `:timed_out` only if its last step found the queue open, and full for a producer or empty for a consumer.
 
 **Sleeping** (boundedqueue.stet)
@@ -124,7 +127,7 @@ Every call is made of steps that each hold the lock. The proofs hold for any cap
 
 ### Where the proofs stop
 - They're checked for the item types that this project uses. Those in proved.stet and witness.stet are checked for Int alone.
-- They say what's true when a call returns, and not that it returns, or when. Nor do they say when a call may give `:canceled`.
+- They say what's true when a call returns, and not that it returns, or when. Nor do they say anything about cancels, or that a call waits before it gives up.
 - Stet's lock and its delivery of wakes are taken on trust, as is its promise that a wake between a caller's last look and its sleep isn't lost.
 - A claim can't name std's sleeps and wakes, or a port parameter's calls, so these name three one-line wrappers: `sleep_on`, `wake_all_on` and `look`. That those do their jobs, and that a call doesn't sleep in some other way, is only tested.
 
@@ -132,6 +135,6 @@ Every call is made of steps that each hold the lock. The proofs hold for any cap
 None of the package's own code allocates once a queue is made, on any path of any call. `claim never allocates` counts every sleep and wake as an allocation, so only the ring can say it directly. test/no_heap.sh makes that claim of all the calls, for Int, on a copy with a stand-in for std/tasks.
 
 ## What's only tested
-- That sleepers do wake, that a spin ends, and that timeouts and cancels end a call when they should, with the right one of those two outcomes. They're tested with exact simulated times, with racing cores against a plain model and a plain queue, and on real threads.
+- That sleepers do wake, that a spin ends, and that timeouts and cancels end a call when they should, with the right one of those two outcomes, and that a canceled call moves nothing more. They're tested with exact simulated times, with racing cores against a plain model and a plain queue, and on real threads.
 - That Stet's runtime doesn't allocate for each lock, sleep or wake. It makes a few tables for each thread as it first needs them. test/heap_log.sh passes 50,000 items through a queue of two, and checks that no thread asks for as much as 64 KB in all.
 - The microscope. It checks the order of tiles as it runs, and checks for lost or repeated ones by a count and a 64-bit checksum.

@@ -21,8 +21,8 @@ const burst_steps = 5           // the fewest steps that are taken for a burst
 const longest_silence = 20_000  // A watcher sleeps if the queue stands still for this long.
 const most_misses = 13
 
-// A watcher holds up the other tasks on its thread, so it stops after as long as they'd wait for
-// any busy caller.
+// A watcher holds up the other tasks on its thread, so it stops once its pauses add up to this. Its
+// looks take time on top of that.
 const longest_watch = 4_000_000
 
 type Pause = Int where shortest_pause <= it <= longest_pause
