@@ -1,0 +1,164 @@
+// Tasks on one thread that wait on the same side share what comes, and nothing is held back for
+// them.
+import boundedqueue { Capacity, Moved, Outcome, Queue }
+import cores
+import sim
+import tasks
+
+locked port Numbers = Queue<Int>
+
+const filler = -1
+
+fn empty_queue(capacity: Capacity) -> Queue<Int> {
+  sim.set_max_delay(0ms)  // This makes the simulated times exact.
+  Queue<Int>.new(capacity, 0)
+}
+
+fn fill() {
+  while Numbers.size() < Numbers.capacity() { expect boundedqueue.push(Numbers, filler) == :done }
+}
+
+fn after<R: Owned>(delay: Duration, call: fn() -> R) -> R {
+  _ = tasks.sleep(delay)
+  call()
+}
+
+// Returns the outcome of a push, and how long it took.
+fn timed_push(item: Int, timeout: Duration = forever) -> (Outcome, Duration) {
+  start = Clock.monotonic()
+  outcome = boundedqueue.push(Numbers, item, timeout)
+  (outcome, Clock.monotonic() - start)
+}
+
+fn pop_now() -> Int {
+  :ok(item) = boundedqueue.pop(Numbers, 0s) else panic("the queue should have had an item")
+  item
+}
+
+fn pop_each_millisecond(count: Size) -> List<Int> {
+  List.filled_by(count, _ => after(1ms, pop_now))
+}
+
+type PopCall = pop | pop_batch | pop_some
+
+fn pop_by(call: PopCall, edit buffer: [Int], timeout: Duration) -> Moved {
+  match call {
+    :pop => match boundedqueue.pop(Numbers, timeout) {
+      :ok(item) => {
+        buffer[0] = item
+        Moved { count: 1, outcome: :done }
+      }
+      :closed => Moved { count: 0, outcome: :closed }
+      :timed_out => Moved { count: 0, outcome: :timed_out }
+      :canceled => Moved { count: 0, outcome: :canceled }
+    }
+    :pop_batch => boundedqueue.pop_batch(Numbers, edit buffer, timeout)
+    :pop_some => boundedqueue.pop_some(Numbers, edit buffer, timeout)
+  }
+}
+
+type Place = same_thread | own_thread
+
+fn run_both(place: Place, waiters: concurrent fn(), server: concurrent fn()) {
+  match place {
+    :same_thread => _ = tasks.all(() => waiters(), () => server())
+    :own_thread => cores.each(2, thread => if thread == 0 { waiters() } else { server() })
+  }
+}
+
+test "four scanners on one thread all keep going" with Numbers = empty_queue(16) {
+  fill()
+  run_both(
+    each(Place.all),
+    () => tasks.each_index(4, scanner => {
+      var count = 0, outcome = boundedqueue.push(Numbers, scanner, 200ms)
+      while outcome == :done {
+        count += 1
+        outcome = boundedqueue.push(Numbers, scanner, 200ms)
+      }
+
+      expect outcome == :closed and count >= 120
+    }),
+    () => {
+      _ = pop_each_millisecond(1000)
+      Numbers.close()
+    },
+  )
+}
+
+test "three kinds of consumer on one thread share the items" with Numbers = empty_queue(16) {
+  (shares, _) = tasks.all(
+    () => tasks.map(PopCall.all, call => {
+      var buffer = [0; 8], share = List<Int>()
+      loop {
+        moved = pop_by(call, edit buffer, 200ms)
+        share.extend(buffer[..moved.count])
+        if moved.outcome == :closed { return share }
+        expect moved.outcome == :done
+      }
+    }),
+    () => {
+      for n in 1..=600 {
+        expect after(1ms, () => boundedqueue.push(Numbers, n)) == :done
+      }
+
+      Numbers.close()
+    },
+  )
+
+  expect shares.flatten().sorted() == List.filled_by(600, n => n + 1)
+  for share in shares {
+    for first in 1..=595 { expect share.any(n => first <= n < first + 6) }
+  }
+}
+
+test "a long batch doesn't keep the turn" with Numbers = empty_queue(2) {
+  fill()
+  batch = List.filled_by(1000, n => n + 1)
+  (moved, (outcome, waited), popped) = tasks.all(
+    () => boundedqueue.push_batch(Numbers, batch),
+    () => after(0s, () => timed_push(0, 50ms)),
+    () => pop_each_millisecond(1003),
+  )
+
+  expect outcome == :done and waited < 5ms
+  expect moved == Moved { count: 1000, outcome: :done } and popped.filter(n => n > 0) == batch
+}
+
+test "a waiter that's canceled as its turn comes holds nobody up" with Numbers = empty_queue(1) {
+  fill()
+  (first, others, popped) = tasks.all(
+    () => tasks.cancel_when(() => timed_push(1), () => { _ = after(1s, pop_now) }),
+    () => tasks.map([2, 3], n => timed_push(n)),
+    () => List.filled_by(2, _ => after(2s, pop_now)),
+  )
+
+  expect first == (:canceled, 1s)
+  expect others.has((:done, 1s)) and others.has((:done, 2s))
+  expect popped.sorted() == [2, 3] and Numbers.size() == 0
+}
+
+test "room for every waiter serves them all at once" with Numbers = empty_queue(4) {
+  fill()
+  var buffer = [0; 4]
+  (moved, pushed) = tasks.all(
+    () => after(1s, () => boundedqueue.pop_batch(Numbers, edit buffer)),
+    () => tasks.map_index(4, n => timed_push(n)),
+  )
+
+  expect moved.count == 4 and pushed.all(push => push == (:done, 1s))
+}
+
+test "room isn't held back for a waiter" with Numbers = empty_queue(1) {
+  fill()
+  (waiter, _) = tasks.all(
+    () => timed_push(1),
+    () => {
+      expect after(1s, pop_now) == filler
+      expect timed_push(2, each(0s, forever)) == (:done, 0s)
+      expect after(1s, pop_now) == 2
+    },
+  )
+
+  expect waiter == (:done, 2s)
+}
