@@ -352,3 +352,25 @@ test "a sleeper that's woken takes its turn even in a burst" with Numbers = queu
 
   expect popped == :ok(1) and Numbers.look.calls.size == looks + 1
 }
+
+// Wraps the queue so that an item comes during any spin, as it could from another thread.
+type Trickle {}
+
+Trickle is Numbers {
+  forward capacity, size, is_closed, close, try_push, try_pop, try_push_batch, try_pop_batch
+
+  fn look(self, side: Side, edit waiter: Waiter) -> Advice {
+    if waiter.is_watching() { _ = Numbers.try_push(7) }
+    Numbers.look(side, edit waiter)
+  }
+}
+
+test "a caller doesn't spin its way past a sleeper on its thread" with Numbers = queue_of(2) {
+  (sleeper, latecomer, _) = tasks.all(
+    () => timed(() => pop(Numbers)),
+    () => timed(() => after(1s, () => with Numbers = Trickle {} { pop(Numbers) })),
+    () => after(2s, () => push(Numbers, 7)),
+  )
+
+  expect sleeper.0 == :ok(7) and latecomer.0 == :ok(7) and sleeper.1 <= latecomer.1
+}

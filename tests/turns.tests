@@ -162,3 +162,112 @@ test "room isn't held back for a waiter" with Numbers = empty_queue(1) {
 
   expect waiter == (:done, 2s)
 }
+
+type Few = Int where 1 <= it <= 4
+type Side = producers | consumers
+type PushCall = push | push_batch
+
+// A size of none is a batch that never ends. A caller with a timeout calls again when it runs out,
+// and its milliseconds are few enough to end just as a serving comes.
+data Caller { push_call: PushCall, pop_call: PopCall, size: Few?, timeout: Few? }
+
+// How the other side lets the waiting tasks run between two servings.
+table Server | place: Place | rest: Duration {
+  yielding   | :same_thread | 0s
+  quick      | :same_thread | 1ms
+  slow       | :same_thread | 2ms
+  distant    | :own_thread  | 1ms
+}
+
+type Callers = List<Caller> where 2 <= it.size <= 5
+
+const servings = 40
+
+locked port Turns = Record { begin_serving, note_move, note_timeout, longest_wait }
+
+// `ends` has a task and a serving for each time that one of that task's waits ended.
+type Record { serving: Int = 0, ends: List<(Int, Int)> = [] }
+
+fn Record.begin_serving(edit self, serving: Int) { @serving = serving }
+
+fn Record.note_move(edit self, task: Int, serving: Int) { @ends.push((task, serving)) }
+
+fn Record.note_timeout(edit self, task: Int) { @ends.push((task, @serving)) }
+
+// Returns the most servings in a row that a task waited through, and moved nothing in.
+fn Record.longest_wait(self, task: Int) -> Int {
+  var longest = 0, wait = 0
+  for serving in 1..=servings {
+    wait = if @ends.has((task, serving)) { 0 } else { wait + 1 }
+    longest = max(longest, wait)
+  }
+
+  longest
+}
+
+// Makes a caller's call until the queue is closed. A producer's items say which task pushed them,
+// and a consumer's say which serving brought them.
+fn keep_calling(side: Side, task: Int, caller: Caller) {
+  var items = List.filled(caller.size else 1000, task)
+  timeout = if caller.timeout is some(count) { 1ms * count } else { forever }
+  loop {
+    outcome = match side {
+      :producers if caller.push_call is :push => boundedqueue.push(Numbers, task, timeout)
+      :producers => boundedqueue.push_batch(Numbers, items, timeout).outcome
+      :consumers => {
+        moved = pop_by(caller.pop_call, edit items, timeout)
+        for serving in items[..moved.count] { Turns.note_move(task, serving) }
+        moved.outcome
+      }
+    }
+
+    if outcome is :closed { return }
+    if outcome is :timed_out { Turns.note_timeout(task) }
+  }
+}
+
+fn serve(side: Side, amounts: [Few], rest: Duration) {
+  var made_room = List<Int>()  // the servings that the producers' queued items got in by
+  _ = tasks.sleep(1ms)
+  for serving in 1..=servings {
+    Turns.begin_serving(serving)
+    start = Clock.monotonic()
+    var items = List.filled(min(amounts[serving % amounts.size], Numbers.capacity()), serving)
+    if side is :producers {
+      expect boundedqueue.pop_batch(Numbers, edit items).outcome == :done
+      made_room.grow_by(items.size, serving)
+      for task in items.filter(item => item != filler) {
+        Turns.note_move(task, made_room.remove(0))
+      }
+    } else {
+      expect boundedqueue.push_batch(Numbers, items).outcome == :done
+    }
+
+    expect Clock.monotonic() == start  // Nobody has slept through the last serving.
+    _ = tasks.sleep(rest)
+  }
+
+  Numbers.close()
+  while boundedqueue.pop(Numbers) is :ok(task) {
+    if task != filler and side is :producers { Turns.note_move(task, made_room.remove(0)) }
+  }
+}
+
+test "each of n tasks that keep waiting moves an item in any 2n servings" (
+  side: Side,
+  capacity: Few,
+  callers: Callers,
+  server: Server,
+  amounts: [Few; 3],
+) {
+  with Numbers = empty_queue(capacity), Turns = Record {} {
+    if side is :producers { fill() }
+    run_both(
+      server.place,
+      () => tasks.each_index(callers.size, task => keep_calling(side, task, callers[task])),
+      () => serve(side, amounts, server.rest),
+    )
+
+    for task in 0..callers.size { expect Turns.longest_wait(task) < 2 * callers.size }
+  }
+}

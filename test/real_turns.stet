@@ -1,0 +1,63 @@
+// Checks that the tasks of a real thread take turns. That depends on the order in which Stet's
+// runtime resumes them, which the simulated tests only imitate.
+
+import boundedqueue { Queue }
+import cores
+import tasks
+
+const scanners = 4
+const servings = 200
+
+locked port Tiles = Queue<Int>
+locked port Orders = Queue<Int>
+locked port Receipts = Queue<Int>
+
+fn scan(scanner: Int) {
+  if scanner == 0 {
+    _ = boundedqueue.push_batch(Tiles, List.filled(2 * servings, scanner))
+  } else {
+    while boundedqueue.push(Tiles, scanner) == :done {}
+  }
+}
+
+// Orders a serving whenever the scanners have all had time to run. It shares their thread, so that
+// holds however busy the machine is.
+fn order_servings() {
+  for serving in 1..=servings {
+    while Tiles.size() == 0 and tasks.sleep(1ms) is :woke {}
+    _ = tasks.sleep(1ms)
+    _ = boundedqueue.push(Orders, serving)
+    _ = boundedqueue.pop(Receipts)
+  }
+
+  Orders.close()
+}
+
+fn stitch() {
+  var last_turns = [0; scanners]
+  while boundedqueue.pop(Orders) is :ok(serving) and boundedqueue.pop(Tiles) is :ok(scanner) {
+    last_turns[scanner] = serving
+    if last_turns.any(turn => serving - turn >= 2 * scanners) { panic("a scanner was passed over") }
+    _ = boundedqueue.push(Receipts, serving)
+  }
+
+  Tiles.close()
+}
+
+fn run_scanners() {
+  _ = tasks.all(() => tasks.each_index(scanners, scan), order_servings)
+}
+
+fn main() {
+  for is_apart in [true, false] {
+    with Tiles = Queue<Int>.new(1, 0),
+        Orders = Queue<Int>.new(1, 0),
+        Receipts = Queue<Int>.new(1, 0) {
+      if is_apart {
+        cores.each(2, thread => if thread == 0 { run_scanners() } else { stitch() })
+      } else {
+        _ = tasks.all(run_scanners, stitch)
+      }
+    }
+  }
+}
