@@ -65,9 +65,16 @@ Each push and pop takes a `timeout` for the whole call. It's `forever` by defaul
 
 The three batch calls return `Moved { count, outcome }`. **Whatever the outcome, exactly the first `count` items were moved,** so handle those before you look at the outcome, even if `tasks.within` returns them as `:cut_short`. A batch may be larger than the queue. If it has to wait, other callers' items may come between its parts.
 
-**Waiting callers don't take turns.** Among tasks on one thread, a producer that never pauses can take all the room, so that the others wait until it stops or they time out. Threads get uneven shares.
-
 A program that says `must not panic` can use every call, and can slice its batch or buffer by `count`.
+
+### Taking turns
+**Tasks on one thread that wait on the same side share what comes.** Call it a *serving* when the other side brings room or items, and the waiting tasks then get to run before it brings more. If n such tasks are the only callers on their side, each that keeps waiting moves at least one item in any 2n servings in a row. That goes for all five calls, in any mix, so a long batch doesn't keep the turn until it's finished.
+
+It isn't a strict line:
+- Nothing is held back for a waiter. A step moves all that it can, and a call that finds room or items takes them at once. So a task that pauses between its calls, and always comes just after a serving, can keep the waiters out.
+- Shares between threads may be uneven.
+- A call that times out loses its place, and the next one starts at the back. So choose a timeout that lasts 2n servings.
+- If another thread brings room or items every 30 µs or so, or faster, one task can keep up without sleeping. The tasks then take turns of a few milliseconds each.
 
 ## The microscope
 The demo scans a slide of 2,000 by 2,000 tiles as fast as the queue lets it, while three threads stitch them. It exits with 1 if a tile was lost, repeated or out of order. `--help` lists its options for the slide, the threads, the queue and the work for each tile.
@@ -136,5 +143,6 @@ None of the package's own code allocates once a queue is made, on any path of an
 
 ## What's only tested
 - That sleepers do wake, that a spin ends, and that timeouts and cancels end a call when they should, with the right one of those two outcomes, and that a canceled call moves nothing more. They're tested with exact simulated times, with racing cores against a plain model and a plain queue, and on real threads.
+- That tasks take turns. It relies on a thread resuming its tasks in the order that they were woken, and those on one key in the order that they fell asleep. Stet does that, but doesn't promise it, and `simulate` tries other orders. No other rule depends on the order. tests/turns.tests draws mixes of calls and timeouts, and test/real_turns.stet checks real threads.
 - That Stet's runtime doesn't allocate for each lock, sleep or wake. It makes a few tables for each thread as it first needs them. test/heap_log.sh passes 50,000 items through a queue of two, and checks that no thread asks for as much as 64 KB in all.
 - The microscope. It checks the order of tiles as it runs, and checks for lost or repeated ones by a count and a 64-bit checksum.

@@ -65,20 +65,23 @@ pub port type Queue<T: Plain> {
   // So the very step that brings room or items, or closes the queue, sends the wake.
   claim every method {
     if (old @has_room).has_waiters and (@size() < @capacity() or @closed) {
-      condition.wake_all_on((old @has_room).key) called
+      woke_everyone(old @has_room)
     }
   }
 
   claim every method {
-    if (old @has_items).has_waiters and (@size() > 0 or @closed) {
-      condition.wake_all_on((old @has_items).key) called
-    }
+    if (old @has_items).has_waiters and (@size() > 0 or @closed) { woke_everyone(old @has_items) }
   }
 
 // Whether the waiters from before a method are either still noted, or have been woken by it.
 spec fn keeps_or_wakes(earlier: Condition, later: Condition) -> Bool {
-  later.key == earlier.key
-    and (not earlier.has_waiters or later.has_waiters or condition.wake_all_on(earlier.key) called)
+  later.front == earlier.front
+    and later.back == earlier.back
+    and (not earlier.has_waiters or later.has_waiters or woke_everyone(earlier))
+}
+
+spec fn woke_everyone(sleepers: Condition) -> Bool {
+  condition.wake_all_on(sleepers.front) called and condition.wake_all_on(sleepers.back) called
 }
 
 // The queued items, oldest first.
@@ -266,7 +269,18 @@ inline fn retry<T: Plain>(
   if latest is not :blocked { return latest }
 
   // A call whose own time is up gets one more attempt.
-  if tasks.is_canceled() { none } else { attempt() }
+  if wait_for_last_turn(queue, side) { attempt() } else { none }
+}
+
+// Follows a wait that was cut short, and returns false if the task is canceled.
+//
+// A caller whose time runs out just as room or items come is resumed ahead of the sleepers that
+// they woke. It lets those go first, or one whose timeout kept time with the other side would take
+// it all. To yield when there's nothing to have could put it ahead of the next wake instead.
+fn wait_for_last_turn<T: Plain>(queue: port Queue<T>, side: Side) -> Bool uses tasks {
+  is_blocked = queue.size() == if side is :producers { queue.capacity() } else { 0 }
+  if not is_blocked { _ = tasks.sleep(0s) }
+  not tasks.is_canceled()
 }
 
 // Watches or sleeps until another attempt is worth making. Returns false if a deadline or a cancel
@@ -324,7 +338,9 @@ fn sleep_on(key: tasks.Notify) -> Bool uses tasks { key.wait() is :woke }
 internal fn Queue.look(edit self, side: Side, edit waiter: Waiter) -> Advice uses tasks {
   claim identical(@items(), (old self).items())
   claim if result is :sleep(key) {
-    @condition_of(side).has_waiters and key == @condition_of(side).key
+    sleepers = @condition_of(side)
+    sleepers.has_waiters
+      and key == if (old waiter).was_woken { sleepers.front } else { sleepers.back }
   }
 
   claim if result is not :watch { (result is :sleep(_)) == @blocks(side) }
@@ -333,6 +349,12 @@ internal fn Queue.look(edit self, side: Side, edit waiter: Waiter) -> Advice use
   claim if @closed { result is :go }
   claim if (old waiter).must_stop { result is not :watch }
   claim if (old waiter).role is :off_duty and not @blocks(side) { result is :go }
+
+  // Nor does any caller while another on its side is asleep.
+  claim if (old self).condition_of(side).has_waiters and result is :watch {
+    (old waiter).is_watching()
+  }
+
   claim never panics
 
   match side {

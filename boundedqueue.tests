@@ -339,15 +339,15 @@ test "a watcher that passes a deadline takes nothing, unless it's the call's own
 }
 
 test "a sleeper that's woken takes its turn even in a burst" with Numbers = queue_of(100) {
-  (popped, looks) = tasks.all(
-    () => pop(Numbers),
+  var watcher = Waiter.new()
+  expect Numbers.look(:consumers, edit watcher) is :watch
+  (looks, popped) = tasks.all(
     () => after(1s, () => {
-      var watcher = Waiter.new()
-      expect Numbers.look(:consumers, edit watcher) is :watch
       for n in 1..=40 { expect push(Numbers, n) == :done }
       expect Numbers.look(:consumers, edit watcher) is :watch  // It's waiting out the burst.
       Numbers.look.calls.size
     }),
+    () => pop(Numbers),
   )
 
   expect popped == :ok(1) and Numbers.look.calls.size == looks + 1

@@ -1,4 +1,10 @@
 // A condition variable, to be kept under the lock of the state that it's about.
+//
+// Its sleepers on one thread take turns. A thread resumes its tasks in the order that their keys
+// were woken, and those of one key in the order that they fell asleep. With one key, the first to
+// run would take what came, be asleep again before the rest had run, and so stay first for good.
+// So a caller begins on the `back` key, and moves to the `front` one if it's woken and finds
+// nothing left. Those who were passed over keep their order, ahead of whoever was served.
 
 import tasks
 import ./pacing { Pacer, Sight, Waiter }
@@ -10,29 +16,37 @@ pub type Advice = go | watch | sleep(tasks.Notify)
 // `has_waiters` is true if anyone has been told to sleep since the last wake. A waiter that gives
 // up leaves it set, which costs one needless wake, so a caller that's stopped has nothing to undo.
 pub type Condition {
-  pub readonly key: tasks.Notify,
+  pub readonly front: tasks.Notify,
+  pub readonly back: tasks.Notify,
   pub readonly has_waiters: Bool = false,
   pacer: Pacer,
 }
 
-pub fn Condition.new() -> Condition { Condition { key: tasks.Notify.new(), pacer: Pacer.new() } }
+pub fn Condition.new() -> Condition {
+  Condition { front: tasks.Notify.new(), back: tasks.Notify.new(), pacer: Pacer.new() }
+}
 
 // Gives a blocked caller one look. The pacer may have it watch, but has no say in who sleeps or is
 // woken.
 pub fn Condition.advise(edit self, edit waiter: Waiter, sight: Sight) -> Advice {
+  // Nobody begins a watch behind a sleeper, who may share its thread and so never get there first.
+  if @has_waiters and not waiter.is_watching() { waiter.stop_watching() }
   @pacer.plan(edit waiter, sight)
   if waiter.is_watching() { return :watch }
   if sight.available > 0 or sight.is_closed { return :go }
   @has_waiters = true
-  :sleep(@key)
+  :sleep(if waiter.was_woken { @front } else { @back })
 }
 
 // Wakes everyone who is asleep, and costs only a test if nobody is. Waking just one wouldn't do,
 // since a batch may serve many, and the one that's woken may be canceled before it takes its turn.
 pub fn Condition.wake_waiters(edit self) {
+  claim before wake_all_on(key) { key == old @front or wake_all_on(old @front) called }
+
   if not @has_waiters { return }
   @has_waiters = false
-  wake_all_on(@key)
+  wake_all_on(@front)
+  wake_all_on(@back)
 }
 
 // The queue's claims name this function, since they can't ask about the calls of std/tasks.

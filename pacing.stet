@@ -45,10 +45,11 @@ pub type Waiter {
   seen_available: Size = 0,
   seen_steps: u32 = 0,
   pub readonly must_stop: Bool = false,
+  pub readonly was_woken: Bool = false,
 }
 
 pub fn Waiter.new(was_woken: Bool = false) -> Waiter {
-  Waiter { role: if was_woken { :off_duty } else { :blocked } }
+  Waiter { role: if was_woken { :off_duty } else { :blocked }, was_woken }
 }
 
 pub fn Waiter.is_watching(self) -> Bool { @role is :watching }
@@ -103,7 +104,7 @@ pub fn Pacer.plan(edit self, edit waiter: Waiter, sight: Sight) {
     waiter.seen_available = sight.available
     waiter.seen_steps = sight.steps
   } else {
-    waiter = Waiter { role: :off_duty }
+    waiter = Waiter { role: :off_duty, was_woken: waiter.was_woken }
   }
 }
 

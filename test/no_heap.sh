@@ -39,7 +39,7 @@ END
 stet prove every_call.stet make_every_call
 
 # To show that the check reaches a blocked call's sleep, it has to refuse one that allocates.
-sed 's|{ :woke }|{ if List.filled(@id, 0).is_empty() { :woke } else { :canceled } }|' \
+sed '/Notify/s|{ :woke }|{ if List.filled(@id, 0).is_empty() { :woke } else { :canceled } }|' \
   tasks.stet > tasks.new
 mv tasks.new tasks.stet
 stet prove every_call.stet make_every_call 2>&1 | grep may-allocate

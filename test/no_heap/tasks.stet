@@ -9,6 +9,8 @@ pub fn Notify.wake_all(self) {}
 
 pub fn Notify.wait(self) -> WaitEnd { :woke }
 
+pub fn sleep(_time: Duration) -> WaitEnd { :woke }
+
 pub fn may_wait() -> Bool { true }
 
 pub fn is_canceled() -> Bool { false }
