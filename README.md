@@ -106,7 +106,15 @@ The nine take 4.6 s in all. Timed in turn with them, a version whose callers nev
 
 Cores that compete for a lock slow each other down, so a blocked caller may spin before it sleeps. It keeps off the lock while the other side is using it flat out, and goes when that stops or the queue has filled or drained. So under a heavy load the sides take turns. Sleepers are woken whether or not anyone is spinning.
 
-A spin ends within some tens of microseconds if the queue stands still. Otherwise it's limited by a count and not by a clock, and the longest took 6 to 10 ms on that machine. Other tasks on its thread don't run meanwhile, and at a busy queue of 100,000 or more they ran 10 to 25 ms late. A queue whose spins are wasted, as when both sides share a thread or items come 100 µs or more apart, soon all but stops making them. At 30 µs apart, each waiting consumer keeps a core busy.
+A spin ends within some tens of microseconds if the queue stands still. Otherwise it ends after about 0.5 ms, by a count and not by a clock. A queue whose spins are wasted, as when both sides share a thread or items come 100 µs or more apart, soon all but stops making them. At 30 µs apart, each waiting consumer keeps a core busy.
+
+Other tasks on its thread don't run during a spin. In bench/lateness.stet, one task floods the queue with batches of 256 while another thread pops single items. This is how late a task on the producer's thread is, when it sleeps for 1 ms at a time, over five runs on a quiet machine.
+
+| Capacity | Median | Worst |
+|-|-|-|
+| 1,024 | 0.05 ms | 2.1 ms |
+| 100,000 | 0.45 ms | 3.6 ms |
+| 1,000,000 | 0.46 ms | 3.6 ms |
 
 Keep the number of threads near the number of cores. A wake reaches everyone who is asleep, so each idle thread adds to its cost. On four cores, the demo takes under a second with 32 stitchers and 4 to 5 s with 96. With 128 stitchers or 128 scanners it takes 10 to 30 s. Sleeping tasks cost in the same way, so limit how many push at once: 4,000 that push one item each take 0.1 s, and 16,000 take 1.4 s.
 
@@ -143,6 +151,7 @@ None of the package's own code allocates once a queue is made, on any path of an
 
 ## What's only tested
 - That sleepers do wake, that a spin ends, and that timeouts and cancels end a call when they should, with the right one of those two outcomes, and that a canceled call moves nothing more. They're tested with exact simulated times, with racing cores against a plain model and a plain queue, and on real threads.
+- That a spin's pauses add up to 0.53 ms at most. The tests add up what it counts, so they don't depend on the machine. Its looks at the queue take time on top of that.
 - That tasks take turns. It relies on a thread resuming its tasks in the order that they were woken, and those on one key in the order that they fell asleep. Stet does that, but doesn't promise it, and `simulate` tries other orders. No other rule depends on the order. tests/turns.tests draws mixes of calls and timeouts, and test/real_turns.stet checks real threads.
 - That Stet's runtime doesn't allocate for each lock, sleep or wake. It makes a few tables for each thread as it first needs them. test/heap_log.sh passes 50,000 items through a queue of two, and checks that no thread asks for as much as 64 KB in all.
 - The microscope. It checks the order of tiles as it runs, and checks for lost or repeated ones by a count and a 64-bit checksum.

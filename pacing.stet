@@ -23,7 +23,7 @@ const most_misses = 13
 
 // A watcher holds up the other tasks on its thread, so it stops once its pauses add up to this. Its
 // looks take time on top of that.
-const longest_watch = 4_000_000
+const longest_watch = 500_000
 
 type Pause = Int where shortest_pause <= it <= longest_pause
 

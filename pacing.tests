@@ -77,6 +77,34 @@ test "a close, a cancel or the longest watch ends a watch even in a burst" {
   expect not looks_again(edit pacer, edit watcher, seen)
 }
 
+type Stride = u32 where it <= 500
+type Available = Size where it < capacity
+
+// Returns the nanoseconds that a caller spins for, if it sees these changes over and over. Each is
+// the steps that were taken since its last look, and what's available after them.
+fn length_of_watch(changes: [(Stride, Available)]) -> Int {
+  var pacer = Pacer.new(), watcher = blocked_at(edit pacer), steps: u32 = 0, looks = 0, time = 0
+  while watcher.is_watching() {
+    time += watcher.pause
+    watcher.spin()
+    (stride, available) = changes[looks % changes.size]
+    steps += stride
+    looks += 1
+    pacer.plan(edit watcher, sight(available, steps))
+  }
+
+  time
+}
+
+// These two give the owner's limit as a number, so that they fail if `longest_watch` moves.
+test "a watcher sits out an endless burst for about half a millisecond" {
+  expect 500_000 <= length_of_watch([(500, 40)]) <= 530_000
+}
+
+test "no traffic keeps a caller spinning for longer" (changes: [(Stride, Available); 3]) {
+  expect length_of_watch(changes) <= 530_000
+}
+
 test "a side whose watches are wasted seldom makes one, until one pays" {
   var pacer = Pacer.new(), watched = 0
   for _ in 0..10_000 {
