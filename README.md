@@ -91,18 +91,18 @@ It prints something like this:
     every tile arrived once, and in order
 
 ## Speed
-A batch takes the lock once for all the items that it can move. bench/scans.stet passes four million 16-byte tiles through a queue of 1,024, with almost no work for each. These are its times in seconds on four cores of a busy machine, as medians of nine runs.
+A batch takes the lock once for all the items that it can move. bench/scans.stet passes four million 16-byte tiles through a queue of 1,024, with almost no work for each. These are its times in seconds on four cores, as medians of nine runs.
 
     stet build bench/scans.stet -o tmp/scans
     tmp/scans
 
 | Producers and consumers | One at a time | Batches of 16 | Batches of 256 |
 |-|-|-|-|
-| 1 and 3 | 0.71 | 0.16 | 0.06 |
-| 4 and 4 | 0.72 | 0.16 | 0.05 |
-| 2 and 32 | 2.02 | 0.49 | 0.21 |
+| 1 and 3 | 0.53 | 0.14 | 0.07 |
+| 4 and 4 | 0.53 | 0.13 | 0.06 |
+| 2 and 32 | 1.26 | 0.34 | 0.17 |
 
-The nine take 4.6 s in all. Timed in turn with them, a version whose callers never spin took 6.9 s. One that put off its wakes took 2.6 s, but it left callers asleep who could have proceeded.
+The nine take 3.2 s in all. In an earlier trial, a version whose callers never spin took half as long again. One that put off its wakes took 40% less time, but it left callers asleep who could have proceeded.
 
 Cores that compete for a lock slow each other down, so a blocked caller may spin before it sleeps. It keeps off the lock while the other side is using it flat out, and goes when that stops or the queue has filled or drained. So under a heavy load the sides take turns. Sleepers are woken whether or not anyone is spinning.
 
@@ -116,7 +116,7 @@ Other tasks on its thread don't run during a spin. In bench/lateness.stet, one t
 | 100,000 | 0.45 ms | 3.6 ms |
 | 1,000,000 | 0.46 ms | 3.6 ms |
 
-Keep the number of threads near the number of cores. A wake reaches everyone who is asleep, so each idle thread adds to its cost. On four cores, the demo takes under a second with 32 stitchers and 4 to 5 s with 96. With 128 stitchers or 128 scanners it takes 10 to 30 s. Sleeping tasks cost in the same way, so limit how many push at once: 4,000 that push one item each take 0.1 s, and 16,000 take 1.4 s.
+Keep the number of threads near the number of cores. A wake reaches everyone who is asleep, so each idle thread adds to its cost. On four cores, the demo takes under a second with 32 stitchers and 4 to 6 s with 96. With 128 stitchers or 128 scanners it takes 7 to 30 s, and now and then more than 100 s. Sleeping tasks cost in the same way, so limit how many push at once: 4,000 that push one item each take 0.1 s, and 16,000 take 1.4 s.
 
 ## What's proved
 Every call is made of steps that each hold the lock. The proofs hold for any capacity and any order of steps.
@@ -137,6 +137,7 @@ Every call is made of steps that each hold the lock. The proofs hold for any cap
 **Sleeping** (boundedqueue.stet)
 - A caller is told to sleep only if the queue is open, and is full for a producer or empty for a consumer. The very step that brings room or items, or closes the queue, sends a wake to the key that the caller was given.
 - A blocked call asks as the producer or consumer that it is, and sleeps on the key that it was last given.
+- A caller is never told to begin a spin while another on its side is waiting for a wake.
 
 **Panics.** The package's code never panics, except in `pop_some` with an empty buffer. Stet itself still stops a canceled task that goes on calling.
 
