@@ -9,7 +9,7 @@
 //     with Tiles = boundedqueue.Queue<Tile>.new(1024, blank_tile) { cores.each(4, work) }
 //
 //     outcome = boundedqueue.push(Tiles, tile, timeout: 1s)       // in a producer
-//     Tiles.close()                                               // after the last producer
+//     Tiles.sign_off()                                            // as each producer ends
 //     while boundedqueue.pop(Tiles) is :ok(tile) { place(tile) }  // in a consumer
 //
 // witness.stet has each push's and pop's claims about the items that it moves, over all its steps.
@@ -25,6 +25,9 @@ import ./ring { Ring }
 
 // How many items a queue can hold, which is at least one.
 pub type Capacity = ring.Capacity
+
+// How many producers a queue is made for.
+pub type ProducerCount = Int where it >= 1
 
 // How a call ended.
 // - `done`: it moved all that it was asked to.
@@ -47,12 +50,14 @@ pub port type Queue<T: Plain> {
   closed: Bool,
   has_room: Condition,
   has_items: Condition,
+  producers_left: ProducerCount,  // who have yet to sign off, while the queue is open
 }
   claim every method {
     @size() <= @capacity() and @capacity() == (old self).capacity()
   }
 
-  claim every method except [close] { @closed == old @closed }
+  claim every method except [close, sign_off] { @closed == old @closed }
+  claim every method except [sign_off] { @producers_left == old @producers_left }
 
   // Nobody is left waiting for something that's there, or on a closed queue.
   claim if @has_room.has_waiters { @ring.size == @ring.capacity() and not @closed }
@@ -88,9 +93,11 @@ spec fn woke_everyone(sleepers: Condition) -> Bool {
 internal spec fn Queue.items(self) -> [T] { @ring.items() }
 
 // Returns an empty queue. `blank` is any value of the item type. It fills the slots until they're
-// first used, and is never given out.
-pub fn Queue.new(capacity: Capacity, blank: T) -> Queue<T> uses tasks {
+// first used, and is never given out. The queue closes once `producers` have signed off.
+pub fn Queue.new(capacity: Capacity, blank: T, producers: ProducerCount = 1) -> Queue<T>
+    uses tasks {
   claim result.capacity() == capacity and result.size() == 0 and not result.is_closed()
+  claim result.producers_left == producers
 
   Queue {
     ring: Ring.new(capacity, blank),
@@ -98,6 +105,7 @@ pub fn Queue.new(capacity: Capacity, blank: T) -> Queue<T> uses tasks {
     closed: false,
     has_room: Condition.new(),
     has_items: Condition.new(),
+    producers_left: producers,
   }
 }
 
@@ -121,6 +129,18 @@ pub fn Queue.close(edit self) uses tasks {
   @closed = true
   @has_room.wake_waiters()
   @has_items.wake_waiters()
+}
+
+// Says that one producer has finished, and closes the queue if it was the last. The queue can't
+// tell who is calling, so each has to call this just once. On a closed queue it does nothing.
+pub fn Queue.sign_off(edit self) uses tasks {
+  claim @closed == (old @closed or old @producers_left == 1)
+  claim @closed or @producers_left == old @producers_left - 1
+  claim identical(@items(), (old self).items())
+  claim never panics
+
+  if @closed { return }
+  if @producers_left == 1 { @close() } else { @producers_left -= 1 }
 }
 
 // Adds an item, and waits up to `timeout` for room. The item was accepted if the result is `:done`,

@@ -267,7 +267,8 @@ test "closing wakes a sleeper at once, whoever is watching" with Numbers = queue
 type Traffic {}
 
 Traffic is Numbers {
-  forward capacity, size, is_closed, close, try_push, try_pop, try_push_batch, try_pop_batch
+  forward capacity, size, is_closed, close, sign_off
+  forward try_push, try_pop, try_push_batch, try_pop_batch
 
   fn look(self, side: Side, edit waiter: Waiter) -> Advice {
     Sim.delay(1)
@@ -315,7 +316,8 @@ test "a sleeper that's woken, and canceled before it runs, takes nothing"
 type Flood {}
 
 Flood is Numbers {
-  forward capacity, size, is_closed, close, try_push, try_pop, try_push_batch, try_pop_batch
+  forward capacity, size, is_closed, close, sign_off
+  forward try_push, try_pop, try_push_batch, try_pop_batch
 
   fn look(self, side: Side, edit waiter: Waiter) -> Advice {
     Sim.delay(1)
@@ -357,7 +359,8 @@ test "a sleeper that's woken takes its turn even in a burst" with Numbers = queu
 type Trickle {}
 
 Trickle is Numbers {
-  forward capacity, size, is_closed, close, try_push, try_pop, try_push_batch, try_pop_batch
+  forward capacity, size, is_closed, close, sign_off
+  forward try_push, try_pop, try_push_batch, try_pop_batch
 
   fn look(self, side: Side, edit waiter: Waiter) -> Advice {
     if waiter.is_watching() { _ = Numbers.try_push(7) }

@@ -103,6 +103,8 @@ Witness is Witnessed {
 
   fn close(edit self) { @observe((edit queue) => queue.close()) }
 
+  fn sign_off(edit self) { @observe((edit queue) => queue.sign_off()) }
+
   // `Queue.look` claims that it leaves the items alone, so there's nothing to note.
   fn look(edit self, side: Side, edit waiter: Waiter) -> Advice {
     Others.take_steps(edit @queue)

@@ -27,6 +27,7 @@ fn make_every_call(edit buffer: [Int], timeout: Duration) {
   _ = boundedqueue.pop_batch(Numbers, edit buffer, timeout)
   if not buffer.is_empty() { _ = boundedqueue.pop_some(Numbers, edit buffer, timeout) }
   _ = (Numbers.size(), Numbers.capacity(), Numbers.is_closed())
+  Numbers.sign_off()
   Numbers.close()
 }
 
