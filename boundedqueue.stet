@@ -42,15 +42,25 @@ pub type Popped<T> = ok(T) | closed | timed_out | canceled
 // The result of a batch call. Whatever the outcome, exactly the first `count` items were moved.
 pub data Moved { count: Size, outcome: Outcome }
 
+// A number of items over a queue's whole life. Nothing limits that, and this package mustn't panic,
+// so a sum of these stops at the largest Int. That takes 292 years at a billion items a second.
+pub type Total = Int where it >= 0
+
+// What has become of the items that a queue accepted. The last four add up to the first.
+pub data Ledger { accepted: Total, queued: Size, in_hand: Total, placed: Total, reclaimed: Total }
+
 // The state behind a queue's port. The port holds its one lock for the length of each method, so
 // methods never wait. The functions below them do that, with the lock released.
 pub port type Queue<T: Plain> {
   ring: Ring<T>,
   steps: u32,  // how many have moved items, so that a watcher can tell the pace. It wraps around.
   closed: Bool,
+  in_hand: Total = 0,
   has_room: Condition,
   has_items: Condition,
   producers_left: ProducerCount,  // who have yet to sign off, while the queue is open
+  placed: Total = 0,
+  reclaimed: Total = 0,
 }
   claim every method {
     @size() <= @capacity() and @capacity() == (old self).capacity()
@@ -58,6 +68,8 @@ pub port type Queue<T: Plain> {
 
   claim every method except [close, sign_off] { @closed == old @closed }
   claim every method except [sign_off] { @producers_left == old @producers_left }
+  claim every method except [try_pop, try_pop_batch, report_placed] { @in_hand == old @in_hand }
+  claim every method except [report_placed] { @placed == old @placed }
 
   // Nobody is left waiting for something that's there, or on a closed queue.
   claim if @has_room.has_waiters { @ring.size == @ring.capacity() and not @closed }
@@ -97,7 +109,7 @@ internal spec fn Queue.items(self) -> [T] { @ring.items() }
 pub fn Queue.new(capacity: Capacity, blank: T, producers: ProducerCount = 1) -> Queue<T>
     uses tasks {
   claim result.capacity() == capacity and result.size() == 0 and not result.is_closed()
-  claim result.producers_left == producers
+  claim result.producers_left == producers and result.ledger().accepted == 0
 
   Queue {
     ring: Ring.new(capacity, blank),
@@ -120,6 +132,17 @@ pub fn Queue.size(self) -> Size {
 
 pub fn Queue.is_closed(self) -> Bool { @closed }
 
+// Returns five counts from a single moment.
+pub fn Queue.ledger(self) -> Ledger {
+  Ledger {
+    accepted: @in_hand.saturating_add(@size()).saturating_add(@placed).saturating_add(@reclaimed),
+    queued: @size(),
+    in_hand: @in_hand,
+    placed: @placed,
+    reclaimed: @reclaimed,
+  }
+}
+
 // Refuses all further items, and wakes everyone who is waiting. Consumers still get the items that
 // are queued. Closing a second time does nothing.
 pub fn Queue.close(edit self) uses tasks {
@@ -141,6 +164,25 @@ pub fn Queue.sign_off(edit self) uses tasks {
 
   if @closed { return }
   if @producers_left == 1 { @close() } else { @producers_left -= 1 }
+}
+
+// Says that `count` of the items in hand, which any pop gave out, have been placed. Returns false,
+// and changes nothing, if `count` is negative or more than are in hand.
+pub fn Queue.report_placed(edit self, count: Int) -> Bool {
+  claim result == (0 <= count <= old @in_hand)
+  claim if result {
+    @in_hand == old @in_hand - count and @placed == (old @placed).saturating_add(count)
+  } else {
+    identical(self, old self)
+  }
+
+  claim identical(@items(), (old self).items())
+  claim never panics
+
+  if count < 0 or count > @in_hand { return false }
+  @in_hand -= count
+  @placed = @placed.saturating_add(count)
+  true
 }
 
 // Adds an item, and waits up to `timeout` for room. The item was accepted if the result is `:done`,
@@ -424,10 +466,12 @@ internal fn Queue.try_pop(edit self, edit popped: T?) -> Attempt uses tasks {
     (old self).items(),
     if popped is some(item) { [item] + @items() } else { @items() },
   )
+  claim @in_hand == (old @in_hand).saturating_add(Int(popped is not none))
   claim never panics
 
   popped = @ring.pop()
   if popped is none { return @ran_dry() }
+  @in_hand = @in_hand.saturating_add(1)
   @steps +%= 1
   @has_room.wake_waiters()
   :done
@@ -460,10 +504,12 @@ internal fn Queue.try_pop_batch(edit self, edit buffer: [T], wanted: Wanted) -> 
   claim (result.1 is :done)
     == (result.0 >= if wanted is :all { buffer.size } else { min(buffer.size, 1) })
   claim (result.1 is :closed) == (@closed and result.1 is not :done)
+  claim @in_hand == (old @in_hand).saturating_add(result.0)
   claim never panics
 
   removed = @ring.pop_many(edit buffer)
   if removed > 0 {
+    @in_hand = @in_hand.saturating_add(removed)
     @steps +%= 1
     @has_room.wake_waiters()
   }

@@ -56,7 +56,7 @@ fn serve(side: Side, pace: Pace) {
 type Strict { paces: [Pace; 4] }
 
 Strict is Numbers {
-  forward capacity, size, is_closed, close, sign_off
+  forward capacity, size, is_closed, ledger, close, sign_off, report_placed
 
   fn look(self, side: Side, edit waiter: Waiter) -> Advice {
     Sim.delay(1)

@@ -4,7 +4,7 @@
 // one runs against a witness, which hands every step to a real Queue and notes how the queued items
 // changed. It never reads what a step returns, so a call's report is compared with the facts.
 
-import ./boundedqueue { Attempt, Moved, Outcome, Popped, Queue, Side, Wanted }
+import ./boundedqueue { Attempt, Ledger, Moved, Outcome, Popped, Queue, Side, Wanted }
 import ./condition { Advice }
 import ./pacing { Waiter }
 
@@ -101,9 +101,15 @@ Witness is Witnessed {
 
   fn is_closed(self) -> Bool { @queue.is_closed() }
 
+  fn ledger(self) -> Ledger { @queue.ledger() }
+
   fn close(edit self) { @observe((edit queue) => queue.close()) }
 
   fn sign_off(edit self) { @observe((edit queue) => queue.sign_off()) }
+
+  fn report_placed(edit self, count: Int) -> Bool {
+    @observe((edit queue) => queue.report_placed(count))
+  }
 
   // `Queue.look` claims that it leaves the items alone, so there's nothing to note.
   fn look(edit self, side: Side, edit waiter: Waiter) -> Advice {

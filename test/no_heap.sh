@@ -26,7 +26,8 @@ fn make_every_call(edit buffer: [Int], timeout: Duration) {
   _ = boundedqueue.push_batch(Numbers, buffer, timeout)
   _ = boundedqueue.pop_batch(Numbers, edit buffer, timeout)
   if not buffer.is_empty() { _ = boundedqueue.pop_some(Numbers, edit buffer, timeout) }
-  _ = (Numbers.size(), Numbers.capacity(), Numbers.is_closed())
+  _ = (Numbers.size(), Numbers.capacity(), Numbers.is_closed(), Numbers.ledger())
+  _ = Numbers.report_placed(buffer.size)
   Numbers.sign_off()
   Numbers.close()
 }
