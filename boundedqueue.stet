@@ -32,12 +32,13 @@ pub type ProducerCount = Int where it >= 1
 // How a call ended.
 // - `done`: it moved all that it was asked to.
 // - `closed`: the queue was closed. A consumer only sees this once the queue is empty too.
+// - `aborted`: the queue was aborted.
 // - `timed_out`: its own timeout ran out first.
 // - `canceled`: its task was canceled, or passed a deadline that was set around the call.
-pub type Outcome = done | closed | timed_out | canceled
+pub type Outcome = done | closed | aborted | timed_out | canceled
 
 // The result of `pop`, which is an item or the reason that there's none, as in `Outcome`.
-pub type Popped<T> = ok(T) | closed | timed_out | canceled
+pub type Popped<T> = ok(T) | closed | aborted | timed_out | canceled
 
 // The result of a batch call. Whatever the outcome, exactly the first `count` items were moved.
 pub data Moved { count: Size, outcome: Outcome }
@@ -55,6 +56,7 @@ pub port type Queue<T: Plain> {
   ring: Ring<T>,
   steps: u32,  // how many have moved items, so that a watcher can tell the pace. It wraps around.
   closed: Bool,
+  aborted: Bool = false,
   in_hand: Total = 0,
   has_room: Condition,
   has_items: Condition,
@@ -66,10 +68,13 @@ pub port type Queue<T: Plain> {
     @size() <= @capacity() and @capacity() == (old self).capacity()
   }
 
-  claim every method except [close, sign_off] { @closed == old @closed }
+  claim every method except [close, sign_off, abort] { @closed == old @closed }
   claim every method except [sign_off] { @producers_left == old @producers_left }
   claim every method except [try_pop, try_pop_batch, report_placed] { @in_hand == old @in_hand }
   claim every method except [report_placed] { @placed == old @placed }
+  claim every method except [try_reclaim] { @reclaimed == old @reclaimed }
+  claim every method except [abort] { @aborted == old @aborted }
+  claim if @aborted { @closed } else { @reclaimed == 0 }
 
   // Nobody is left waiting for something that's there, or on a closed queue.
   claim if @has_room.has_waiters { @ring.size == @ring.capacity() and not @closed }
@@ -103,6 +108,8 @@ spec fn woke_everyone(sleepers: Condition) -> Bool {
 
 // The queued items, oldest first.
 internal spec fn Queue.items(self) -> [T] { @ring.items() }
+
+internal spec fn Queue.is_aborted(self) -> Bool { @aborted }
 
 // Returns an empty queue. `blank` is any value of the item type. It fills the slots until they're
 // first used, and is never given out. The queue closes once `producers` have signed off.
@@ -185,6 +192,23 @@ pub fn Queue.report_placed(edit self, count: Int) -> Bool {
   true
 }
 
+// Closes the queue, and has every call that could wait give `:aborted` from now on. The queued
+// items stay, for `reclaim`. Returns false, and changes nothing, if the queue is already aborted,
+// or is complete: closed, with nothing queued or in hand.
+pub fn Queue.abort(edit self) -> Bool uses tasks {
+  claim result == not (old @aborted or (old @closed and @size() == 0 and @in_hand == 0))
+  claim if result { @aborted } else { identical(self, old self) }
+  claim identical(@items(), (old self).items())
+  claim never panics
+
+  if @aborted or (@closed and @is_settled()) { return false }
+  @close()
+  @aborted = true
+  true
+}
+
+fn Queue.is_settled(self) -> Bool { @size() == 0 and @in_hand == 0 }
+
 // Adds an item, and waits up to `timeout` for room. The item was accepted if the result is `:done`,
 // and otherwise it wasn't.
 pub fn push<T: Plain>(queue: port Queue<T>, item: T, timeout: Duration = forever) -> Outcome
@@ -204,6 +228,7 @@ pub fn pop<T: Plain>(queue: port Queue<T>, timeout: Duration = forever) -> Poppe
   // `try_pop` claims that it gives an item exactly when it's done.
   if popped is some(item) { return :ok(item) }
   if outcome is :closed { return :closed }
+  if outcome is :aborted { return :aborted }
   if outcome is :canceled { :canceled } else { :timed_out }
 }
 
@@ -254,8 +279,17 @@ pub fn pop_some<T: Plain>(
   Moved { count, outcome }
 }
 
+// After an abort, moves as many of the oldest items as fit to the start of `buffer`, and returns
+// how many that was. They don't count as in hand. Before an abort, it moves none. It never waits.
+pub fn reclaim<T: Plain>(queue: port Queue<T>, edit buffer: [T]) -> Size {
+  claim result <= buffer.size
+
+  count = queue.try_reclaim(edit buffer)
+  min(count, buffer.size)  // This is only for an importer's proof, as in `push_rest`.
+}
+
 // How one attempt under the lock ended. A blocked caller waits for its turn, and then tries again.
-internal type Attempt = done | closed | blocked
+internal type Attempt = done | closed | aborted | blocked
 
 // How much of its buffer a consumer has to fill before it's done.
 internal type Wanted = all | any
@@ -308,6 +342,7 @@ inline fn keep_trying<T: Plain>(
   match latest {
     :done => :done
     :closed => :closed
+    :aborted => :aborted
     :blocked => if tasks.is_canceled() { :canceled } else { :timed_out }
   }
 }
@@ -445,14 +480,14 @@ fn Queue.sight_of(self, available: Size) -> Sight {
 
 internal fn Queue.try_push(edit self, item: T) -> Attempt uses tasks {
   claim (result is :done) == (not @closed and (old self).size() < @capacity())
-  claim (result is :closed) == @closed
+  claim (result is :closed) == (@closed and not @aborted) and (result is :aborted) == @aborted
   claim identical(
     @items(),
     if result is :done { (old self).items() + [item] } else { (old self).items() },
   )
   claim never panics
 
-  if @closed { return :closed }
+  if @closed { return @refusal() }
   if not @ring.push(item) { return :blocked }
   @steps +%= 1
   @has_items.wake_waiters()
@@ -460,14 +495,20 @@ internal fn Queue.try_push(edit self, item: T) -> Attempt uses tasks {
 }
 
 internal fn Queue.try_pop(edit self, edit popped: T?) -> Attempt uses tasks {
-  claim (result is :done) == ((old self).size() > 0) and (result is :done) == (popped is not none)
-  claim (result is :closed) == (@closed and popped is none)
+  claim (result is :done) == (not @aborted and (old self).size() > 0)
+  claim (result is :done) == (popped is not none) and (result is :aborted) == @aborted
+  claim (result is :closed) == (@closed and not @aborted and popped is none)
   claim identical(
     (old self).items(),
     if popped is some(item) { [item] + @items() } else { @items() },
   )
   claim @in_hand == (old @in_hand).saturating_add(Int(popped is not none))
   claim never panics
+
+  if @aborted {
+    popped = none
+    return :aborted
+  }
 
   popped = @ring.pop()
   if popped is none { return @ran_dry() }
@@ -482,10 +523,10 @@ internal fn Queue.try_push_batch(edit self, batch: [T]) -> (Size, Attempt) uses 
   claim result.0 == if @closed { 0 } else { min(batch.size, @capacity() - (old self).size()) }
   claim identical(@items(), (old self).items() + batch[..result.0])
   claim (result.1 is :done) == (not @closed and result.0 == batch.size)
-  claim (result.1 is :closed) == @closed
+  claim (result.1 is :closed) == (@closed and not @aborted) and (result.1 is :aborted) == @aborted
   claim never panics
 
-  if @closed { return (0, :closed) }
+  if @closed { return (0, @refusal()) }
   added = @ring.push_many(batch)
   if added > 0 {
     @steps +%= 1
@@ -498,15 +539,17 @@ internal fn Queue.try_push_batch(edit self, batch: [T]) -> (Size, Attempt) uses 
 // Fills as much of `buffer` as it can, and returns how many items that was.
 internal fn Queue.try_pop_batch(edit self, edit buffer: [T], wanted: Wanted) -> (Size, Attempt)
     uses tasks {
-  claim result.0 == min(buffer.size, (old self).size())
+  claim result.0 == if @aborted { 0 } else { min(buffer.size, (old self).size()) }
   claim identical((old self).items(), buffer[..result.0] + @items())
   claim identical(buffer[result.0..], (old buffer)[result.0..])
   claim (result.1 is :done)
-    == (result.0 >= if wanted is :all { buffer.size } else { min(buffer.size, 1) })
-  claim (result.1 is :closed) == (@closed and result.1 is not :done)
+    == (not @aborted and result.0 >= if wanted is :all { buffer.size } else { min(buffer.size, 1) })
+  claim (result.1 is :closed) == (@closed and not @aborted and result.1 is not :done)
+  claim (result.1 is :aborted) == @aborted
   claim @in_hand == (old @in_hand).saturating_add(result.0)
   claim never panics
 
+  if @aborted { return (0, :aborted) }
   removed = @ring.pop_many(edit buffer)
   if removed > 0 {
     @in_hand = @in_hand.saturating_add(removed)
@@ -516,6 +559,24 @@ internal fn Queue.try_pop_batch(edit self, edit buffer: [T], wanted: Wanted) -> 
 
   is_enough = removed == buffer.size or (wanted is :any and removed > 0)
   (removed, if is_enough { :done } else { @ran_dry() })
+}
+
+internal fn Queue.try_reclaim(edit self, edit buffer: [T]) -> Size {
+  claim result == if @aborted { min(buffer.size, (old self).size()) } else { 0 }
+  claim identical((old self).items(), buffer[..result] + @items())
+  claim identical(buffer[result..], (old buffer)[result..])
+  claim @reclaimed == (old @reclaimed).saturating_add(result)
+  claim never panics
+
+  if not @aborted { return 0 }
+  count = @ring.pop_many(edit buffer)
+  @reclaimed = @reclaimed.saturating_add(count)
+  count
+}
+
+// Ends the attempt of a producer at a closed queue.
+fn Queue.refusal(self) -> Attempt {
+  if @aborted { :aborted } else { :closed }
 }
 
 // Ends the attempt of a consumer that wants more than the queue had.

@@ -267,7 +267,7 @@ test "closing wakes a sleeper at once, whoever is watching" with Numbers = queue
 type Traffic {}
 
 Traffic is Numbers {
-  forward capacity, size, is_closed, ledger, close, sign_off, report_placed
+  forward capacity, size, is_closed, ledger, close, sign_off, report_placed, abort, try_reclaim
   forward try_push, try_pop, try_push_batch, try_pop_batch
 
   fn look(self, side: Side, edit waiter: Waiter) -> Advice {
@@ -316,7 +316,7 @@ test "a sleeper that's woken, and canceled before it runs, takes nothing"
 type Flood {}
 
 Flood is Numbers {
-  forward capacity, size, is_closed, ledger, close, sign_off, report_placed
+  forward capacity, size, is_closed, ledger, close, sign_off, report_placed, abort, try_reclaim
   forward try_push, try_pop, try_push_batch, try_pop_batch
 
   fn look(self, side: Side, edit waiter: Waiter) -> Advice {
@@ -359,7 +359,7 @@ test "a sleeper that's woken takes its turn even in a burst" with Numbers = queu
 type Trickle {}
 
 Trickle is Numbers {
-  forward capacity, size, is_closed, ledger, close, sign_off, report_placed
+  forward capacity, size, is_closed, ledger, close, sign_off, report_placed, abort, try_reclaim
   forward try_push, try_pop, try_push_batch, try_pop_batch
 
   fn look(self, side: Side, edit waiter: Waiter) -> Advice {

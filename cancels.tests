@@ -28,6 +28,7 @@ fn make(call: Call) -> Outcome {
     :pop => match boundedqueue.pop(Numbers) {
       :ok(_) => :done
       :closed => :closed
+      :aborted => :aborted
       :timed_out => :timed_out
       :canceled => :canceled
     }
@@ -56,7 +57,7 @@ fn serve(side: Side, pace: Pace) {
 type Strict { paces: [Pace; 4] }
 
 Strict is Numbers {
-  forward capacity, size, is_closed, ledger, close, sign_off, report_placed
+  forward capacity, size, is_closed, ledger, close, sign_off, report_placed, abort, try_reclaim
 
   fn look(self, side: Side, edit waiter: Waiter) -> Advice {
     Sim.delay(1)

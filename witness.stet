@@ -111,6 +111,12 @@ Witness is Witnessed {
     @observe((edit queue) => queue.report_placed(count))
   }
 
+  fn abort(edit self) -> Bool { @observe((edit queue) => queue.abort()) }
+
+  fn try_reclaim(edit self, edit buffer: [Int]) -> Size {
+    @observe((edit queue) => queue.try_reclaim(edit buffer))
+  }
+
   // `Queue.look` claims that it leaves the items alone, so there's nothing to note.
   fn look(edit self, side: Side, edit waiter: Waiter) -> Advice {
     Others.take_steps(edit @queue)

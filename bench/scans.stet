@@ -136,6 +136,7 @@ fn receive(edit batch: [Tile], whole_batches: Bool) -> Moved {
       Moved { count: 1, outcome: :done }
     }
     :closed => Moved { count: 0, outcome: :closed }
+    :aborted => Moved { count: 0, outcome: :aborted }
     :timed_out => Moved { count: 0, outcome: :timed_out }
     :canceled => Moved { count: 0, outcome: :canceled }
   }

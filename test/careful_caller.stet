@@ -20,6 +20,13 @@ fn main() -> u8 {
     pushed = boundedqueue.push_batch(Numbers, batch, 1ms)
     popped = boundedqueue.pop_batch(Numbers, edit buffer, 1ms)
     if pushed.count != min(batch.size, 2) { return 1 }
-    if buffer[..popped.count] == batch[..pushed.count] { 0 } else { 1 }
+    if buffer[..popped.count] != batch[..pushed.count] { return 1 }
+    if not Numbers.report_placed(Numbers.ledger().in_hand) { return 1 }
+
+    _ = boundedqueue.push(Numbers, 3, 1s)
+    Numbers.sign_off()
+    if not Numbers.abort() { return 1 }
+    reclaimed = boundedqueue.reclaim(Numbers, edit buffer)
+    if buffer[..reclaimed] == [3] { 0 } else { 1 }
   }
 }

@@ -30,6 +30,8 @@ fn make_every_call(edit buffer: [Int], timeout: Duration) {
   _ = Numbers.report_placed(buffer.size)
   Numbers.sign_off()
   Numbers.close()
+  _ = Numbers.abort()
+  _ = boundedqueue.reclaim(Numbers, edit buffer)
 }
 
 fn main() {

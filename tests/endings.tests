@@ -1,5 +1,5 @@
 // How a scan ends: producers sign off, and items are placed, or else reclaimed after an abort.
-import boundedqueue { Capacity, ProducerCount, Queue }
+import boundedqueue { Capacity, Moved, ProducerCount, Queue }
 import sim
 import tasks
 
@@ -34,6 +34,13 @@ fn pop_now(expected: [Int]) {
 fn ledger() -> (Int, Int, Int, Int, Int) {
   counts = Numbers.ledger()
   (counts.accepted, counts.queued, counts.in_hand, counts.placed, counts.reclaimed)
+}
+
+// Reclaims into a buffer of three zeros, and returns the count and the whole buffer.
+fn reclaim() -> (Int, [Int; 3]) {
+  var buffer = [0; 3]
+  count = boundedqueue.reclaim(Numbers, edit buffer)
+  (count, buffer)
 }
 
 test "the last of three sign-offs closes the queue" with Numbers = queue_of(4, producers: 3) {
@@ -87,4 +94,104 @@ test "every kind of pop puts its items in hand, even if it's cut short" with Num
   expect ledger() == (6, 0, 6, 0, 0)
   Numbers.close()
   expect Numbers.report_placed(4) and ledger() == (6, 0, 2, 4, 0)
+}
+
+fn expect_every_call_to_be_aborted() {
+  var buffer = [0; 2]
+  nothing = Moved { count: 0, outcome: :aborted }
+  for timeout in [0s, forever] {
+    expect boundedqueue.push(Numbers, 7, timeout) == :aborted
+    expect boundedqueue.pop(Numbers, timeout) == :aborted
+    expect boundedqueue.pop_some(Numbers, edit buffer, timeout) == nothing
+    for size in [0, 2] {
+      expect boundedqueue.push_batch(Numbers, buffer[..size], timeout) == nothing
+      expect boundedqueue.pop_batch(Numbers, edit buffer[..size], timeout) == nothing
+    }
+  }
+
+  expect buffer == [0, 0]
+}
+
+test "an abort stops a batch, and what's queued can be reclaimed" with Numbers = queue_of(4) {
+  (pushed, _) = tasks.all(
+    () => timed(() => boundedqueue.push_batch(Numbers, List.filled_by(10, n => n + 1))),
+    () => {
+      after(1s, () => pop_now([1, 2]))
+      expect after(2s, () => Numbers.abort()) and not Numbers.abort()
+    },
+  )
+
+  expect pushed == (Moved { count: 6, outcome: :aborted }, 3s) and Numbers.is_closed()
+  expect_every_call_to_be_aborted()
+  Numbers.close()
+  expect_every_call_to_be_aborted()
+  expect reclaim() == (3, [3, 4, 5])
+  expect reclaim() == (1, [6, 0, 0])
+  expect reclaim() == (0, [0, 0, 0])
+  expect Numbers.report_placed(2) and ledger() == (6, 0, 0, 2, 4)
+  expect_every_call_to_be_aborted()
+}
+
+test "a consumer that's woken, and aborted before it runs, takes no more"
+    with Numbers = queue_of(4) {
+  var buffer = [0; 5]
+  push_now([1, 2])
+  (popped, _) = tasks.all(
+    () => boundedqueue.pop_batch(Numbers, edit buffer),
+    () => after(1s, () => {
+      expect ledger() == (2, 0, 2, 0, 0)
+      push_now([3])
+      expect Numbers.abort()
+    }),
+  )
+
+  expect popped == Moved { count: 2, outcome: :aborted } and buffer == [1, 2, 0, 0, 0]
+  expect reclaim() == (1, [3, 0, 0])
+}
+
+test "an open queue with nothing in it can be aborted, which wakes every consumer"
+    with Numbers = queue_of(1) {
+  (popped, _) = tasks.all(
+    () => tasks.map_index(3, _ => timed(() => boundedqueue.pop(Numbers))),
+    () => after(1s, () => Numbers.abort()),
+  )
+
+  expect popped == [(:aborted, 1s), (:aborted, 1s), (:aborted, 1s)]
+  expect_every_call_to_be_aborted()
+}
+
+test "a closed queue can be aborted until its last item is placed" with Numbers = queue_of(1) {
+  push_now([1])
+  pop_now([1])
+  Numbers.close()
+  if each(false, true) {
+    expect Numbers.report_placed(1) and not Numbers.abort()
+    expect boundedqueue.pop(Numbers) == :closed
+  } else {
+    expect Numbers.abort() and Numbers.report_placed(1)
+    expect_every_call_to_be_aborted()
+  }
+}
+
+test "a canceled task can clean up" with Numbers = queue_of(4) {
+  push_now([1, 2, 3])
+  Numbers.close()
+  expect reclaim() == (0, [0, 0, 0])
+  popped = tasks.cancel_when(
+    () => {
+      pop_now([1])
+      expect tasks.sleep(1h) == :canceled
+      expect Numbers.report_placed(1) and Numbers.abort() and reclaim() == (2, [2, 3, 0])
+      expect ledger() == (3, 0, 0, 1, 2)
+      boundedqueue.pop(Numbers)
+    },
+    () => { _ = tasks.sleep(1s) },
+  )
+
+  expect popped == :canceled and ledger() == (3, 0, 0, 1, 2)
+}
+
+test "a canceled producer can sign off" with Numbers = queue_of(1) {
+  tasks.cancel_when(() => after(1h, () => Numbers.sign_off()), () => { _ = tasks.sleep(1s) })
+  expect Numbers.is_closed()
 }

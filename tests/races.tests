@@ -36,6 +36,7 @@ fn pop_as(style: PopStyle, timeout: Duration) -> Transfer {
     :pop => return match boundedqueue.pop(Numbers, timeout) {
       :ok(item) => Transfer { items: [item], outcome: :done }
       :closed => Transfer { items: [], outcome: :closed }
+      :aborted => Transfer { items: [], outcome: :aborted }
       :timed_out => Transfer { items: [], outcome: :timed_out }
       :canceled => Transfer { items: [], outcome: :canceled }
     }

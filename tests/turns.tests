@@ -49,6 +49,7 @@ fn pop_by(call: PopCall, edit buffer: [Int], timeout: Duration) -> Moved {
         Moved { count: 1, outcome: :done }
       }
       :closed => Moved { count: 0, outcome: :closed }
+      :aborted => Moved { count: 0, outcome: :aborted }
       :timed_out => Moved { count: 0, outcome: :timed_out }
       :canceled => Moved { count: 0, outcome: :canceled }
     }
