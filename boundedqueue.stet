@@ -30,7 +30,7 @@ pub type Capacity = ring.Capacity
 pub type ProducerCount = Int where it >= 1
 
 // How a call ended.
-// - `done`: it moved all that it was asked to.
+// - `done`: it moved all that it was asked to, or the items that it waited for were placed.
 // - `closed`: the queue was closed. A consumer only sees this once the queue is empty too.
 // - `aborted`: the queue was aborted.
 // - `timed_out`: its own timeout ran out first.
@@ -63,6 +63,11 @@ pub port type Queue<T: Plain> {
   producers_left: ProducerCount,  // who have yet to sign off, while the queue is open
   placed: Total = 0,
   reclaimed: Total = 0,
+  // The queue is *settled* while nothing is queued or in hand. This is how many items it had placed
+  // when that was last so, before any abort. It lets a waiter that runs late see that its moment
+  // came.
+  settled_at: Total = 0,
+  has_settled: Condition,
 }
   claim every method {
     @size() <= @capacity() and @capacity() == (old self).capacity()
@@ -95,6 +100,23 @@ pub port type Queue<T: Plain> {
     if (old @has_items).has_waiters and (@size() > 0 or @closed) { woke_everyone(old @has_items) }
   }
 
+  // `settled_at` follows every moment at which the queue is settled, and no other.
+  claim @settled_at <= @placed
+  claim if @ring.size == 0 and @in_hand == 0 and not @aborted { @settled_at == @placed }
+  claim every method {
+    @settled_at
+      == if @size() == 0 and @in_hand == 0 and not @aborted { @placed } else { old @settled_at }
+  }
+
+  // The very step that moves it, or aborts, wakes those who wait for placement.
+  claim if @has_settled.has_waiters { not @aborted }
+  claim every method { keeps_or_wakes(old @has_settled, @has_settled) }
+  claim every method {
+    if (old @has_settled).has_waiters and (@settled_at != old @settled_at or @aborted) {
+      woke_everyone(old @has_settled)
+    }
+  }
+
 // Whether the waiters from before a method are either still noted, or have been woken by it.
 spec fn keeps_or_wakes(earlier: Condition, later: Condition) -> Bool {
   later.front == earlier.front
@@ -125,6 +147,7 @@ pub fn Queue.new(capacity: Capacity, blank: T, producers: ProducerCount = 1) -> 
     has_room: Condition.new(),
     has_items: Condition.new(),
     producers_left: producers,
+    has_settled: Condition.new(),
   }
 }
 
@@ -150,8 +173,8 @@ pub fn Queue.ledger(self) -> Ledger {
   }
 }
 
-// Refuses all further items, and wakes everyone who is waiting. Consumers still get the items that
-// are queued. Closing a second time does nothing.
+// Refuses all further items, and wakes every producer and consumer. Consumers still get the items
+// that are queued. Closing a second time does nothing.
 pub fn Queue.close(edit self) uses tasks {
   claim @is_closed() and identical(@items(), (old self).items())
   claim never panics
@@ -175,7 +198,7 @@ pub fn Queue.sign_off(edit self) uses tasks {
 
 // Says that `count` of the items in hand, which any pop gave out, have been placed. Returns false,
 // and changes nothing, if `count` is negative or more than are in hand.
-pub fn Queue.report_placed(edit self, count: Int) -> Bool {
+pub fn Queue.report_placed(edit self, count: Int) -> Bool uses tasks {
   claim result == (0 <= count <= old @in_hand)
   claim if result {
     @in_hand == old @in_hand - count and @placed == (old @placed).saturating_add(count)
@@ -189,6 +212,11 @@ pub fn Queue.report_placed(edit self, count: Int) -> Bool {
   if count < 0 or count > @in_hand { return false }
   @in_hand -= count
   @placed = @placed.saturating_add(count)
+  if @is_settled() and not @aborted {
+    @settled_at = @placed
+    @has_settled.wake_waiters()
+  }
+
   true
 }
 
@@ -204,6 +232,7 @@ pub fn Queue.abort(edit self) -> Bool uses tasks {
   if @aborted or (@closed and @is_settled()) { return false }
   @close()
   @aborted = true
+  @has_settled.wake_waiters()
   true
 }
 
@@ -287,6 +316,37 @@ pub fn reclaim<T: Plain>(queue: port Queue<T>, edit buffer: [T]) -> Size {
   count = queue.try_reclaim(edit buffer)
   min(count, buffer.size)  // This is only for an importer's proof, as in `push_rest`.
 }
+
+// Waits up to `timeout` until nothing is queued or in hand. The outcome is `:done` if that was so
+// at any moment during the call, before any abort. A close doesn't end this wait, so it's never
+// `:closed`.
+pub fn wait_for_placement<T: Plain>(queue: port Queue<T>, timeout: Duration = forever) -> Outcome
+    uses tasks {
+  claim result is not :closed
+  claim before sleep_on(key) { last check_placement returned :sleep(given) and given == key }
+
+  // This comes first, since the moment could come and go while `may_wait` lets other tasks run.
+  accepted = queue.placement_goal()
+  if not tasks.may_wait() { return :canceled }
+  goal = accepted else return :aborted
+
+  if timeout > 0s {
+    tasks.limit_waits(timeout, () => {
+      while check_placement(queue, goal) is :sleep(key) and sleep_on(key) {}
+    })
+
+    if tasks.is_canceled() { return :canceled }
+  }
+
+  match check_placement(queue, goal) {
+    :done => :done
+    :aborted => :aborted
+    :sleep(_) => :timed_out
+  }
+}
+
+// What a caller that waits for placement is told.
+internal type Placement = done | aborted | sleep(tasks.Notify)
 
 // How one attempt under the lock ended. A blocked caller waits for its turn, and then tries again.
 internal type Attempt = done | closed | aborted | blocked
@@ -424,9 +484,13 @@ fn watch<T: Plain>(queue: port Queue<T>, side: Side, was_woken: Bool) -> tasks.N
   }
 }
 
-// Claims name these two, since they can't ask about the calls of a port parameter or of std/tasks.
+// Claims name these three, since they can't ask about the calls of a port parameter or std/tasks.
 fn look<T: Plain>(queue: port Queue<T>, side: Side, edit waiter: Waiter) -> Advice {
   queue.look(side, edit waiter)
+}
+
+fn check_placement<T: Plain>(queue: port Queue<T>, goal: Total) -> Placement {
+  queue.check_placement(goal)
 }
 
 fn sleep_on(key: tasks.Notify) -> Bool uses tasks { key.wait() is :woke }
@@ -458,6 +522,23 @@ internal fn Queue.look(edit self, side: Side, edit waiter: Waiter) -> Advice use
     :producers => @has_room.advise(edit waiter, @sight_of(@capacity() - @size()))
     :consumers => @has_items.advise(edit waiter, @sight_of(@size()))
   }
+}
+
+// Returns how many items have to be placed to end a wait that begins now, or none after an abort.
+internal fn Queue.placement_goal(self) -> Total? {
+  if @aborted { none } else { @ledger().accepted }
+}
+
+// Says whether the queue has been settled since it gave `goal`.
+internal fn Queue.check_placement(edit self, goal: Total) -> Placement {
+  claim (result is :done) == (@settled_at >= goal)
+  claim (result is :aborted) == (@aborted and result is not :done)
+  claim if result is :sleep(key) { @has_settled.has_waiters and key == @has_settled.back }
+  claim identical(@items(), (old self).items())
+  claim never panics
+
+  if @settled_at >= goal { return :done }
+  if @aborted { :aborted } else { :sleep(@has_settled.add_waiter()) }
 }
 
 // Whether a caller on that side has to wait.

@@ -268,7 +268,7 @@ type Traffic {}
 
 Traffic is Numbers {
   forward capacity, size, is_closed, ledger, close, sign_off, report_placed, abort, try_reclaim
-  forward try_push, try_pop, try_push_batch, try_pop_batch
+  forward placement_goal, check_placement, try_push, try_pop, try_push_batch, try_pop_batch
 
   fn look(self, side: Side, edit waiter: Waiter) -> Advice {
     Sim.delay(1)
@@ -317,7 +317,7 @@ type Flood {}
 
 Flood is Numbers {
   forward capacity, size, is_closed, ledger, close, sign_off, report_placed, abort, try_reclaim
-  forward try_push, try_pop, try_push_batch, try_pop_batch
+  forward placement_goal, check_placement, try_push, try_pop, try_push_batch, try_pop_batch
 
   fn look(self, side: Side, edit waiter: Waiter) -> Advice {
     Sim.delay(1)
@@ -360,7 +360,7 @@ type Trickle {}
 
 Trickle is Numbers {
   forward capacity, size, is_closed, ledger, close, sign_off, report_placed, abort, try_reclaim
-  forward try_push, try_pop, try_push_batch, try_pop_batch
+  forward placement_goal, check_placement, try_push, try_pop, try_push_batch, try_pop_batch
 
   fn look(self, side: Side, edit waiter: Waiter) -> Advice {
     if waiter.is_watching() { _ = Numbers.try_push(7) }

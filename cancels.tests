@@ -58,6 +58,7 @@ type Strict { paces: [Pace; 4] }
 
 Strict is Numbers {
   forward capacity, size, is_closed, ledger, close, sign_off, report_placed, abort, try_reclaim
+  forward placement_goal, check_placement
 
   fn look(self, side: Side, edit waiter: Waiter) -> Advice {
     Sim.delay(1)
@@ -125,4 +126,24 @@ test "a call makes no attempt after a cancel, even one that comes with its wake"
 
     expect outcome is :done | :canceled
   }
+}
+
+type Waker = nobody | last_report | abort
+
+test "a wait for placement says :canceled, even if the cancel comes with its wake"
+    with Numbers = queue_that_blocks(:consumers) {
+  expect make(:push) == :done and make(:pop) == :done
+  outcomes = tasks.cancel_when(
+    () => [1h, 1h, 0s].map(timeout => boundedqueue.wait_for_placement(Numbers, timeout)),
+    () => {
+      _ = tasks.sleep(1s)
+      match each(Waker.all) {
+        :nobody => {}
+        :last_report => expect Numbers.report_placed(1)
+        :abort => expect Numbers.abort()
+      }
+    },
+  )
+
+  expect outcomes == [:canceled, :canceled, :canceled]
 }

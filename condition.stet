@@ -34,8 +34,13 @@ pub fn Condition.advise(edit self, edit waiter: Waiter, sight: Sight) -> Advice 
   @pacer.plan(edit waiter, sight)
   if waiter.is_watching() { return :watch }
   if sight.available > 0 or sight.is_closed { return :go }
+  :sleep(@add_waiter(waiter.was_woken))
+}
+
+// Notes that a caller is about to sleep, and returns the key for it to sleep on.
+pub fn Condition.add_waiter(edit self, was_woken: Bool = false) -> tasks.Notify {
   @has_waiters = true
-  :sleep(if waiter.was_woken { @front } else { @back })
+  if was_woken { @front } else { @back }
 }
 
 // Wakes everyone who is asleep, and costs only a test if nobody is. Waking just one wouldn't do,

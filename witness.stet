@@ -4,7 +4,9 @@
 // one runs against a witness, which hands every step to a real Queue and notes how the queued items
 // changed. It never reads what a step returns, so a call's report is compared with the facts.
 
-import ./boundedqueue { Attempt, Ledger, Moved, Outcome, Popped, Queue, Side, Wanted }
+import ./boundedqueue {
+  Attempt, Ledger, Moved, Outcome, Placement, Popped, Queue, Side, Total, Wanted,
+}
 import ./condition { Advice }
 import ./pacing { Waiter }
 
@@ -115,6 +117,12 @@ Witness is Witnessed {
 
   fn try_reclaim(edit self, edit buffer: [Int]) -> Size {
     @observe((edit queue) => queue.try_reclaim(edit buffer))
+  }
+
+  fn placement_goal(self) -> Total? { @queue.placement_goal() }
+
+  fn check_placement(edit self, goal: Total) -> Placement {
+    @observe((edit queue) => queue.check_placement(goal))
   }
 
   // `Queue.look` claims that it leaves the items alone, so there's nothing to note.

@@ -22,6 +22,7 @@ fn main() -> u8 {
     if pushed.count != min(batch.size, 2) { return 1 }
     if buffer[..popped.count] != batch[..pushed.count] { return 1 }
     if not Numbers.report_placed(Numbers.ledger().in_hand) { return 1 }
+    if boundedqueue.wait_for_placement(Numbers, 1s) != :done { return 1 }
 
     _ = boundedqueue.push(Numbers, 3, 1s)
     Numbers.sign_off()

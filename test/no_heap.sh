@@ -28,6 +28,7 @@ fn make_every_call(edit buffer: [Int], timeout: Duration) {
   if not buffer.is_empty() { _ = boundedqueue.pop_some(Numbers, edit buffer, timeout) }
   _ = (Numbers.size(), Numbers.capacity(), Numbers.is_closed(), Numbers.ledger())
   _ = Numbers.report_placed(buffer.size)
+  _ = boundedqueue.wait_for_placement(Numbers, timeout)
   Numbers.sign_off()
   Numbers.close()
   _ = Numbers.abort()

@@ -1,5 +1,5 @@
 // How a scan ends: producers sign off, and items are placed, or else reclaimed after an abort.
-import boundedqueue { Capacity, Moved, ProducerCount, Queue }
+import boundedqueue { Capacity, Moved, Outcome, ProducerCount, Queue }
 import sim
 import tasks
 
@@ -43,6 +43,11 @@ fn reclaim() -> (Int, [Int; 3]) {
   (count, buffer)
 }
 
+// Waits for placement, and returns the outcome and how long it took.
+fn timed_wait(timeout: Duration = forever) -> (Outcome, Duration) {
+  timed(() => boundedqueue.wait_for_placement(Numbers, timeout))
+}
+
 test "the last of three sign-offs closes the queue" with Numbers = queue_of(4, producers: 3) {
   push_now([1])
   for _ in 0..2 { Numbers.sign_off() }
@@ -76,6 +81,7 @@ test "a close needs no sign-offs, and none undoes it" with Numbers = queue_of(2,
 
 test "items in hand take no room, and no more than those can be reported"
     with Numbers = queue_of(2) {
+  expect timed_wait(0s) == (:done, 0s)
   push_now([1, 2])
   pop_now([1, 2])
   push_now([3, 4])
@@ -83,6 +89,7 @@ test "items in hand take no room, and no more than those can be reported"
   expect ledger() == (4, 2, 2, 0, 0)
   expect Numbers.report_placed(0) and Numbers.report_placed(2)
   expect ledger() == (4, 2, 0, 2, 0)
+  expect timed_wait(50ms) == (:timed_out, 50ms)
 }
 
 test "every kind of pop puts its items in hand, even if it's cut short" with Numbers = queue_of(8) {
@@ -103,6 +110,7 @@ fn expect_every_call_to_be_aborted() {
     expect boundedqueue.push(Numbers, 7, timeout) == :aborted
     expect boundedqueue.pop(Numbers, timeout) == :aborted
     expect boundedqueue.pop_some(Numbers, edit buffer, timeout) == nothing
+    expect timed_wait(timeout) == (:aborted, 0s)
     for size in [0, 2] {
       expect boundedqueue.push_batch(Numbers, buffer[..size], timeout) == nothing
       expect boundedqueue.pop_batch(Numbers, edit buffer[..size], timeout) == nothing
@@ -113,7 +121,8 @@ fn expect_every_call_to_be_aborted() {
 }
 
 test "an abort stops a batch, and what's queued can be reclaimed" with Numbers = queue_of(4) {
-  (pushed, _) = tasks.all(
+  (waited, pushed, _) = tasks.all(
+    () => after(2s, () => timed_wait()),
     () => timed(() => boundedqueue.push_batch(Numbers, List.filled_by(10, n => n + 1))),
     () => {
       after(1s, () => pop_now([1, 2]))
@@ -121,7 +130,8 @@ test "an abort stops a batch, and what's queued can be reclaimed" with Numbers =
     },
   )
 
-  expect pushed == (Moved { count: 6, outcome: :aborted }, 3s) and Numbers.is_closed()
+  expect pushed == (Moved { count: 6, outcome: :aborted }, 3s) and waited == (:aborted, 1s)
+  expect Numbers.is_closed()
   expect_every_call_to_be_aborted()
   Numbers.close()
   expect_every_call_to_be_aborted()
@@ -194,4 +204,70 @@ test "a canceled task can clean up" with Numbers = queue_of(4) {
 test "a canceled producer can sign off" with Numbers = queue_of(1) {
   tasks.cancel_when(() => after(1h, () => Numbers.sign_off()), () => { _ = tasks.sleep(1s) })
   expect Numbers.is_closed()
+}
+
+test "a wait for placement outlasts a close, and ends at the last report"
+    with Numbers = queue_of(4) {
+  push_now([1, 2, 3])
+  (canceled, waited, _) = tasks.all(
+    () => tasks.cancel_when(() => timed_wait(), () => { _ = tasks.sleep(1s) }),
+    () => tasks.map_index(2, _ => timed_wait()),
+    () => {
+      after(2s, () => Numbers.close())
+      after(1s, () => pop_now([1, 2, 3]))
+      expect after(1s, () => Numbers.report_placed(2))
+      expect after(1s, () => Numbers.report_placed(1))
+    },
+  )
+
+  expect canceled == (:canceled, 1s) and waited == [(:done, 5s), (:done, 5s)]
+  expect not Numbers.abort() and boundedqueue.pop(Numbers) == :closed
+  expect timed_wait() == (:done, 0s)
+}
+
+// Waits for one item in hand. After a second, `steps` runs to its end before the waiter can.
+fn wait_through(steps: fn()) -> (Outcome, Duration) {
+  push_now([1])
+  pop_now([1])
+  tasks.all(() => timed_wait(), () => after(1s, () => steps())).0
+}
+
+test "a waiter that runs late hasn't missed its moment" with Numbers = queue_of(4) {
+  aborts = each(false, true)
+  waited = wait_through(() => {
+    expect Numbers.report_placed(1)
+    push_now([9])
+    if aborts { expect Numbers.abort() }
+  })
+
+  expect waited == (:done, 1s) and ledger() == (2, 1, 0, 1, 0)
+  expect timed_wait(1h) == if aborts { (:aborted, 0s) } else { (:timed_out, 1h) }
+}
+
+test "a last report just after an abort is too late" with Numbers = queue_of(4) {
+  expect wait_through(() => { expect Numbers.abort() and Numbers.report_placed(1) })
+    == (:aborted, 1s)
+}
+
+test "items that come during a wait have to be placed too" with Numbers = queue_of(4) {
+  waited = wait_through(() => {
+    push_now([9])
+    expect Numbers.report_placed(1)
+    pop_now([9])
+    expect after(1s, () => Numbers.report_placed(1))
+  })
+
+  expect waited == (:done, 2s)
+}
+
+test "a wait for placement that gives up says why, and leaves nobody asleep"
+    with Numbers = queue_of(4) {
+  waited = wait_through(() => {
+    for timeout in [-1s, 0s] { expect timed_wait(timeout) == (:timed_out, 0s) }
+    expect tasks.within(1h, () => timed_wait(1s)) == :whole((:timed_out, 1s))
+    expect tasks.within(1s, () => timed_wait(1h)) == :cut_short((:canceled, 1s))
+    expect Numbers.report_placed(1)
+  })
+
+  expect waited == (:done, 3s)
 }
