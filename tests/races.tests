@@ -1,6 +1,6 @@
 // Callers on several cores use one queue at once, in many simulated orders. These tests see only
 // what a user of the package sees. A lost wake shows up as a task that waits forever.
-import boundedqueue { Moved, Outcome, Queue }
+import boundedqueue { Ledger, Moved, Outcome, Queue }
 import concurrency_check { Call, Timing }
 import cores
 import sim
@@ -162,9 +162,20 @@ fn perform(request: Request, first: Int) -> Transfer {
 }
 
 // A queue for one caller at a time, written from the specification.
-data Model { capacity: Int, items: List<Int> = [], is_closed: Bool = false }
+data Model {
+  capacity: Int,
+  items: List<Int> = [],
+  is_closed: Bool = false,
+  is_aborted: Bool = false,
+  producers: Int = 1,
+  accepted: Int = 0,
+  in_hand: Int = 0,
+  placed: Int = 0,
+  reclaimed: Int = 0,
+}
 
 fn Model.perform(edit self, request: Request, first: Int) -> Transfer {
+  if @is_aborted and request is not :close { return Transfer { items: [], outcome: :aborted } }
   match request {
     :push => @add(first, 1)
     :push_now(size) => @add(first, size)
@@ -184,15 +195,22 @@ fn Model.add(edit self, first: Int, size: Int) -> Transfer {
     if @is_closed { return Transfer { items, outcome: :closed } }
     if @items.size == @capacity { return Transfer { items, outcome: :timed_out } }
     @items.push(item)
+    @accepted += 1
     items.push(item)
   }
 
   Transfer { items, outcome: :done }
 }
 
-fn Model.remove(edit self, at_least: Int, at_most: Int) -> Transfer {
+fn Model.take_oldest(edit self, at_most: Int) -> List<Int> {
   var items = List<Int>()
   while items.size < at_most and not @items.is_empty() { items.push(@items.remove(0)) }
+  items
+}
+
+fn Model.remove(edit self, at_least: Int, at_most: Int) -> Transfer {
+  items = @take_oldest(at_most)
+  @in_hand += items.size
   if items.size >= at_least { return Transfer { items, outcome: :done } }
   Transfer { items, outcome: if @is_closed { :closed } else { :timed_out } }
 }
@@ -217,5 +235,179 @@ test "overlapping calls act as if they came one at a time" (
     )
 
     expect violation is none
+  }
+}
+
+// Any call at all. `push_one` and `pop_one` are also moves, but are listed so that they're drawn
+// about as often as reports.
+type Step =
+  | move(Request)
+  | push_one
+  | pop_one
+  | report(Few)
+  | wait
+  | ledger
+  | sign_off
+  | abort
+  | reclaim(Few)
+
+type Few = Int where 0 <= it <= 2
+type Producers = Int where 1 <= it <= 3
+
+type Answer =
+  | moved(Transfer)
+  | accepted(Bool)
+  | waited(Outcome)
+  | counts(Ledger)
+  | reclaimed(List<Int>)
+  | nothing
+
+fn take_step(step: Step, first: Int) -> Answer {
+  match step {
+    :move(request) => :moved(perform(request, first))
+    :push_one => :moved(perform(:push_now(1), first))
+    :pop_one => :moved(perform(:pop_now(1), first))
+    :report(count) => :accepted(Numbers.report_placed(count))
+    :wait => :waited(boundedqueue.wait_for_placement(Numbers, 5ms))
+    :ledger => :counts(Numbers.ledger())
+    :sign_off => {
+      Numbers.sign_off()
+      :nothing
+    }
+    :abort => :accepted(Numbers.abort())
+    :reclaim(size) => {
+      var buffer = List.filled(size, -2)
+      count = boundedqueue.reclaim(Numbers, edit buffer)
+      :reclaimed(copy buffer[..count])
+    }
+  }
+}
+
+fn Model.take_step(edit self, step: Step, first: Int) -> Answer {
+  match step {
+    :move(request) => :moved(@perform(request, first))
+    :push_one => :moved(@perform(:push_now(1), first))
+    :pop_one => :moved(@perform(:pop_now(1), first))
+    :report(count) if count > @in_hand => :accepted(false)
+    :report(count) => {
+      @in_hand -= count
+      @placed += count
+      :accepted(true)
+    }
+    :wait => :waited(@end_of_wait() else :timed_out)
+    :ledger => :counts(Ledger {
+      accepted: @accepted,
+      queued: @items.size,
+      in_hand: @in_hand,
+      placed: @placed,
+      reclaimed: @reclaimed,
+    })
+    :sign_off => {
+      @producers -= 1
+      if @producers == 0 { @is_closed = true }
+      :nothing
+    }
+    :abort if @is_aborted or (@is_closed and @placed == @accepted) => :accepted(false)
+    :abort => {
+      @is_closed = true
+      @is_aborted = true
+      :accepted(true)
+    }
+    :reclaim(size) => {
+      items = @take_oldest(if @is_aborted { size } else { 0 })
+      @reclaimed += items.size
+      :reclaimed(items)
+    }
+  }
+}
+
+// Returns how a wait for placement ends at this moment, or none if it goes on.
+fn Model.end_of_wait(self) -> Outcome? {
+  if @is_aborted { :aborted } else if @placed == @accepted { :done } else { none }
+}
+
+// Takes a step on both the queue and the model.
+fn Model.follow(edit self, step: Step, first: Int) {
+  expected = @take_step(step, first)
+  expect take_step(step, first) == expected
+}
+
+fn Model.begin_with(edit self, in_hand: Few, queued: Few) {
+  for n in 0..in_hand + queued {
+    @follow(:push_one, -10 - n)
+    if n < in_hand { @follow(:pop_one, 0) }
+  }
+}
+
+test "calls that end a scan also act as if they came one at a time" (
+  producers: Producers,
+  in_hand: Few,
+  queued: Few,
+  callers: [[Step; 4]; 3],
+) {
+  pace = Timing { gaps: [0ms, 1ms, 3ms] }
+  var start = Model { capacity: 2, producers }
+  with Numbers = Queue<Int>.new(2, -1, producers) {
+    start.begin_with(in_hand, queued)
+    records = simulate(only: [], () => cores.map([0, 1, 2], caller => {
+      List.filled_by(4, n => {
+        request = (callers[caller][n], caller * 100 + n * 10)
+        concurrency_check.call(request, pace, ((step, first)) => take_step(step, first))
+      })
+    }))
+
+    violation = concurrency_check.find_violation(
+      start,
+      concurrency_check.merge(records),
+      (edit model, call) => call.result == model.take_step(call.request.0, call.request.1),
+    )
+
+    expect violation is none
+  }
+}
+
+// A waiter begins before each round. Most steps don't wait, so it seldom runs inside one.
+test "each wait for placement ends as and when the model says" (
+  producers: Producers,
+  in_hand: Few,
+  rounds: [[Step; 4]; 4],
+) {
+  sim.set_max_delay(0ms)
+  start = Clock.monotonic()
+  var model = Model { capacity: 2, producers }, expected = List<(Outcome, Duration)>()
+  with Numbers = Queue<Int>.new(2, -1, producers) {
+    model.begin_with(in_hand, each(0, 1))
+    (_, actual) = tasks.all(
+      () => for round, steps in rounds {
+        if model.end_of_wait() is some(outcome) { expected.push((outcome, 2s * round)) }
+        sim.sleep(start + 2s * round + 1s - Clock.monotonic())
+        for n, step in steps {
+          model.follow(step, round * 100 + n * 10)
+          if model.end_of_wait() is some(outcome) {
+            expected.grow_to(round + 1, (outcome, Clock.monotonic() - start))
+          }
+        }
+      },
+      () => tasks.map_index(rounds.size, round => {
+        sim.sleep(2s * round)
+        outcome = boundedqueue.wait_for_placement(Numbers, 1m - 2s * round)
+        (outcome, Clock.monotonic() - start)
+      }),
+    )
+
+    expected.grow_to(rounds.size, (:timed_out, 1m))
+    expect actual == expected
+  }
+}
+
+test "no waiter on another core sleeps through the last report or an abort" {
+  aborts = each(false, true)
+  with Numbers = Queue<Int>.new(1, -1) {
+    expect boundedqueue.push(Numbers, 7) == :done and boundedqueue.pop(Numbers) == :ok(7)
+    simulate(only: [], () => cores.each(3, thread => if thread == 0 {
+      expect if aborts { Numbers.abort() } else { Numbers.report_placed(1) }
+    } else {
+      expect boundedqueue.wait_for_placement(Numbers) == if aborts { :aborted } else { :done }
+    }))
   }
 }

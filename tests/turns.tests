@@ -260,12 +260,18 @@ test "each of n tasks that keep waiting moves an item in any 2n servings" (
   callers: Callers,
   server: Server,
   amounts: [Few; 3],
+  awaits_placement: Bool,
 ) {
   with Numbers = empty_queue(capacity), Turns = Record {} {
     if side is :producers { fill() }
     run_both(
       server.place,
-      () => tasks.each_index(callers.size, task => keep_calling(side, task, callers[task])),
+      () => tasks.each_index(callers.size + Int(awaits_placement), task => if task < callers.size {
+        keep_calling(side, task, callers[task])
+      } else {
+        // This task is on neither side, so it takes nobody's turn.
+        expect after(5ms, () => boundedqueue.wait_for_placement(Numbers, 1s)) == :timed_out
+      }),
       () => serve(side, amounts, server.rest),
     )
 
