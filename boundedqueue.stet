@@ -212,7 +212,7 @@ pub fn Queue.report_placed(edit self, count: Int) -> Bool uses tasks {
   if count < 0 or count > @in_hand { return false }
   @in_hand -= count
   @placed = @placed.saturating_add(count)
-  if @is_settled() and not @aborted {
+  if @ring.size == 0 and @in_hand == 0 and not @aborted {
     @settled_at = @placed
     @has_settled.wake_waiters()
   }
@@ -229,14 +229,12 @@ pub fn Queue.abort(edit self) -> Bool uses tasks {
   claim identical(@items(), (old self).items())
   claim never panics
 
-  if @aborted or (@closed and @is_settled()) { return false }
+  if @aborted or (@closed and @size() == 0 and @in_hand == 0) { return false }
   @close()
   @aborted = true
   @has_settled.wake_waiters()
   true
 }
-
-fn Queue.is_settled(self) -> Bool { @size() == 0 and @in_hand == 0 }
 
 // Adds an item, and waits up to `timeout` for room. The item was accepted if the result is `:done`,
 // and otherwise it wasn't.
