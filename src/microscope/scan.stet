@@ -36,8 +36,8 @@ locked port Tiles = Queue<Tile>
 locked port Results = Collector { finish_scanner, finish_stitcher, report }
 
 pub fn run(setup: Setup) -> Report {
-  with Tiles = Queue<Tile>.new(setup.capacity, blank_tile),
-      Results = Collector { scanners_left: setup.scanners } {
+  with Tiles = Queue<Tile>.new(setup.capacity, blank_tile, producers: setup.scanners),
+      Results = Collector {} {
     cores.each(setup.scanners + setup.stitchers, thread => {
       if thread < setup.scanners { scan(setup, u8(thread)) } else { stitch(setup) }
     })
@@ -46,7 +46,8 @@ pub fn run(setup: Setup) -> Report {
   }
 }
 
-// Scans this scanner's share of the rows, as fast as the queue lets it.
+// Scans this scanner's share of the rows, as fast as the queue lets it, and stays until they're
+// placed.
 fn scan(setup: Setup, scanner: u8) {
   var scanned = Tally {}, holdups = 0
   var batch = List.filled(setup.batch, blank_tile), size = 0
@@ -63,8 +64,9 @@ fn scan(setup: Setup, scanner: u8) {
   }
 
   send(batch[..size], edit holdups)
-  was_last = Results.finish_scanner(scanned, holdups)
-  if was_last { Tiles.close() }
+  Tiles.sign_off()
+  if boundedqueue.wait_for_placement(Tiles) != :done { panic("nothing cancels a scan") }
+  Results.finish_scanner(scanned, holdups)
 }
 
 // Tries without waiting first, so that it can count the times when the stitchers hold it up.
@@ -95,20 +97,19 @@ fn stitch(setup: Setup) {
       stitched.add(tile)
       mosaic +%= tile.align(setup.effort)
     }
+
+    if not Tiles.report_placed(moved.count) { panic("a stitcher only reports tiles in its hand") }
   }
 
   Results.finish_stitcher(stitched, out_of_order, mosaic)
 }
 
 // Adds up the threads' results as each one ends.
-type Collector { scanners_left: Int, total: Report = Report {} }
+type Collector { total: Report = Report {} }
 
-// Returns true for the last scanner to finish.
-fn Collector.finish_scanner(edit self, scanned: Tally, holdups: Int) -> Bool {
+fn Collector.finish_scanner(edit self, scanned: Tally, holdups: Int) {
   @total.scanned.merge(scanned)
   @total.holdups += holdups
-  @scanners_left -= 1
-  @scanners_left == 0
 }
 
 fn Collector.finish_stitcher(edit self, stitched: Tally, out_of_order: Int, mosaic: u64) {

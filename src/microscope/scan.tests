@@ -1,3 +1,5 @@
+import tasks
+
 type Few = Int where 1 <= it <= 4
 
 test "every tile is stitched, however the work is divided" (
@@ -30,14 +32,30 @@ test "a scanner is held up only if the queue fills" {
   expect run(Setup { rows: 2, columns: 4, capacity: 3, batch: 4 }).holdups == 2
 }
 
+test "a scanner signs off, and then stays until its tiles are placed"
+    with Tiles = Queue<Tile>.new(8, blank_tile), Results = Collector {} {
+  setup = Setup { rows: 2, columns: 3 }
+  _ = tasks.all(
+    () => {
+      scan(setup, 0)
+      expect Tiles.ledger().placed == 6
+    },
+    () => {
+      _ = tasks.sleep(1h)
+      expect Tiles.is_closed() and Tiles.size() == 6
+      stitch(setup)
+    },
+  )
+}
+
 // Returns the report for a scan of columns 0 to 2, where the stitcher gets `columns`.
 fn report_on_delivery(columns: [u32]) -> Report {
   var scanned = Tally {}
   for column in 0..u32(3) { scanned.add(Tile { ..blank_tile, column }) }
 
-  with Tiles = Queue<Tile>.new(8, blank_tile), Results = Collector { scanners_left: 1 } {
+  with Tiles = Queue<Tile>.new(8, blank_tile), Results = Collector {} {
     _ = boundedqueue.push_batch(Tiles, columns.map(column => Tile { ..blank_tile, column }))
-    _ = Results.finish_scanner(scanned, 0)
+    Results.finish_scanner(scanned, 0)
     Tiles.close()
     stitch(Setup {})
     Results.report()
