@@ -4,24 +4,47 @@ import os
 import subprocess
 
 
-def scan(options):
+def scan(options, code=0, ending="every tile arrived once, and in order"):
     """Returns the report's lines by their first words, and the peak memory in KB."""
     command = [os.environ["PROGRAM"], *options.split()]
     with subprocess.Popen(command, stdout=subprocess.PIPE, text=True) as process:
         output = process.stdout.read()
         _, status, usage = os.wait4(process.pid, 0)
-    assert status == 0, f"{options}: status {status}"
-    assert output.endswith("every tile arrived once, and in order\n"), output
+    assert os.waitstatus_to_exitcode(status) == code, f"{options}: status {status}"
+    assert output.endswith(f"\n{ending}\n"), output
     return {line.split()[0]: line.split()[1:] for line in output.splitlines()}, usage.ru_maxrss
 
 
+def aborted_scan(options):
+    """Returns how many tiles were stitched, and how many were reclaimed."""
+    report, _ = scan(options, 3, "aborted: every tile was placed or reclaimed once")
+    assert list(report) == ["scanned", "stitched", "reclaimed", "held", "aborted:"], report
+    counts = [words[0].replace(",", "") for words in report.values()]
+    scanned, stitched, reclaimed = map(int, counts[:3])
+    assert stitched + reclaimed == scanned, report
+    return stitched, reclaimed
+
+
 # Four million tiles make the same mosaic, however they're passed along.
-mosaics = set()
-for options in ["", "--batch 1", "--scanners 3 --stitchers 2 --capacity 1000 --batch 1500"]:
+for options in [
+    "",
+    "--batch 1",
+    "--scanners 3 --stitchers 2 --capacity 1000 --batch 1500",
+    "--abort-after 5000000",
+]:
     report, _ = scan(options)
+    assert list(report) == ["scanned", "stitched", "held", "mosaic", "every"], report
     assert report["stitched"][0] == "4,000,000", report
-    mosaics.add(report["mosaic"][0])
-assert len(mosaics) == 1, mosaics
+    assert report["mosaic"] == ["7ca5d7877f14beab"], report
+
+# An abort races with the other threads, so this tries it many times.
+for _ in range(20):
+    stitched, reclaimed = aborted_scan("--scanners 4 --abort-after 100000")
+    assert 100_000 <= stitched < 100_000 + 3 * 256 and reclaimed <= 4096, (stitched, reclaimed)
+    assert aborted_scan("--abort-after 0")[0] == 0
+
+# An abort ends even the largest slide at once.
+aborted_scan("--rows 4294967295 --columns 4294967295 --scanners 8 --capacity 1 --abort-after 1000")
 
 # At a queue of one, nearly every call waits. A lost wake would hang here.
 report, _ = scan("--scanners 4 --stitchers 4 --capacity 1 --batch 1 --rows 100")

@@ -27,9 +27,47 @@ test "every tile is stitched, however the work is divided" (
   expect report.is_intact() and report.stitched.count == 15 and report.mosaic == mosaic
 }
 
+type Threshold = Int where 0 <= it <= 16
+
+test "every tile that's accepted is stitched or reclaimed, whenever the abort comes" (
+  scanners: Few,
+  stitchers: Few,
+  capacity: Few,
+  batch: Few,
+  abort_after: Threshold,
+) {
+  setup = Setup {
+    rows: 3,
+    columns: 5,
+    scanners,
+    stitchers,
+    capacity: u32(capacity),
+    batch: u32(batch),
+    abort_after,
+  }
+
+  report = simulate(only: [], () => run(setup))
+  expect report.is_intact()
+  if report.reclaimed is some(reclaimed) {
+    expect report.stitched.count >= abort_after and reclaimed.count <= capacity
+  } else {
+    expect report.stitched.count == 15
+  }
+
+  // Each stitcher places at most one batch before it sees that enough are placed.
+  expect report.stitched.count
+    <= if abort_after == 0 { 0 } else { abort_after - 1 + stitchers * batch }
+}
+
 test "a scanner is held up only if the queue fills" {
   expect run(Setup { rows: 2, columns: 4, capacity: 8, batch: 4 }).holdups == 0
   expect run(Setup { rows: 2, columns: 4, capacity: 3, batch: 4 }).holdups == 2
+}
+
+test "an abort isn't a holdup" with Tiles = Queue<Tile>.new(1, blank_tile), Results = Collector {} {
+  expect Tiles.abort()
+  scan(Setup {}, 0)
+  expect Results.report() == Report {}
 }
 
 test "a scanner signs off, and then stays until its tiles are placed"
@@ -49,7 +87,7 @@ test "a scanner signs off, and then stays until its tiles are placed"
 }
 
 // Returns the report for a scan of columns 0 to 2, where the stitcher gets `columns`.
-fn report_on_delivery(columns: [u32]) -> Report {
+fn report_on_delivery(columns: [u32], setup: Setup) -> Report {
   var scanned = Tally {}
   for column in 0..u32(3) { scanned.add(Tile { ..blank_tile, column }) }
 
@@ -57,15 +95,16 @@ fn report_on_delivery(columns: [u32]) -> Report {
     _ = boundedqueue.push_batch(Tiles, columns.map(column => Tile { ..blank_tile, column }))
     Results.finish_scanner(scanned, 0)
     Tiles.close()
-    stitch(Setup {})
+    stitch(setup)
     Results.report()
   }
 }
 
 test "the report notices a tile that's lost, repeated, replaced or late" {
-  expect report_on_delivery([0, 1, 2]).is_intact()
-  expect not report_on_delivery([0, 2]).is_intact()
-  expect not report_on_delivery([0, 1, 1, 2]).is_intact()
-  expect not report_on_delivery([0, 1, 3]).is_intact()
-  expect not report_on_delivery([0, 2, 1]).is_intact()
+  setup = each(Setup {}, Setup { abort_after: 0 }, Setup { batch: 1, abort_after: 2 })
+  expect report_on_delivery([0, 1, 2], setup).is_intact()
+  expect not report_on_delivery([0, 2], setup).is_intact()
+  expect not report_on_delivery([0, 1, 1, 2], setup).is_intact()
+  expect not report_on_delivery([0, 1, 3], setup).is_intact()
+  expect not report_on_delivery([0, 2, 1], setup).is_intact()
 }
