@@ -133,6 +133,12 @@ internal spec fn Queue.items(self) -> [T] { @ring.items() }
 
 internal spec fn Queue.is_aborted(self) -> Bool { @aborted }
 
+// Whether the queue has been settled, before any abort, since it was in the state `earlier`.
+// proved.stet shows that this says so exactly.
+internal spec fn Queue.has_settled_since(self, earlier: Queue<T>) -> Bool {
+  not earlier.aborted and @settled_at >= earlier.ledger().accepted
+}
+
 // Returns an empty queue. `blank` is any value of the item type. It fills the slots until they're
 // first used, and is never given out. The queue closes once `producers` have signed off.
 pub fn Queue.new(capacity: Capacity, blank: T, producers: ProducerCount = 1) -> Queue<T>

@@ -3,42 +3,104 @@
 // The lock makes every run of any number of threads a series of single steps. So a law about any
 // series of steps covers every way that their calls can overlap.
 
-import ./boundedqueue { Queue, Wanted }
+import ./boundedqueue { Queue, Total, Wanted }
 
-pub type Step = push(Int) | push_batch(List<Int>) | pop | pop_batch(Size, Wanted) | close
+pub type Step =
+  | push(Int)
+  | push_batch(List<Int>)
+  | pop
+  | pop_batch(Size, Wanted)
+  | close
+  | sign_off
+  | report_placed(Int)
+  | check_placement(Total)
+  | abort
+  | reclaim(Size)
 
-// What the producers were told that the queue accepted, and what the consumers were given.
-pub data History { accepted: List<Int> = [], delivered: List<Int> = [] }
+// What the callers were told: the items that the queue accepted, those that pops and reclaims gave
+// out, and the sum of the reports that it accepted.
+pub data History {
+  accepted: List<Int> = [],
+  delivered: List<Int> = [],
+  reclaimed: List<Int> = [],
+  placed: Int = 0,
+}
 
-// Every accepted item has been delivered or is still queued, once and in order, and the producers
-// are never more than the capacity ahead of the consumers.
+// Every accepted item has been delivered, has been reclaimed or is still queued, once and in order,
+// and the producers are never more than the capacity ahead of the consumers.
 pub fn run(edit queue: Queue<Int>, steps: [Step]) -> History {
-  require queue.size() == 0
+  require queue.ledger().accepted == 0
 
-  claim result.accepted == result.delivered + queue.items()
+  claim result.accepted == result.delivered + result.reclaimed + queue.items()
   claim result.accepted.size - result.delivered.size <= (old queue).capacity()
 
+  // The ledger agrees with what the callers were told, and so has each item in just one state.
+  claim queue.ledger().accepted == result.accepted.size
+  claim queue.ledger().queued == queue.items().size
+  claim queue.ledger().in_hand == result.delivered.size - result.placed
+  claim queue.ledger().placed == result.placed
+  claim queue.ledger().reclaimed == result.reclaimed.size
+
   var history = History {}
+  for step in steps { take_step(edit queue, step, edit history) }
+  history
+}
+
+// Returns whether there's a moment, from before the first step to after the last, at which nothing
+// is queued or in hand and there has been no abort. That's just what `has_settled_since` says, by
+// which witness.stet judges a wait for placement.
+pub fn has_settled_moment(edit queue: Queue<Int>, steps: [Step]) -> ProofOnly<Bool> {
+  require queue.ledger().accepted < Int.max_value()
+
+  claim result == queue.has_settled_since(old queue)
+
+  // So a slide isn't unloaded before as many items are placed as had been accepted at the start.
+  claim if result { queue.ledger().placed >= (old queue).ledger().accepted }
+
+  var history = History {}
+  spec var has_come = is_settled(queue)
   for step in steps {
-    match step {
-      :push(item) => if queue.try_push(item) is :done { history.accepted.push(item) }
-      :push_batch(batch) => {
-        (count, _) = queue.try_push_batch(batch)
-        history.accepted.extend(batch[..count])
-      }
-      :pop => {
-        var popped: Int? = none
-        _ = queue.try_pop(edit popped)
-        if popped is some(item) { history.delivered.push(item) }
-      }
-      :pop_batch(size, wanted) => {
-        var buffer = List.filled(size, 0)
-        (count, _) = queue.try_pop_batch(edit buffer, wanted)
-        history.delivered.extend(buffer[..count])
-      }
-      :close => queue.close()
-    }
+    invariant has_come == queue.has_settled_since(old queue)
+    invariant queue.ledger().accepted >= (old queue).ledger().accepted
+    invariant if (old queue).is_aborted() { queue.is_aborted() }
+
+    take_step(edit queue, step, edit history)
+    spec has_come = has_come or is_settled(queue)
   }
 
-  history
+  proof_only(has_come)
+}
+
+spec fn is_settled(queue: Queue<Int>) -> Bool {
+  queue.ledger().queued == 0 and queue.ledger().in_hand == 0 and not queue.is_aborted()
+}
+
+inline fn take_step(edit queue: Queue<Int>, step: Step, edit history: History) {
+  match step {
+    :push(item) => if queue.try_push(item) is :done { history.accepted.push(item) }
+    :push_batch(batch) => {
+      (count, _) = queue.try_push_batch(batch)
+      history.accepted.extend(batch[..count])
+    }
+    :pop => {
+      var popped: Int? = none
+      _ = queue.try_pop(edit popped)
+      if popped is some(item) { history.delivered.push(item) }
+    }
+    :pop_batch(size, wanted) => {
+      var buffer = List.filled(size, 0)
+      (count, _) = queue.try_pop_batch(edit buffer, wanted)
+      history.delivered.extend(buffer[..count])
+    }
+    :close => queue.close()
+    :sign_off => queue.sign_off()
+    :report_placed(count) => if queue.report_placed(count) { history.placed += count }
+    :check_placement(goal) => _ = queue.check_placement(goal)
+    :abort => _ = queue.abort()
+    :reclaim(size) => {
+      var buffer = List.filled(size, 0)
+      count = queue.try_reclaim(edit buffer)
+      history.reclaimed.extend(buffer[..count])
+    }
+  }
 }
