@@ -25,6 +25,7 @@ pub fn push(edit witness: Witness, item: Int, timeout: Duration) -> Outcome {
   claim witness.added == (if result is :done { [item] } else { [] }) and witness.removed == []
   claim if result is :closed { witness.queue.is_closed() }
   claim if result is :timed_out { witness.queue.blocks(:producers) }
+  claim result is :canceled or (result is :aborted) == witness.queue.is_aborted()
   claim Queue.close never called
 
   witness.begin()
@@ -35,6 +36,7 @@ pub fn pop(edit witness: Witness, timeout: Duration) -> Popped<Int> {
   claim witness.removed == (if result is :ok(item) { [item] } else { [] }) and witness.added == []
   claim if result is :closed { witness.is_drained() }
   claim if result is :timed_out { witness.queue.blocks(:consumers) }
+  claim result is :canceled or (result is :aborted) == witness.queue.is_aborted()
   claim Queue.close never called
 
   witness.begin()
@@ -46,6 +48,7 @@ pub fn push_batch(edit witness: Witness, batch: [Int], timeout: Duration) -> Mov
   claim batch.is_empty() or (result.outcome is :done) == (result.count == batch.size)
   claim if result.outcome is :closed { witness.queue.is_closed() }
   claim if result.outcome is :timed_out { witness.queue.blocks(:producers) }
+  claim result.outcome is :canceled or (result.outcome is :aborted) == witness.queue.is_aborted()
   claim Queue.close never called
 
   witness.begin()
@@ -58,6 +61,7 @@ pub fn pop_batch(edit witness: Witness, edit buffer: [Int], timeout: Duration) -
   claim buffer.is_empty() or (result.outcome is :done) == (result.count == buffer.size)
   claim if result.outcome is :closed { witness.is_drained() }
   claim if result.outcome is :timed_out { witness.queue.blocks(:consumers) }
+  claim result.outcome is :canceled or (result.outcome is :aborted) == witness.queue.is_aborted()
   claim Queue.close never called
 
   witness.begin()
@@ -72,10 +76,38 @@ pub fn pop_some(edit witness: Witness, edit buffer: [Int], timeout: Duration) ->
   claim (result.outcome is :done) == (result.count > 0)
   claim if result.outcome is :closed { witness.is_drained() }
   claim if result.outcome is :timed_out { witness.queue.blocks(:consumers) }
+  claim result.outcome is :canceled or (result.outcome is :aborted) == witness.queue.is_aborted()
   claim Queue.close never called
 
   witness.begin()
   with Witnessed = edit witness { boundedqueue.pop_some(Witnessed, edit buffer, timeout) }
+}
+
+pub fn reclaim(edit witness: Witness, edit buffer: [Int]) -> Size {
+  claim witness.removed == buffer[..result] and witness.added == []
+  claim buffer[result..] == (old buffer)[result..]
+  claim if witness.queue.is_aborted() {
+    result == buffer.size or witness.queue.size() == 0
+  } else {
+    result == 0
+  }
+
+  witness.begin()
+  with Witnessed = edit witness { boundedqueue.reclaim(Witnessed, edit buffer) }
+}
+
+// `witness.queue` begins as the call's first step finds it, and ends as its last step leaves it.
+pub fn wait_for_placement(edit witness: Witness, timeout: Duration) -> Outcome {
+  spec first = old witness.queue
+
+  claim result is :canceled or (result is :done) == witness.queue.has_settled_since(first)
+  claim if result is :aborted { witness.queue.is_aborted() }
+  claim if result is :timed_out { not witness.queue.is_aborted() }
+  claim witness.added == [] and witness.removed == []
+  claim Queue.close never called
+
+  witness.begin()
+  with Witnessed = edit witness { boundedqueue.wait_for_placement(Witnessed, timeout) }
 }
 
 spec fn Witness.is_drained(self) -> Bool { @queue.is_closed() and @queue.size() == 0 }
