@@ -7,12 +7,19 @@ set -eu
 folder=$(mktemp -d)
 trap 'rm -rf "$folder"' EXIT
 stet build bench/scans.stet --debug heap -o "$folder/scans"
+stet build test/real_endings.stet --debug heap -o "$folder/real_endings"
 cd "$folder"
 
-for options in '--batch 1' '--batch 3' '--batch 3 --whole-batches' '--batch 1 --effort 10000'; do
-  ./scans --scanners 3 --stitchers 3 --capacity 2 --tiles 50000 $options
-  stet profile scans.*.heap > report 2>&1
+check_heap() {
+  ./"$@"
+  stet profile "$1".*.heap > report 2>&1
   cat report
   grep -q 'allocated too little memory to be sampled' report
-  rm scans.*.heap
+  rm "$1".*.heap
+}
+
+for options in '--batch 1' '--batch 3' '--batch 3 --whole-batches' '--batch 1 --effort 10000'; do
+  check_heap scans --scanners 3 --stitchers 3 --capacity 2 --tiles 50000 $options
 done
+
+check_heap real_endings
