@@ -12,7 +12,8 @@
 //     Tiles.sign_off()                                            // as each producer ends
 //     while boundedqueue.pop(Tiles) is :ok(tile) { place(tile) }  // in a consumer
 //
-// witness.stet has each push's and pop's claims about the items that it moves, over all its steps.
+// witness.stet has each call's claims about its outcome and the items that it moves, over all its
+// steps.
 
 pub module
 
@@ -327,10 +328,15 @@ pub fn reclaim<T: Plain>(queue: port Queue<T>, edit buffer: [T]) -> Size {
 pub fn wait_for_placement<T: Plain>(queue: port Queue<T>, timeout: Duration = forever) -> Outcome
     uses tasks {
   claim result is not :closed
+  claim before check_placement(_, asked) {
+    last placement_goal returned some(given) and given == asked
+  }
+
+  claim placement_goal.calls.size == 1
   claim before sleep_on(key) { last check_placement returned :sleep(given) and given == key }
 
   // This comes first, since the moment could come and go while `may_wait` lets other tasks run.
-  accepted = queue.placement_goal()
+  accepted = placement_goal(queue)
   if not tasks.may_wait() { return :canceled }
   goal = accepted else return :aborted
 
@@ -488,10 +494,12 @@ fn watch<T: Plain>(queue: port Queue<T>, side: Side, was_woken: Bool) -> tasks.N
   }
 }
 
-// Claims name these three, since they can't ask about the calls of a port parameter or std/tasks.
+// Claims name these four, since they can't ask about the calls of a port parameter or std/tasks.
 fn look<T: Plain>(queue: port Queue<T>, side: Side, edit waiter: Waiter) -> Advice {
   queue.look(side, edit waiter)
 }
+
+fn placement_goal<T: Plain>(queue: port Queue<T>) -> Total? { queue.placement_goal() }
 
 fn check_placement<T: Plain>(queue: port Queue<T>, goal: Total) -> Placement {
   queue.check_placement(goal)
