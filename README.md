@@ -1,6 +1,6 @@
 # boundedqueue
 
-A blocking first-in, first-out queue of fixed capacity, for any number of producers and consumers, with batches, timeouts and orderly closing. It's a Stet package, built from a ring buffer, one lock and two condition variables. Its callers can be threads, or tasks on one thread.
+A blocking first-in, first-out queue of fixed capacity, for any number of producers and consumers, with batches, timeouts and orderly closing. It can follow each item until it's placed, or abort and give back what's queued. It's a Stet package, built from a ring buffer, one lock and three condition variables: for room, for items and for placement. Its callers can be threads, or tasks on one thread.
 
 ## Using it
 Add the package to your program with `stet add PATH_TO_THIS_FOLDER lab/boundedqueue`, and write `  may use tasks` below its new entry in your package.stet. In this program (examples/basic.stet), one thread sends a thousand numbers through a queue of 16, and two others add them up.
@@ -45,13 +45,14 @@ A queue is a `locked port`, so declare one for each queue, and put its `with` ar
 
 | Call | What it does |
 |-|-|
-| `Queue<T>.new(capacity, blank)` | Makes a queue. A capacity below 1 panics. `blank` is any T. It fills the unused slots, and is never given out. |
+| `Queue<T>.new(capacity, blank, producers)` | Makes a queue. `producers` is 1 by default. That or a capacity below 1 panics. `blank` is any T. It fills the unused slots, and is never given out. |
 | `push(queue, item)` | Waits for room, adds the item, and returns an outcome. |
 | `pop(queue)` | Waits for an item, and returns `:ok(item)` or the reason that there's none. |
 | `push_batch(queue, items)` | Adds all of the items, waiting for room as often as it has to. |
 | `pop_batch(queue, edit buffer)` | Fills the buffer, waiting for items as often as it has to. |
 | `pop_some(queue, edit buffer)` | Waits for one item, and then takes all that are queued and fit. It panics if the buffer's size is 0. |
-| `queue.close()` | Refuses new items, and wakes everyone. Consumers still get what's queued. With several producers, have the last one call it. |
+| `queue.close()` | Refuses new items, and wakes every producer and consumer. Consumers still get what's queued. |
+| `queue.sign_off()` | Says that one producer has finished, and closes the queue if it was the last. Each has to call it just once. On a closed queue it does nothing. |
 | `queue.size()`, `capacity()`, `is_closed()` | Report the queue's state at that moment. |
 
 Each push and pop takes a `timeout` for the whole call. It's `forever` by default, and `0s` tries once without waiting for room or items. Any longer one is rounded up to a whole millisecond. A call's outcome is one of these:
@@ -60,6 +61,7 @@ Each push and pop takes a `timeout` for the whole call. It's `forever` by defaul
 |-|-|
 | `:done` | It moved all that it was asked to. |
 | `:closed` | The queue is closed. A consumer only sees this once the queue is empty too. |
+| `:aborted` | The queue has been aborted, so the call moves nothing more. Even an empty batch gets this. |
 | `:timed_out` | Its timeout ran out first. |
 | `:canceled` | Its task was canceled, or passed a deadline such as `tasks.within`'s. Once a call sees that, it moves nothing more, even if it could. |
 
@@ -67,8 +69,26 @@ The three batch calls return `Moved { count, outcome }`. **Whatever the outcome,
 
 A program that says `must not panic` can use every call, and can slice its batch or buffer by `count`.
 
+### Seeing a scan through, or aborting it
+Every item that the queue accepted is *queued*, *in hand*, *placed* or *reclaimed*. Any pop puts its items in hand, where they take no room, until someone reports them placed. A program that doesn't need these calls can leave them all out.
+
+| Call | What it does |
+|-|-|
+| `queue.report_placed(count)` | Says that `count` items in hand are placed. It returns false, and changes nothing, if `count` is negative or more than are in hand. It works after a close or an abort. |
+| `wait_for_placement(queue)` | Waits until nothing is queued or in hand. It takes a `timeout`, and returns an outcome. |
+| `queue.abort()` | Closes the queue for good, and has every push, pop and wait for placement give `:aborted`. It returns false if the queue was already aborted, or is *complete*: closed, with nothing queued or in hand. |
+| `reclaim(queue, edit buffer)` | After an abort, moves as many of the oldest queued items as fit to the start of the buffer, and returns their count. Before one, it returns 0. |
+| `queue.ledger()` | Returns `Ledger { accepted, queued, in_hand, placed, reclaimed }`, from a single moment. The counts are exact up to the largest Int, 2⁶³ − 1, and stop there. |
+
+So a producer ends with `sign_off` and `wait_for_placement`, a consumer reports each batch once it's placed, and whoever's `abort` returns true calls `reclaim` until that returns 0. src/microscope/scan.stet does all three.
+
+- A wait for placement is `:done` if nothing was queued or in hand at any moment during the call, before any abort, even if more items have come since. It waits for every producer's items, so others that keep the queue busy keep it waiting. A close doesn't end it, and it's never `:closed`.
+- After an abort it doesn't wait for the items that are still in hand. The ledger shows those.
+- The queue only counts reports, so report each item once. That includes the `count` items of a batch that was cut short.
+- Only the wait for placement ever waits. The other four calls and `sign_off` work even in a canceled task, so that it can clean up.
+
 ### Taking turns
-**Tasks on one thread that wait on the same side share what comes.** Call it a *serving* when the other side brings room or items, and the waiting tasks then get to run before it brings more. If n such tasks are the only callers on their side, each that keeps waiting moves at least one item in any 2n servings in a row. That goes for all five calls, in any mix, so a long batch doesn't keep the turn until it's finished.
+**Tasks on one thread that wait on the same side share what comes.** Call it a *serving* when the other side brings room or items, and the waiting tasks then get to run before it brings more. If n such tasks are the only callers on their side, each that keeps waiting moves at least one item in any 2n servings in a row. That goes for all five pushes and pops, in any mix, so a long batch doesn't keep the turn until it's finished.
 
 It isn't a strict line:
 - Nothing is held back for a waiter. A step moves all that it can, and a call that finds room or items takes them at once. So a task that pauses between its calls, and always comes just after a serving, can keep the waiters out.
@@ -90,6 +110,14 @@ It prints something like this:
     mosaic    7ca5d7877f14beab
     every tile arrived once, and in order
 
+Its scanners sign off, and stay until the tiles are placed. With `--abort-after N`, a stitcher aborts once at least N tiles are placed, and reclaims those that are queued. That run exits with 3, or with 1 if its check fails. It counts only the tiles that the queue accepted as scanned:
+
+    scanned   104,704 tiles
+    stitched  100,608 tiles in 0.027 s
+    reclaimed 4,096 tiles
+    held up   328 times by a full queue
+    aborted: every tile was placed or reclaimed once
+
 ## Speed
 A batch takes the lock once for all the items that it can move. bench/scans.stet passes four million 16-byte tiles through a queue of 1,024, with almost no work for each. These are its times in seconds on four cores, as medians of nine runs.
 
@@ -103,6 +131,8 @@ A batch takes the lock once for all the items that it can move. bench/scans.stet
 | 2 and 32 | 1.26 | 0.34 | 0.17 |
 
 The nine take 3.2 s in all. In an earlier trial, a version whose callers never spin took half as long again. One that put off its wakes took 40% less time, but it left callers asleep who could have proceeded.
+
+A report takes the lock too, so report a batch at a time. Reports cost the demo nothing measurable with its batches of 256, but with `--batch 1` they make it take about half as long again.
 
 Cores that compete for a lock slow each other down, so a blocked caller may spin before it sleeps. It keeps off the lock while the other side is using it flat out, and goes when that stops or the queue has filled or drained. So under a heavy load the sides take turns. Sleepers are woken whether or not anyone is spinning.
 
@@ -122,22 +152,28 @@ Keep the number of threads near the number of cores. A wake reaches everyone who
 Every call is made of steps that each hold the lock. The proofs hold for any capacity and any order of steps.
 
 **The steps** (boundedqueue.stet and proved.stet)
-- Every item that a step accepted has left exactly once or is still queued, and items leave in the order they entered.
-- A step moves as many items as it can, and says exactly how many.
+- Every item that a step accepted has left exactly once, by a pop or a reclaim, or is still queued. Items leave in the order they entered.
+- The ledger agrees with what the steps told their callers, so each item is counted in just one state.
+- A step moves as many items as it can, and says exactly how many. Pushes and pops can move none after an abort, and reclaims none before one.
 - The queue never holds more than its capacity.
 - A closed queue stays closed, accepts nothing, and gives out all that it holds before it tells a consumer that it's closed.
+- The last producer's sign-off closes the queue, and no earlier one does.
+- A report is accepted just if that many items are in hand, and an abort just if the queue is neither aborted nor complete. One that's refused changes nothing. An abort is final, and drops no item.
 
 **Whole calls,** whatever other threads do between their steps (witness.stet)
 - `push` has added its item once if it says `:done`, and otherwise not at all. `pop` has removed just the item that it returns, or none.
-- Whatever its outcome, `push_batch` has added exactly its first `count` items, in order. `pop_batch` and `pop_some` have removed exactly the items in `buffer[..count]`, in order, and left the rest of the buffer alone.
+- Whatever its outcome, `push_batch` has added exactly its first `count` items, in order. `pop_batch`, `pop_some` and `reclaim` have removed exactly the items in `buffer[..count]`, in order, and left the rest of the buffer alone.
 - A batch that isn't empty is `:done` exactly when all of it was moved, and `pop_some` exactly when it got anything.
-- No push or pop closes the queue.
+- No push, pop or wait for placement closes the queue.
 - A call says `:closed` only if the queue is closed, and for a consumer empty too. It says `:timed_out` only if its last step found the queue open, and full for a producer or empty for a consumer.
+- A push or pop that doesn't say `:canceled` says `:aborted` just if its last step found the queue aborted.
+- A wait for placement that doesn't say `:canceled` says `:done` just if there was a moment from its first step to its last, before any abort, with nothing queued or in hand. As many items are then placed as had been accepted at its first step. Otherwise it says `:aborted` if the queue is aborted, and `:timed_out` if it isn't. This is for a queue whose counts hadn't reached the largest Int.
 
 **Sleeping** (boundedqueue.stet)
-- A caller is told to sleep only if the queue is open, and is full for a producer or empty for a consumer. The very step that brings room or items, or closes the queue, sends a wake to the key that the caller was given.
-- A blocked call asks as the producer or consumer that it is, and sleeps on the key that it was last given.
+- A push or pop is told to sleep only if the queue is open, and is full for a producer or empty for a consumer. The very step that brings room or items, or closes or aborts the queue, sends a wake to the key that the caller was given.
+- A blocked push or pop asks as the producer or consumer that it is, and sleeps on the key that it was last given.
 - A caller is never told to begin a spin while another on its side is waiting for a wake.
+- A wait for placement is told to sleep only if its moment hasn't come and the queue isn't aborted, and it sleeps on the key that it was given. The very step that brings its moment, or aborts, sends a wake to that key.
 
 **Panics.** The package's code never panics, except in `pop_some` with an empty buffer. Stet itself still stops a canceled task that goes on calling.
 
@@ -145,14 +181,15 @@ Every call is made of steps that each hold the lock. The proofs hold for any cap
 - They're checked for the item types that this project uses. Those in proved.stet and witness.stet are checked for Int alone.
 - They say what's true when a call returns, and not that it returns, or when. Nor do they say anything about cancels, or that a call waits before it gives up.
 - Stet's lock and its delivery of wakes are taken on trust, as is its promise that a wake between a caller's last look and its sleep isn't lost.
-- A claim can't name std's sleeps and wakes, or a port parameter's calls, so these name three one-line wrappers: `sleep_on`, `wake_all_on` and `look`. That those do their jobs, and that a call doesn't sleep in some other way, is only tested.
+- A claim can't name std's sleeps and wakes, or a port parameter's calls, so these name five one-line wrappers: `sleep_on`, `wake_all_on`, `look`, `placement_goal` and `check_placement`. That those do their jobs, and that a call doesn't sleep in some other way, is only tested.
 
 ## What the compiler checks
 None of the package's own code allocates once a queue is made, on any path of any call. `claim never allocates` counts every sleep and wake as an allocation, so only the ring can say it directly. test/no_heap.sh makes that claim of all the calls, for Int, on a copy with a stand-in for std/tasks.
 
 ## What's only tested
 - That sleepers do wake, that a spin ends, and that timeouts and cancels end a call when they should, with the right one of those two outcomes, and that a canceled call moves nothing more. They're tested with exact simulated times, with racing cores against a plain model and a plain queue, and on real threads.
+- That a wait for placement takes its first step before it lets other tasks run, and that the calls which never wait work in a canceled task (test/real_endings.stet and tests/endings.tests).
 - That a spin's pauses add up to 0.53 ms at most. The tests add up what it counts, so they don't depend on the machine. Its looks at the queue take time on top of that.
 - That tasks take turns. It relies on a thread resuming its tasks in the order that they were woken, and those on one key in the order that they fell asleep. Stet does that, but doesn't promise it, and `simulate` tries other orders. No other rule depends on the order. tests/turns.tests draws mixes of calls and timeouts, and test/real_turns.stet checks real threads.
-- That Stet's runtime doesn't allocate for each lock, sleep or wake. It makes a few tables for each thread as it first needs them. test/heap_log.sh passes 50,000 items through a queue of two, and checks that no thread asks for as much as 64 KB in all.
+- That Stet's runtime doesn't allocate for each lock, sleep or wake. It makes a few tables for each thread as it first needs them. test/heap_log.sh passes 50,000 items through a queue of two, and checks that no thread asks for as much as 64 KB in all. It checks 60,000 waits for placement in the same way.
 - The microscope. It checks the order of tiles as it runs, and checks for lost or repeated ones by a count and a 64-bit checksum.
