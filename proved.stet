@@ -60,6 +60,8 @@ pub fn has_settled_moment(edit queue: Queue<Int>, steps: [Step]) -> ProofOnly<Bo
   var history = History {}
   spec var has_come = is_settled(queue)
   for step in steps {
+    // The law holds after every step. A later settled moment has placed at least the items that
+    // were accepted at the start, since that count never falls.
     invariant has_come == queue.has_settled_since(old queue)
     invariant queue.ledger().accepted >= (old queue).ledger().accepted
     invariant if (old queue).is_aborted() { queue.is_aborted() }
