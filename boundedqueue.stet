@@ -44,11 +44,12 @@ pub type Popped<T> = ok(T) | closed | aborted | timed_out | canceled
 // The result of a batch call. Whatever the outcome, exactly the first `count` items were moved.
 pub data Moved { count: Size, outcome: Outcome }
 
-// A number of items over a queue's whole life. Nothing limits that, and this package mustn't panic,
+// A number of items over a whole slide. Nothing limits that, and this package mustn't panic,
 // so a sum of these stops at the largest Int. That takes 292 years at a billion items a second.
 pub type Total = Int where it >= 0
 
-// What has become of the items that a queue accepted. The last four add up to the first.
+// What has become of the items that a queue accepted since it was made or last reopened. The last
+// four add up to the first.
 pub data Ledger { accepted: Total, queued: Size, in_hand: Total, placed: Total, reclaimed: Total }
 
 // The state behind a queue's port. The port holds its one lock for the length of each method, so
@@ -74,10 +75,10 @@ pub port type Queue<T: Plain> {
     @size() <= @capacity() and @capacity() == (old self).capacity()
   }
 
-  claim every method except [close, sign_off, abort] { @closed == old @closed }
-  claim every method except [sign_off] { @producers_left == old @producers_left }
+  claim every method except [close, sign_off, abort, try_reopen] { @closed == old @closed }
+  claim every method except [sign_off, try_reopen] { @producers_left == old @producers_left }
   claim every method except [try_pop, try_pop_batch, report_placed] { @in_hand == old @in_hand }
-  claim every method except [report_placed] { @placed == old @placed }
+  claim every method except [report_placed, try_reopen] { @placed == old @placed }
   claim every method except [try_reclaim] { @reclaimed == old @reclaimed }
   claim every method except [abort] { @aborted == old @aborted }
   claim if @aborted { @closed } else { @reclaimed == 0 }
@@ -236,7 +237,7 @@ pub fn Queue.abort(edit self) -> Bool uses tasks {
   claim identical(@items(), (old self).items())
   claim never panics
 
-  if @aborted or (@closed and @size() == 0 and @in_hand == 0) { return false }
+  if @aborted or @is_complete() { return false }
   @close()
   @aborted = true
   @has_settled.wake_waiters()
@@ -353,6 +354,13 @@ pub fn wait_for_placement<T: Plain>(queue: port Queue<T>, timeout: Duration = fo
     :aborted => :aborted
     :sleep(_) => :timed_out
   }
+}
+
+// Opens the queue for the next slide, with a ledger of zeros. It closes again once `producers` have
+// signed off. Returns false, and changes nothing, unless the queue is complete and hasn't been
+// aborted. It never waits.
+pub fn reopen<T: Plain>(queue: port Queue<T>, producers: ProducerCount = 1) -> Bool {
+  queue.try_reopen(producers)  // Callers don't use this, since a port's operation has no defaults.
 }
 
 // What a caller that waits for placement is told.
@@ -666,6 +674,27 @@ internal fn Queue.try_reclaim(edit self, edit buffer: [T]) -> Size {
   @reclaimed = @reclaimed.saturating_add(count)
   count
 }
+
+internal fn Queue.try_reopen(edit self, producers: ProducerCount) -> Bool uses tasks {
+  claim result == (old @closed and (old self).size() == 0 and old @in_hand == 0 and not @aborted)
+  claim if result {
+    not @closed and @producers_left == producers and @ledger().accepted == 0
+  } else {
+    identical(self, old self)
+  }
+
+  claim identical(@items(), (old self).items())
+  claim never panics
+
+  if @aborted or not @is_complete() { return false }
+  @closed = false
+  @producers_left = producers
+  @placed = 0
+  @settled_at = 0
+  true
+}
+
+fn Queue.is_complete(self) -> Bool { @closed and @size() == 0 and @in_hand == 0 }
 
 // Ends the attempt of a producer at a closed queue.
 fn Queue.refusal(self) -> Attempt {

@@ -267,7 +267,8 @@ test "closing wakes a sleeper at once, whoever is watching" with Numbers = queue
 type Traffic {}
 
 Traffic is Numbers {
-  forward capacity, size, is_closed, ledger, close, sign_off, report_placed, abort, try_reclaim
+  forward capacity, size, is_closed, ledger
+  forward close, sign_off, report_placed, abort, try_reclaim, try_reopen
   forward placement_goal, check_placement, try_push, try_pop, try_push_batch, try_pop_batch
 
   fn look(self, side: Side, edit waiter: Waiter) -> Advice {
@@ -316,7 +317,8 @@ test "a sleeper that's woken, and canceled before it runs, takes nothing"
 type Flood {}
 
 Flood is Numbers {
-  forward capacity, size, is_closed, ledger, close, sign_off, report_placed, abort, try_reclaim
+  forward capacity, size, is_closed, ledger
+  forward close, sign_off, report_placed, abort, try_reclaim, try_reopen
   forward placement_goal, check_placement, try_push, try_pop, try_push_batch, try_pop_batch
 
   fn look(self, side: Side, edit waiter: Waiter) -> Advice {
@@ -359,7 +361,8 @@ test "a sleeper that's woken takes its turn even in a burst" with Numbers = queu
 type Trickle {}
 
 Trickle is Numbers {
-  forward capacity, size, is_closed, ledger, close, sign_off, report_placed, abort, try_reclaim
+  forward capacity, size, is_closed, ledger
+  forward close, sign_off, report_placed, abort, try_reclaim, try_reopen
   forward placement_goal, check_placement, try_push, try_pop, try_push_batch, try_pop_batch
 
   fn look(self, side: Side, edit waiter: Waiter) -> Advice {

@@ -57,7 +57,8 @@ fn serve(side: Side, pace: Pace) {
 type Strict { paces: [Pace; 4] }
 
 Strict is Numbers {
-  forward capacity, size, is_closed, ledger, close, sign_off, report_placed, abort, try_reclaim
+  forward capacity, size, is_closed, ledger
+  forward close, sign_off, report_placed, abort, try_reclaim, try_reopen
   forward placement_goal, check_placement
 
   fn look(self, side: Side, edit waiter: Waiter) -> Advice {

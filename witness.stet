@@ -5,7 +5,7 @@
 // changed. It never reads what a step returns, so a call's report is compared with the facts.
 
 import ./boundedqueue {
-  Attempt, Ledger, Moved, Outcome, Placement, Popped, Queue, Side, Total, Wanted,
+  Attempt, Ledger, Moved, Outcome, Placement, Popped, ProducerCount, Queue, Side, Total, Wanted,
 }
 import ./condition { Advice }
 import ./pacing { Waiter }
@@ -146,6 +146,10 @@ Witness is Witnessed {
   }
 
   fn abort(edit self) -> Bool { @observe((edit queue) => queue.abort()) }
+
+  fn try_reopen(edit self, producers: ProducerCount) -> Bool {
+    @observe((edit queue) => queue.try_reopen(producers))
+  }
 
   fn try_reclaim(edit self, edit buffer: [Int]) -> Size {
     @observe((edit queue) => queue.try_reclaim(edit buffer))

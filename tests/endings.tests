@@ -1,52 +1,7 @@
 // How a scan ends: producers sign off, and items are placed, or else reclaimed after an abort.
-import boundedqueue { Capacity, Moved, Outcome, ProducerCount, Queue }
-import sim
+import boundedqueue { Moved, Outcome, Queue }
 import tasks
-
-locked port Numbers = Queue<Int>
-
-fn queue_of(capacity: Capacity, producers: ProducerCount = 1) -> Queue<Int> {
-  sim.set_max_delay(0ms)  // This makes the simulated times exact.
-  Queue<Int>.new(capacity, -1, producers)
-}
-
-// Returns the result of `call`, and how long it took.
-fn timed<R: Owned>(call: fn() -> R) -> (R, Duration) {
-  start = Clock.monotonic()
-  result = call()
-  (result, Clock.monotonic() - start)
-}
-
-fn after<R: Owned>(delay: Duration, call: fn() -> R) -> R {
-  _ = tasks.sleep(delay)
-  call()
-}
-
-fn push_now(items: [Int]) {
-  for item in items { expect boundedqueue.push(Numbers, item, 0s) == :done }
-}
-
-fn pop_now(expected: [Int]) {
-  for item in expected { expect boundedqueue.pop(Numbers, 0s) == :ok(item) }
-}
-
-// Returns the counts in the order accepted, queued, in hand, placed, reclaimed.
-fn ledger() -> (Int, Int, Int, Int, Int) {
-  counts = Numbers.ledger()
-  (counts.accepted, counts.queued, counts.in_hand, counts.placed, counts.reclaimed)
-}
-
-// Reclaims into a buffer of three zeros, and returns the count and the whole buffer.
-fn reclaim() -> (Int, [Int; 3]) {
-  var buffer = [0; 3]
-  count = boundedqueue.reclaim(Numbers, edit buffer)
-  (count, buffer)
-}
-
-// Waits for placement, and returns the outcome and how long it took.
-fn timed_wait(timeout: Duration = forever) -> (Outcome, Duration) {
-  timed(() => boundedqueue.wait_for_placement(Numbers, timeout))
-}
+import ./helpers { Numbers, after, ledger, pop_now, push_now, queue_of, reclaim, timed, timed_wait }
 
 test "the last of three sign-offs closes the queue" with Numbers = queue_of(4, producers: 3) {
   push_now([1])
