@@ -52,11 +52,16 @@ pub type Total = Int where it >= 0
 // four add up to the first.
 pub data Ledger { accepted: Total, queued: Size, in_hand: Total, placed: Total, reclaimed: Total }
 
+// How many times a queue has been reopened. A caller that waits keeps this, since the queue may be
+// closed and reopened before it runs again. It wraps around, so that there's no last slide.
+internal type Slide = u64
+
 // The state behind a queue's port. The port holds its one lock for the length of each method, so
 // methods never wait. The functions below them do that, with the lock released.
 pub port type Queue<T: Plain> {
   ring: Ring<T>,
   steps: u32,  // how many have moved items, so that a watcher can tell the pace. It wraps around.
+  slide: Slide = 0,
   closed: Bool,
   aborted: Bool = false,
   in_hand: Total = 0,
@@ -80,6 +85,7 @@ pub port type Queue<T: Plain> {
   claim every method except [try_pop, try_pop_batch, report_placed] { @in_hand == old @in_hand }
   claim every method except [report_placed, try_reopen] { @placed == old @placed }
   claim every method except [try_reclaim] { @reclaimed == old @reclaimed }
+  claim every method except [try_reopen] { @slide == old @slide }
   claim every method except [abort] { @aborted == old @aborted }
   claim if @aborted { @closed } else { @reclaimed == 0 }
 
@@ -110,11 +116,12 @@ pub port type Queue<T: Plain> {
       == if @size() == 0 and @in_hand == 0 and not @aborted { @placed } else { old @settled_at }
   }
 
-  // The very step that moves it, or aborts, wakes those who wait for placement.
+  // The very step that moves it, reopens or aborts wakes those who wait for placement.
   claim if @has_settled.has_waiters { not @aborted }
   claim every method { keeps_or_wakes(old @has_settled, @has_settled) }
   claim every method {
-    if (old @has_settled).has_waiters and (@settled_at != old @settled_at or @aborted) {
+    if (old @has_settled).has_waiters
+        and (@settled_at != old @settled_at or @slide != old @slide or @aborted) {
       woke_everyone(old @has_settled)
     }
   }
@@ -138,7 +145,7 @@ internal spec fn Queue.is_aborted(self) -> Bool { @aborted }
 // Whether the queue has been settled, before any abort, since it was in the state `earlier`.
 // proved.stet shows that this says so exactly.
 internal spec fn Queue.has_settled_since(self, earlier: Queue<T>) -> Bool {
-  not earlier.aborted and @settled_at >= earlier.ledger().accepted
+  not earlier.aborted and (@slide != earlier.slide or @settled_at >= earlier.ledger().accepted)
 }
 
 // Returns an empty queue. `blank` is any value of the item type. It fills the slots until they're
@@ -337,9 +344,9 @@ pub fn wait_for_placement<T: Plain>(queue: port Queue<T>, timeout: Duration = fo
   claim before sleep_on(key) { last check_placement returned :sleep(given) and given == key }
 
   // This comes first, since the moment could come and go while `may_wait` lets other tasks run.
-  accepted = placement_goal(queue)
+  given_goal = placement_goal(queue)
   if not tasks.may_wait() { return :canceled }
-  goal = accepted else return :aborted
+  goal = given_goal else return :aborted
 
   if timeout > 0s {
     tasks.limit_waits(timeout, () => {
@@ -362,6 +369,9 @@ pub fn wait_for_placement<T: Plain>(queue: port Queue<T>, timeout: Duration = fo
 pub fn reopen<T: Plain>(queue: port Queue<T>, producers: ProducerCount = 1) -> Bool {
   queue.try_reopen(producers)  // Callers don't use this, since a port's operation has no defaults.
 }
+
+// How many items of which slide have to be placed to end a wait for placement.
+internal data Goal { slide: Slide, placed: Total }
 
 // What a caller that waits for placement is told.
 internal type Placement = done | aborted | sleep(tasks.Notify)
@@ -507,9 +517,9 @@ fn look<T: Plain>(queue: port Queue<T>, side: Side, edit waiter: Waiter) -> Advi
   queue.look(side, edit waiter)
 }
 
-fn placement_goal<T: Plain>(queue: port Queue<T>) -> Total? { queue.placement_goal() }
+fn placement_goal<T: Plain>(queue: port Queue<T>) -> Goal? { queue.placement_goal() }
 
-fn check_placement<T: Plain>(queue: port Queue<T>, goal: Total) -> Placement {
+fn check_placement<T: Plain>(queue: port Queue<T>, goal: Goal) -> Placement {
   queue.check_placement(goal)
 }
 
@@ -544,20 +554,21 @@ internal fn Queue.look(edit self, side: Side, edit waiter: Waiter) -> Advice use
   }
 }
 
-// Returns how many items have to be placed to end a wait that begins now, or none after an abort.
-internal fn Queue.placement_goal(self) -> Total? {
-  if @aborted { none } else { @ledger().accepted }
+// Returns the goal of a wait that begins now, or none after an abort.
+internal fn Queue.placement_goal(self) -> Goal? {
+  if @aborted { none } else { Goal { slide: @slide, placed: @ledger().accepted } }
 }
 
-// Says whether the queue has been settled since it gave `goal`.
-internal fn Queue.check_placement(edit self, goal: Total) -> Placement {
-  claim (result is :done) == (@settled_at >= goal)
+// Says whether the queue has been settled since it gave `goal`. It has if it's been reopened, since
+// only a settled queue can be.
+internal fn Queue.check_placement(edit self, goal: Goal) -> Placement {
+  claim (result is :done) == (@slide != goal.slide or @settled_at >= goal.placed)
   claim (result is :aborted) == (@aborted and result is not :done)
   claim if result is :sleep(key) { @has_settled.has_waiters and key == @has_settled.back }
   claim identical(@items(), (old self).items())
   claim never panics
 
-  if @settled_at >= goal { return :done }
+  if @slide != goal.slide or @settled_at >= goal.placed { return :done }
   if @aborted { :aborted } else { :sleep(@has_settled.add_waiter()) }
 }
 
@@ -677,6 +688,7 @@ internal fn Queue.try_reclaim(edit self, edit buffer: [T]) -> Size {
 
 internal fn Queue.try_reopen(edit self, producers: ProducerCount) -> Bool uses tasks {
   claim result == (old @closed and (old self).size() == 0 and old @in_hand == 0 and not @aborted)
+  claim @slide == if result { old @slide +% 1 } else { old @slide }
   claim if result {
     not @closed and @producers_left == producers and @ledger().accepted == 0
   } else {
@@ -687,10 +699,12 @@ internal fn Queue.try_reopen(edit self, producers: ProducerCount) -> Bool uses t
   claim never panics
 
   if @aborted or not @is_complete() { return false }
+  @slide +%= 1
   @closed = false
   @producers_left = producers
   @placed = 0
   @settled_at = 0
+  @has_settled.wake_waiters()  // as every step does that can change `check_placement`'s answer
   true
 }
 

@@ -3,7 +3,7 @@
 // The lock makes every run of any number of threads a series of single steps. So a law about any
 // series of steps covers every way that their calls can overlap.
 
-import ./boundedqueue { Queue, Total, Wanted }
+import ./boundedqueue { Goal, Queue, Wanted }
 
 pub type Step =
   | push(Int)
@@ -13,7 +13,7 @@ pub type Step =
   | close
   | sign_off
   | report_placed(Int)
-  | check_placement(Total)
+  | check_placement(Goal)
   | abort
   | reclaim(Size)
 

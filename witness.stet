@@ -5,7 +5,7 @@
 // changed. It never reads what a step returns, so a call's report is compared with the facts.
 
 import ./boundedqueue {
-  Attempt, Ledger, Moved, Outcome, Placement, Popped, ProducerCount, Queue, Side, Total, Wanted,
+  Attempt, Goal, Ledger, Moved, Outcome, Placement, Popped, ProducerCount, Queue, Side, Wanted,
 }
 import ./condition { Advice }
 import ./pacing { Waiter }
@@ -155,9 +155,9 @@ Witness is Witnessed {
     @observe((edit queue) => queue.try_reclaim(edit buffer))
   }
 
-  fn placement_goal(self) -> Total? { @queue.placement_goal() }
+  fn placement_goal(self) -> Goal? { @queue.placement_goal() }
 
-  fn check_placement(edit self, goal: Total) -> Placement {
+  fn check_placement(edit self, goal: Goal) -> Placement {
     @observe((edit queue) => queue.check_placement(goal))
   }
 

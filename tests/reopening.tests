@@ -94,3 +94,40 @@ test "one queue takes 10,000 slides" with Numbers = queue_of(3) {
     expect reopen(Numbers)
   }
 }
+
+// What the next slide has come to, by the time that a call from the last one runs again.
+type NextSlide = empty | full | settled | closed | aborted | reopened
+
+fn begin_slide(state: NextSlide) {
+  expect reopen(Numbers)
+  match state {
+    :empty => {}
+    :full => push_now(List.filled(Numbers.capacity(), 9))
+    :settled => place_now([9])
+    :closed => {
+      push_now([9])
+      Numbers.close()
+    }
+    :aborted => expect Numbers.abort()
+    :reopened => {
+      Numbers.close()
+      expect reopen(Numbers)
+    }
+  }
+}
+
+test "a wait for placement that runs after a reopening hasn't missed its moment"
+    with Numbers = queue_of(2) {
+  push_now([1, 2])
+  (waited, _) = tasks.all(
+    () => timed_wait(1h),
+    () => after(1s, () => {
+      Numbers.sign_off()
+      pop_now([1, 2])
+      expect Numbers.report_placed(2)
+      begin_slide(each(NextSlide.all))
+    }),
+  )
+
+  expect waited == (:done, 1s)
+}
