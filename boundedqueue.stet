@@ -32,7 +32,8 @@ pub type ProducerCount = Int where it >= 1
 
 // How a call ended.
 // - `done`: it moved all that it was asked to, or the items that it waited for were placed.
-// - `closed`: the queue was closed. A consumer only sees this once the queue is empty too.
+// - `closed`: the queue was closed, though it may have been reopened since. A consumer only sees
+//   this once its slide has no more items queued.
 // - `aborted`: the queue was aborted.
 // - `timed_out`: its own timeout ran out first.
 // - `canceled`: its task was canceled, or passed a deadline that was set around the call.
@@ -61,7 +62,6 @@ internal type Slide = u64
 pub port type Queue<T: Plain> {
   ring: Ring<T>,
   steps: u32,  // how many have moved items, so that a watcher can tell the pace. It wraps around.
-  slide: Slide = 0,
   closed: Bool,
   aborted: Bool = false,
   in_hand: Total = 0,
@@ -75,6 +75,7 @@ pub port type Queue<T: Plain> {
   // came.
   settled_at: Total = 0,
   has_settled: Condition,
+  slide: Slide = 0,
 }
   claim every method {
     @size() <= @capacity() and @capacity() == (old self).capacity()
@@ -255,17 +256,17 @@ pub fn Queue.abort(edit self) -> Bool uses tasks {
 // and otherwise it wasn't.
 pub fn push<T: Plain>(queue: port Queue<T>, item: T, timeout: Duration = forever) -> Outcome
     uses tasks {
-  claim before look(_, side, _) { side is :producers }
+  claim before look(_, side, _, _) { side is :producers }
 
-  keep_trying(queue, :producers, timeout, () => queue.try_push(item))
+  keep_trying(queue, :producers, timeout, slide => queue.try_push(item, slide))
 }
 
 // Removes the oldest item, and waits up to `timeout` for there to be one.
 pub fn pop<T: Plain>(queue: port Queue<T>, timeout: Duration = forever) -> Popped<T> uses tasks {
-  claim before look(_, side, _) { side is :consumers }
+  claim before look(_, side, _, _) { side is :consumers }
 
   var popped: T? = none
-  outcome = keep_trying(queue, :consumers, timeout, () => queue.try_pop(edit popped))
+  outcome = keep_trying(queue, :consumers, timeout, slide => queue.try_pop(edit popped, slide))
 
   // `try_pop` claims that it gives an item exactly when it's done.
   if popped is some(item) { return :ok(item) }
@@ -280,10 +281,11 @@ pub fn pop<T: Plain>(queue: port Queue<T>, timeout: Duration = forever) -> Poppe
 pub fn push_batch<T: Plain>(queue: port Queue<T>, batch: [T], timeout: Duration = forever) -> Moved
     uses tasks {
   claim result.count <= batch.size
-  claim before look(_, side, _) { side is :producers }
+  claim before look(_, side, _, _) { side is :producers }
 
   var count: Size = 0
-  outcome = keep_trying(queue, :producers, timeout, () => push_rest(queue, batch, edit count))
+  outcome =
+    keep_trying(queue, :producers, timeout, slide => push_rest(queue, batch, edit count, slide))
   Moved { count, outcome }
 }
 
@@ -295,11 +297,15 @@ pub fn pop_batch<T: Plain>(
   timeout: Duration = forever,
 ) -> Moved uses tasks {
   claim result.count <= buffer.size
-  claim before look(_, side, _) { side is :consumers }
+  claim before look(_, side, _, _) { side is :consumers }
 
   var count: Size = 0
-  outcome =
-    keep_trying(queue, :consumers, timeout, () => pop_rest(queue, edit buffer, edit count, :all))
+  outcome = keep_trying(
+    queue,
+    :consumers,
+    timeout,
+    slide => pop_rest(queue, edit buffer, edit count, :all, slide),
+  )
   Moved { count, outcome }
 }
 
@@ -313,11 +319,15 @@ pub fn pop_some<T: Plain>(
   require not buffer.is_empty()  // A loop around a call that can't get an item would never end.
 
   claim result.count <= buffer.size
-  claim before look(_, side, _) { side is :consumers }
+  claim before look(_, side, _, _) { side is :consumers }
 
   var count: Size = 0
-  outcome =
-    keep_trying(queue, :consumers, timeout, () => pop_rest(queue, edit buffer, edit count, :any))
+  outcome = keep_trying(
+    queue,
+    :consumers,
+    timeout,
+    slide => pop_rest(queue, edit buffer, edit count, :any, slide),
+  )
   Moved { count, outcome }
 }
 
@@ -377,7 +387,10 @@ internal data Goal { slide: Slide, placed: Total }
 internal type Placement = done | aborted | sleep(tasks.Notify)
 
 // How one attempt under the lock ended. A blocked caller waits for its turn, and then tries again.
-internal type Attempt = done | closed | aborted | blocked
+//
+// A call's first attempt names no slide. Each later one names the slide that the first was blocked
+// in, and is `closed` if the queue has moved on from that.
+internal type Attempt = done | closed | aborted | blocked(Slide)
 
 // How much of its buffer a consumer has to fill before it's done.
 internal type Wanted = all | any
@@ -388,11 +401,16 @@ internal type Side = producers | consumers
 //
 // With a real Queue, no `min` here or in `pop_rest` changes a value. But a port may have any
 // provider, and an importer's `must not panic` can't use an invariant of the loop around these.
-fn push_rest<T: Plain>(queue: port Queue<T>, batch: [T], edit count: Size) -> Attempt {
+fn push_rest<T: Plain>(
+  queue: port Queue<T>,
+  batch: [T],
+  edit count: Size,
+  slide: Slide?,
+) -> Attempt {
   claim count <= batch.size
 
   start = min(count, batch.size)
-  (added, attempt) = queue.try_push_batch(batch[start..])
+  (added, attempt) = queue.try_push_batch(batch[start..], slide)
   count = min(start + added, batch.size)
   attempt
 }
@@ -403,11 +421,12 @@ fn pop_rest<T: Plain>(
   edit buffer: [T],
   edit count: Size,
   wanted: Wanted,
+  slide: Slide?,
 ) -> Attempt {
   claim count <= buffer.size
 
   start = min(count, buffer.size)
-  (removed, attempt) = queue.try_pop_batch(edit buffer[start..], wanted)
+  (removed, attempt) = queue.try_pop_batch(edit buffer[start..], wanted, slide)
   count = min(start + removed, buffer.size)
   attempt
 }
@@ -417,21 +436,21 @@ inline fn keep_trying<T: Plain>(
   queue: port Queue<T>,
   side: Side,
   timeout: Duration,
-  attempt: nonblocking fn() -> Attempt,
+  attempt: nonblocking fn(Slide?) -> Attempt,
 ) -> Outcome uses tasks {
   // Without this, a task that's never blocked would hog its core, and never see a cancel.
   if not tasks.may_wait() { return :canceled }
 
-  var latest = attempt()
-  if latest is :blocked and timeout > 0s {
-    latest = retry(queue, side, timeout, attempt) else return :canceled
+  var latest = attempt(none)
+  if latest is :blocked(slide) and timeout > 0s {
+    latest = retry(queue, side, slide, timeout, attempt) else return :canceled
   }
 
   match latest {
     :done => :done
     :closed => :closed
     :aborted => :aborted
-    :blocked => if tasks.is_canceled() { :canceled } else { :timed_out }
+    :blocked(_) => if tasks.is_canceled() { :canceled } else { :timed_out }
   }
 }
 
@@ -440,21 +459,22 @@ inline fn keep_trying<T: Plain>(
 inline fn retry<T: Plain>(
   queue: port Queue<T>,
   side: Side,
+  slide: Slide,
   timeout: Duration,
-  attempt: nonblocking fn() -> Attempt,
+  attempt: nonblocking fn(Slide?) -> Attempt,
 ) -> Attempt? uses tasks {
-  var latest: Attempt = :blocked
+  var latest: Attempt = :blocked(slide)
   tasks.limit_waits(timeout, () => {
-    while wait_for_turn(queue, side) {
-      latest = attempt()
-      if latest is not :blocked { break }
+    while wait_for_turn(queue, side, slide) {
+      latest = attempt(slide)
+      if latest is not :blocked(_) { break }
     }
   })
 
-  if latest is not :blocked { return latest }
+  if latest is not :blocked(_) { return latest }
 
   // A call whose own time is up gets one more attempt.
-  if wait_for_last_turn(queue, side) { attempt() } else { none }
+  if wait_for_last_turn(queue, side) { attempt(slide) } else { none }
 }
 
 // Follows a wait that was cut short, and returns false if the task is canceled.
@@ -470,22 +490,22 @@ fn wait_for_last_turn<T: Plain>(queue: port Queue<T>, side: Side) -> Bool uses t
 
 // Watches or sleeps until another attempt is worth making. Returns false if a deadline or a cancel
 // comes first.
-fn wait_for_turn<T: Plain>(queue: port Queue<T>, side: Side) -> Bool uses tasks {
+fn wait_for_turn<T: Plain>(queue: port Queue<T>, side: Side, slide: Slide) -> Bool uses tasks {
   // A caller only sleeps on the key that a look just gave it, so Queue's claims cover its sleep.
   claim before sleep_on(key) { last look returned :sleep(given) and given == key }
 
   // One that has been woken says so, or it could be made to wait out every burst.
-  claim before watch(_, _, woken) { woken == (sleep_on called) }
+  claim before watch(_, _, _, woken) { woken == (sleep_on called) }
 
   // One whose sleep is cut short gives up.
-  claim before look(_, _, _) { not sleep_on returned false }
+  claim before look(_, _, _, _) { not sleep_on returned false }
 
   // A long batch may go from watch to watch and never sleep, so this lets other tasks run.
   if not tasks.may_wait() { return false }
 
   // No wake is missed between the last look and the sleep, as long as nothing else waits there.
   var was_woken = false
-  while watch(queue, side, was_woken) is some(key) {
+  while watch(queue, side, slide, was_woken) is some(key) {
     invariant was_woken == (sleep_on called)
 
     if not sleep_on(key) { return false }
@@ -498,10 +518,11 @@ fn wait_for_turn<T: Plain>(queue: port Queue<T>, side: Side) -> Bool uses tasks 
 }
 
 // Looks until the caller is told to go, or is given a key to sleep on.
-fn watch<T: Plain>(queue: port Queue<T>, side: Side, was_woken: Bool) -> tasks.Notify? uses tasks {
+fn watch<T: Plain>(queue: port Queue<T>, side: Side, slide: Slide, was_woken: Bool) -> tasks.Notify?
+    uses tasks {
   var waiter = Waiter.new(was_woken)
   loop {
-    match look(queue, side, edit waiter) {
+    match look(queue, side, slide, edit waiter) {
       :go => return none
       :sleep(key) => return key
       :watch => {
@@ -513,8 +534,8 @@ fn watch<T: Plain>(queue: port Queue<T>, side: Side, was_woken: Bool) -> tasks.N
 }
 
 // Claims name these four, since they can't ask about the calls of a port parameter or std/tasks.
-fn look<T: Plain>(queue: port Queue<T>, side: Side, edit waiter: Waiter) -> Advice {
-  queue.look(side, edit waiter)
+fn look<T: Plain>(queue: port Queue<T>, side: Side, slide: Slide, edit waiter: Waiter) -> Advice {
+  queue.look(side, slide, edit waiter)
 }
 
 fn placement_goal<T: Plain>(queue: port Queue<T>) -> Goal? { queue.placement_goal() }
@@ -525,8 +546,9 @@ fn check_placement<T: Plain>(queue: port Queue<T>, goal: Goal) -> Placement {
 
 fn sleep_on(key: tasks.Notify) -> Bool uses tasks { key.wait() is :woke }
 
-// Tells a blocked caller what to do next.
-internal fn Queue.look(edit self, side: Side, edit waiter: Waiter) -> Advice uses tasks {
+// Tells a caller that was blocked in `slide` what to do next.
+internal fn Queue.look(edit self, side: Side, slide: Slide, edit waiter: Waiter) -> Advice
+    uses tasks {
   claim identical(@items(), (old self).items())
   claim if result is :sleep(key) {
     sleepers = @condition_of(side)
@@ -534,10 +556,10 @@ internal fn Queue.look(edit self, side: Side, edit waiter: Waiter) -> Advice use
       and key == if (old waiter).was_woken { sleepers.front } else { sleepers.back }
   }
 
-  claim if result is not :watch { (result is :sleep(_)) == @blocks(side) }
+  claim if result is not :watch { (result is :sleep(_)) == (@blocks(side) and slide == @slide) }
 
   // A close or a cancel ends a watch, and a woken caller that can proceed doesn't begin one.
-  claim if @closed { result is :go }
+  claim if @closed or slide != @slide { result is :go }
   claim if (old waiter).must_stop { result is not :watch }
   claim if (old waiter).role is :off_duty and not @blocks(side) { result is :go }
 
@@ -548,6 +570,7 @@ internal fn Queue.look(edit self, side: Side, edit waiter: Waiter) -> Advice use
 
   claim never panics
 
+  if slide != @slide { return :go }
   match side {
     :producers => @has_room.advise(edit waiter, @sight_of(@capacity() - @size()))
     :consumers => @has_items.advise(edit waiter, @sight_of(@size()))
@@ -590,26 +613,34 @@ fn Queue.sight_of(self, available: Size) -> Sight {
   Sight { available, capacity: @capacity(), is_closed: @closed, steps: @steps }
 }
 
-internal fn Queue.try_push(edit self, item: T) -> Attempt uses tasks {
-  claim (result is :done) == (not @closed and (old self).size() < @capacity())
-  claim (result is :closed) == (@closed and not @aborted) and (result is :aborted) == @aborted
+internal fn Queue.try_push(edit self, item: T, slide: Slide?) -> Attempt uses tasks {
+  spec is_late = slide is some(own) and own != old @slide
+
+  claim (result is :done) == (not is_late and not @closed and (old self).size() < @capacity())
+  claim (result is :closed) == (is_late or (@closed and not @aborted))
+  claim (result is :aborted) == (@aborted and not is_late)
+  claim if result is :blocked(blocked_in) { blocked_in == @slide }
   claim identical(
     @items(),
     if result is :done { (old self).items() + [item] } else { (old self).items() },
   )
   claim never panics
 
-  if @closed { return @refusal() }
-  if not @ring.push(item) { return :blocked }
+  if @closed or @has_left(slide) { return @refusal(slide) }
+  if not @ring.push(item) { return :blocked(@slide) }
   @steps +%= 1
   @has_items.wake_waiters()
   :done
 }
 
-internal fn Queue.try_pop(edit self, edit popped: T?) -> Attempt uses tasks {
-  claim (result is :done) == (not @aborted and (old self).size() > 0)
-  claim (result is :done) == (popped is not none) and (result is :aborted) == @aborted
-  claim (result is :closed) == (@closed and not @aborted and popped is none)
+internal fn Queue.try_pop(edit self, edit popped: T?, slide: Slide?) -> Attempt uses tasks {
+  spec is_late = slide is some(own) and own != old @slide
+
+  claim (result is :done) == (not is_late and not @aborted and (old self).size() > 0)
+  claim (result is :done) == (popped is not none)
+  claim (result is :closed) == (is_late or (@closed and not @aborted and popped is none))
+  claim (result is :aborted) == (@aborted and not is_late)
+  claim if result is :blocked(blocked_in) { blocked_in == @slide }
   claim identical(
     (old self).items(),
     if popped is some(item) { [item] + @items() } else { @items() },
@@ -617,9 +648,9 @@ internal fn Queue.try_pop(edit self, edit popped: T?) -> Attempt uses tasks {
   claim @in_hand == (old @in_hand).saturating_add(Int(popped is not none))
   claim never panics
 
-  if @aborted {
+  if @aborted or @has_left(slide) {
     popped = none
-    return :aborted
+    return @refusal(slide)
   }
 
   popped = @ring.pop()
@@ -631,37 +662,50 @@ internal fn Queue.try_pop(edit self, edit popped: T?) -> Attempt uses tasks {
 }
 
 // Adds as much of `batch` as fits, and returns how many items that was.
-internal fn Queue.try_push_batch(edit self, batch: [T]) -> (Size, Attempt) uses tasks {
-  claim result.0 == if @closed { 0 } else { min(batch.size, @capacity() - (old self).size()) }
+internal fn Queue.try_push_batch(edit self, batch: [T], slide: Slide?) -> (Size, Attempt)
+    uses tasks {
+  spec is_late = slide is some(own) and own != old @slide
+
+  claim result.0
+    == if is_late or @closed { 0 } else { min(batch.size, @capacity() - (old self).size()) }
   claim identical(@items(), (old self).items() + batch[..result.0])
-  claim (result.1 is :done) == (not @closed and result.0 == batch.size)
-  claim (result.1 is :closed) == (@closed and not @aborted) and (result.1 is :aborted) == @aborted
+  claim (result.1 is :done) == (not is_late and not @closed and result.0 == batch.size)
+  claim (result.1 is :closed) == (is_late or (@closed and not @aborted))
+  claim (result.1 is :aborted) == (@aborted and not is_late)
+  claim if result.1 is :blocked(blocked_in) { blocked_in == @slide }
   claim never panics
 
-  if @closed { return (0, @refusal()) }
+  if @closed or @has_left(slide) { return (0, @refusal(slide)) }
   added = @ring.push_many(batch)
   if added > 0 {
     @steps +%= 1
     @has_items.wake_waiters()
   }
 
-  (added, if added == batch.size { :done } else { :blocked })
+  (added, if added == batch.size { :done } else { :blocked(@slide) })
 }
 
 // Fills as much of `buffer` as it can, and returns how many items that was.
-internal fn Queue.try_pop_batch(edit self, edit buffer: [T], wanted: Wanted) -> (Size, Attempt)
-    uses tasks {
-  claim result.0 == if @aborted { 0 } else { min(buffer.size, (old self).size()) }
+internal fn Queue.try_pop_batch(
+  edit self,
+  edit buffer: [T],
+  wanted: Wanted,
+  slide: Slide?,
+) -> (Size, Attempt) uses tasks {
+  spec is_late = slide is some(own) and own != old @slide
+  spec enough = if wanted is :all { buffer.size } else { min(buffer.size, 1) }
+
+  claim result.0 == if is_late or @aborted { 0 } else { min(buffer.size, (old self).size()) }
   claim identical((old self).items(), buffer[..result.0] + @items())
   claim identical(buffer[result.0..], (old buffer)[result.0..])
-  claim (result.1 is :done)
-    == (not @aborted and result.0 >= if wanted is :all { buffer.size } else { min(buffer.size, 1) })
-  claim (result.1 is :closed) == (@closed and not @aborted and result.1 is not :done)
-  claim (result.1 is :aborted) == @aborted
+  claim (result.1 is :done) == (not is_late and not @aborted and result.0 >= enough)
+  claim (result.1 is :closed) == (is_late or (@closed and not @aborted and result.1 is not :done))
+  claim (result.1 is :aborted) == (@aborted and not is_late)
+  claim if result.1 is :blocked(blocked_in) { blocked_in == @slide }
   claim @in_hand == (old @in_hand).saturating_add(result.0)
   claim never panics
 
-  if @aborted { return (0, :aborted) }
+  if @aborted or @has_left(slide) { return (0, @refusal(slide)) }
   removed = @ring.pop_many(edit buffer)
   if removed > 0 {
     @in_hand = @in_hand.saturating_add(removed)
@@ -710,14 +754,17 @@ internal fn Queue.try_reopen(edit self, producers: ProducerCount) -> Bool uses t
 
 fn Queue.is_complete(self) -> Bool { @closed and @size() == 0 and @in_hand == 0 }
 
-// Ends the attempt of a producer at a closed queue.
-fn Queue.refusal(self) -> Attempt {
-  if @aborted { :aborted } else { :closed }
+// Whether the queue has been reopened since a call was blocked in `slide`.
+fn Queue.has_left(self, slide: Slide?) -> Bool { slide is some(own) and own != @slide }
+
+// Ends an attempt that may move nothing. A slide that the queue has left was never aborted.
+fn Queue.refusal(self, slide: Slide?) -> Attempt {
+  if @aborted and not @has_left(slide) { :aborted } else { :closed }
 }
 
 // Ends the attempt of a consumer that wants more than the queue had.
 fn Queue.ran_dry(self) -> Attempt {
   proved require @size() == 0
 
-  if @closed { :closed } else { :blocked }
+  if @closed { :closed } else { :blocked(@slide) }
 }

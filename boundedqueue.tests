@@ -222,7 +222,7 @@ test "an empty batch never waits" with Numbers = queue_of(1) {
 fn stall_watchers(side: Side, count: Int) {
   for _ in 0..count {
     var waiter = Waiter.new()
-    expect Numbers.look(side, edit waiter) is :watch
+    expect Numbers.look(side, 0, edit waiter) is :watch
   }
 }
 
@@ -271,12 +271,12 @@ Traffic is Numbers {
   forward close, sign_off, report_placed, abort, try_reclaim, try_reopen
   forward placement_goal, check_placement, try_push, try_pop, try_push_batch, try_pop_batch
 
-  fn look(self, side: Side, edit waiter: Waiter) -> Advice {
+  fn look(self, side: Side, slide: Slide, edit waiter: Waiter) -> Advice {
     Sim.delay(1)
     var popped: Int? = none
-    _ = Numbers.try_push(7)
-    _ = Numbers.try_pop(edit popped)
-    Numbers.look(side, edit waiter)
+    _ = Numbers.try_push(7, none)
+    _ = Numbers.try_pop(edit popped, none)
+    Numbers.look(side, slide, edit waiter)
   }
 }
 
@@ -290,7 +290,7 @@ test "a watch ends at the first look after a cancel or a timeout" with Numbers =
 // Has the next call find the queue empty, and sleep where no wake comes. That's how it goes when an
 // item arrives after its sleep has run out, but before its thread runs again.
 fn miss_the_next_item() {
-  Numbers.try_pop.answer_next(:blocked)
+  Numbers.try_pop.answer_next(:blocked(0))
   Numbers.look.answer_next(:sleep(tasks.Notify.new()))
 }
 
@@ -298,6 +298,13 @@ test "a call whose time is up makes a last attempt" with Numbers = queue_of(1) {
   miss_the_next_item()
   expect push(Numbers, 7) == :done
   expect timed(() => pop(Numbers, 1s)) == (:ok(7), 1s)
+}
+
+test "a last attempt takes nothing from the next slide" with Numbers = queue_of(1) {
+  miss_the_next_item()
+  Numbers.close()
+  expect reopen(Numbers) and push(Numbers, 7) == :done
+  expect timed(() => pop(Numbers, 1s)) == (:closed, 1s) and Numbers.size() == 1
 }
 
 test "a call that's canceled makes no last attempt" with Numbers = queue_of(1) {
@@ -321,13 +328,13 @@ Flood is Numbers {
   forward close, sign_off, report_placed, abort, try_reclaim, try_reopen
   forward placement_goal, check_placement, try_push, try_pop, try_push_batch, try_pop_batch
 
-  fn look(self, side: Side, edit waiter: Waiter) -> Advice {
+  fn look(self, side: Side, slide: Slide, edit waiter: Waiter) -> Advice {
     Sim.delay(1)
     if waiter.is_watching() {
-      for _ in 0..200 { _ = Numbers.try_push(7) }
+      for _ in 0..200 { _ = Numbers.try_push(7, none) }
     }
 
-    Numbers.look(side, edit waiter)
+    Numbers.look(side, slide, edit waiter)
   }
 }
 
@@ -344,11 +351,11 @@ test "a watcher that passes a deadline takes nothing, unless it's the call's own
 
 test "a sleeper that's woken takes its turn even in a burst" with Numbers = queue_of(100) {
   var watcher = Waiter.new()
-  expect Numbers.look(:consumers, edit watcher) is :watch
+  expect Numbers.look(:consumers, 0, edit watcher) is :watch
   (looks, popped) = tasks.all(
     () => after(1s, () => {
       for n in 1..=40 { expect push(Numbers, n) == :done }
-      expect Numbers.look(:consumers, edit watcher) is :watch  // It's waiting out the burst.
+      expect Numbers.look(:consumers, 0, edit watcher) is :watch  // It's waiting out the burst.
       Numbers.look.calls.size
     }),
     () => pop(Numbers),
@@ -365,9 +372,9 @@ Trickle is Numbers {
   forward close, sign_off, report_placed, abort, try_reclaim, try_reopen
   forward placement_goal, check_placement, try_push, try_pop, try_push_batch, try_pop_batch
 
-  fn look(self, side: Side, edit waiter: Waiter) -> Advice {
-    if waiter.is_watching() { _ = Numbers.try_push(7) }
-    Numbers.look(side, edit waiter)
+  fn look(self, side: Side, slide: Slide, edit waiter: Waiter) -> Advice {
+    if waiter.is_watching() { _ = Numbers.try_push(7, none) }
+    Numbers.look(side, slide, edit waiter)
   }
 }
 
@@ -379,4 +386,31 @@ test "a caller doesn't spin its way past a sleeper on its thread" with Numbers =
   )
 
   expect sleeper.0 == :ok(7) and latecomer.0 == :ok(7) and sleeper.1 <= latecomer.1
+}
+
+// Wraps the queue so that the slide ends, and the next one's first item comes, during any spin.
+type Changeover {}
+
+Changeover is Numbers {
+  forward capacity, size, is_closed, ledger
+  forward close, sign_off, report_placed, abort, try_reclaim, try_reopen
+  forward placement_goal, check_placement, try_push, try_pop, try_push_batch, try_pop_batch
+
+  fn look(self, side: Side, slide: Slide, edit waiter: Waiter) -> Advice {
+    if waiter.is_watching() {
+      Numbers.close()
+      expect reopen(Numbers) and Numbers.try_push(7, none) == :done
+    }
+
+    Numbers.look(side, slide, edit waiter)
+  }
+}
+
+test "a watcher doesn't miss a close that comes and goes between two looks" {
+  var queue = queue_of(2)
+  queue.slide = each(0, u64.max_value())  // The count of slides may wrap.
+  with Numbers = take queue {
+    with Numbers = Changeover {} { expect pop(Numbers) == :closed }
+    expect pop(Numbers, 0s) == :ok(7)
+  }
 }

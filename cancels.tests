@@ -3,7 +3,7 @@
 // again.
 import sim
 import tasks
-import ./boundedqueue { Attempt, Outcome, Queue, Side, Wanted }
+import ./boundedqueue { Attempt, Outcome, Queue, Side, Slide, Wanted }
 import ./condition { Advice }
 import ./pacing { Waiter }
 
@@ -48,7 +48,11 @@ table Pace | steps: Int {
 fn serve(side: Side, pace: Pace) {
   var popped: Int? = none
   for _ in 0..pace.steps {
-    _ = if side is :producers { Numbers.try_pop(edit popped) } else { Numbers.try_push(7) }
+    _ = if side is :producers {
+      Numbers.try_pop(edit popped, none)
+    } else {
+      Numbers.try_push(7, none)
+    }
   }
 }
 
@@ -61,30 +65,30 @@ Strict is Numbers {
   forward close, sign_off, report_placed, abort, try_reclaim, try_reopen
   forward placement_goal, check_placement
 
-  fn look(self, side: Side, edit waiter: Waiter) -> Advice {
+  fn look(self, side: Side, slide: Slide, edit waiter: Waiter) -> Advice {
     Sim.delay(1)
     serve(side, @paces[Numbers.look.calls.size % @paces.size])
-    Numbers.look(side, edit waiter)
+    Numbers.look(side, slide, edit waiter)
   }
 
-  fn try_push(self, item: Int) -> Attempt {
+  fn try_push(self, item: Int, slide: Slide?) -> Attempt {
     expect not tasks.is_canceled()
-    Numbers.try_push(item)
+    Numbers.try_push(item, slide)
   }
 
-  fn try_pop(self, edit popped: Int?) -> Attempt {
+  fn try_pop(self, edit popped: Int?, slide: Slide?) -> Attempt {
     expect not tasks.is_canceled()
-    Numbers.try_pop(edit popped)
+    Numbers.try_pop(edit popped, slide)
   }
 
-  fn try_push_batch(self, batch: [Int]) -> (Size, Attempt) {
+  fn try_push_batch(self, batch: [Int], slide: Slide?) -> (Size, Attempt) {
     expect not tasks.is_canceled()
-    Numbers.try_push_batch(batch)
+    Numbers.try_push_batch(batch, slide)
   }
 
-  fn try_pop_batch(self, edit buffer: [Int], wanted: Wanted) -> (Size, Attempt) {
+  fn try_pop_batch(self, edit buffer: [Int], wanted: Wanted, slide: Slide?) -> (Size, Attempt) {
     expect not tasks.is_canceled()
-    Numbers.try_pop_batch(edit buffer, wanted)
+    Numbers.try_pop_batch(edit buffer, wanted, slide)
   }
 }
 
@@ -92,7 +96,7 @@ Strict is Numbers {
 fn queue_that_blocks(side: Side) -> Queue<Int> {
   sim.set_max_delay(0ms)
   var queue = Queue<Int>.new(capacity, -1)
-  if side is :producers { _ = queue.try_push_batch([7; capacity]) }
+  if side is :producers { _ = queue.try_push_batch([7; capacity], none) }
   queue
 }
 

@@ -3,13 +3,13 @@
 // The lock makes every run of any number of threads a series of single steps. So a law about any
 // series of steps covers every way that their calls can overlap.
 
-import ./boundedqueue { Goal, Queue, Wanted }
+import ./boundedqueue { Goal, Queue, Slide, Wanted }
 
 pub type Step =
-  | push(Int)
-  | push_batch(List<Int>)
-  | pop
-  | pop_batch(Size, Wanted)
+  | push(Int, Slide?)
+  | push_batch(List<Int>, Slide?)
+  | pop(Slide?)
+  | pop_batch(Size, Wanted, Slide?)
   | close
   | sign_off
   | report_placed(Int)
@@ -79,19 +79,19 @@ spec fn is_settled(queue: Queue<Int>) -> Bool {
 
 inline fn take_step(edit queue: Queue<Int>, step: Step, edit history: History) {
   match step {
-    :push(item) => if queue.try_push(item) is :done { history.accepted.push(item) }
-    :push_batch(batch) => {
-      (count, _) = queue.try_push_batch(batch)
+    :push(item, slide) => if queue.try_push(item, slide) is :done { history.accepted.push(item) }
+    :push_batch(batch, slide) => {
+      (count, _) = queue.try_push_batch(batch, slide)
       history.accepted.extend(batch[..count])
     }
-    :pop => {
+    :pop(slide) => {
       var popped: Int? = none
-      _ = queue.try_pop(edit popped)
+      _ = queue.try_pop(edit popped, slide)
       if popped is some(item) { history.delivered.push(item) }
     }
-    :pop_batch(size, wanted) => {
+    :pop_batch(size, wanted, slide) => {
       var buffer = List.filled(size, 0)
-      (count, _) = queue.try_pop_batch(edit buffer, wanted)
+      (count, _) = queue.try_pop_batch(edit buffer, wanted, slide)
       history.delivered.extend(buffer[..count])
     }
     :close => queue.close()

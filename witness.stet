@@ -5,7 +5,8 @@
 // changed. It never reads what a step returns, so a call's report is compared with the facts.
 
 import ./boundedqueue {
-  Attempt, Goal, Ledger, Moved, Outcome, Placement, Popped, ProducerCount, Queue, Side, Wanted,
+  Attempt, Goal, Ledger, Moved, Outcome, Placement, Popped, ProducerCount, Queue, Side, Slide,
+  Wanted,
 }
 import ./condition { Advice }
 import ./pacing { Waiter }
@@ -162,22 +163,29 @@ Witness is Witnessed {
   }
 
   // `Queue.look` claims that it leaves the items alone, so there's nothing to note.
-  fn look(edit self, side: Side, edit waiter: Waiter) -> Advice {
+  fn look(edit self, side: Side, slide: Slide, edit waiter: Waiter) -> Advice {
     Others.take_steps(edit @queue)
-    @queue.look(side, edit waiter)
+    @queue.look(side, slide, edit waiter)
   }
 
-  fn try_push(edit self, item: Int) -> Attempt { @observe((edit queue) => queue.try_push(item)) }
-
-  fn try_pop(edit self, edit popped: Int?) -> Attempt {
-    @observe((edit queue) => queue.try_pop(edit popped))
+  fn try_push(edit self, item: Int, slide: Slide?) -> Attempt {
+    @observe((edit queue) => queue.try_push(item, slide))
   }
 
-  fn try_push_batch(edit self, batch: [Int]) -> (Size, Attempt) {
-    @observe((edit queue) => queue.try_push_batch(batch))
+  fn try_pop(edit self, edit popped: Int?, slide: Slide?) -> Attempt {
+    @observe((edit queue) => queue.try_pop(edit popped, slide))
   }
 
-  fn try_pop_batch(edit self, edit buffer: [Int], wanted: Wanted) -> (Size, Attempt) {
-    @observe((edit queue) => queue.try_pop_batch(edit buffer, wanted))
+  fn try_push_batch(edit self, batch: [Int], slide: Slide?) -> (Size, Attempt) {
+    @observe((edit queue) => queue.try_push_batch(batch, slide))
+  }
+
+  fn try_pop_batch(
+    edit self,
+    edit buffer: [Int],
+    wanted: Wanted,
+    slide: Slide?,
+  ) -> (Size, Attempt) {
+    @observe((edit queue) => queue.try_pop_batch(edit buffer, wanted, slide))
   }
 }

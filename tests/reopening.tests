@@ -131,3 +131,50 @@ test "a wait for placement that runs after a reopening hasn't missed its moment"
 
   expect waited == (:done, 1s)
 }
+
+// Makes a call that has to wait. After a second, the slide ends and the next begins before the call
+// can run again. It has to end then, and leave the next slide alone.
+fn across_reopening<R: Owned>(call: fn(Duration) -> R) -> R {
+  ((result, time), counts) = tasks.all(
+    () => timed(() => call(1h)),
+    () => after(1s, () => {
+      Numbers.sign_off()
+      while Numbers.size() > 0 { expect boundedqueue.pop(Numbers, 0s) is :ok(_) }
+      expect Numbers.report_placed(Numbers.ledger().in_hand)
+      begin_slide(each(NextSlide.all))
+      ledger()
+    }),
+  )
+
+  expect time == 1s and ledger() == counts
+  result
+}
+
+test "a push that runs after a reopening says that its slide closed" with Numbers = queue_of(2) {
+  push_now([1])
+  if each(false, true) {
+    expect across_reopening(timeout => boundedqueue.push_batch(Numbers, [2, 3, 4], timeout))
+      == Moved { count: 1, outcome: :closed }
+  } else {
+    push_now([2])
+    expect across_reopening(timeout => boundedqueue.push(Numbers, 3, timeout)) == :closed
+  }
+}
+
+test "a pop that runs after a reopening says that its slide closed" with Numbers = queue_of(2) {
+  var buffer = [0; 3]
+  match each(0..3) {
+    0 => expect across_reopening(timeout => boundedqueue.pop(Numbers, timeout)) == :closed
+    1 => {
+      expect across_reopening(timeout => boundedqueue.pop_some(Numbers, edit buffer, timeout))
+        == Moved { count: 0, outcome: :closed }
+      expect buffer == [0, 0, 0]
+    }
+    else => {
+      push_now([1])
+      expect across_reopening(timeout => boundedqueue.pop_batch(Numbers, edit buffer, timeout))
+        == Moved { count: 1, outcome: :closed }
+      expect buffer == [1, 0, 0]
+    }
+  }
+}
