@@ -133,7 +133,7 @@ test "a call makes no attempt after a cancel, even one that comes with its wake"
   }
 }
 
-type Waker = nobody | last_report | abort
+type Waker = nobody | last_report | reopening | abort
 
 test "a wait for placement says :canceled, even if the cancel comes with its wake"
     with Numbers = queue_that_blocks(:consumers) {
@@ -145,6 +145,10 @@ test "a wait for placement says :canceled, even if the cancel comes with its wak
       match each(Waker.all) {
         :nobody => {}
         :last_report => expect Numbers.report_placed(1)
+        :reopening => {
+          Numbers.close()
+          expect Numbers.report_placed(1) and boundedqueue.reopen(Numbers)
+        }
         :abort => expect Numbers.abort()
       }
     },

@@ -250,6 +250,7 @@ type Step =
   | sign_off
   | abort
   | reclaim(Few)
+  | reopen(Producers)
 
 type Few = Int where 0 <= it <= 2
 type Producers = Int where 1 <= it <= 3
@@ -280,6 +281,7 @@ fn take_step(step: Step, first: Int) -> Answer {
       count = boundedqueue.reclaim(Numbers, edit buffer)
       :reclaimed(copy buffer[..count])
     }
+    :reopen(producers) => :accepted(boundedqueue.reopen(Numbers, producers))
   }
 }
 
@@ -318,6 +320,11 @@ fn Model.take_step(edit self, step: Step, first: Int) -> Answer {
       @reclaimed += items.size
       :reclaimed(items)
     }
+    :reopen(_) if @is_aborted or not @is_closed or @placed < @accepted => :accepted(false)
+    :reopen(producers) => {
+      self = Model { capacity: @capacity, producers }
+      :accepted(true)
+    }
   }
 }
 
@@ -339,30 +346,53 @@ fn Model.begin_with(edit self, in_hand: Few, queued: Few) {
   }
 }
 
+// Has three cores take their steps at once, on a queue that's in the same state as `start`.
+fn race_steps(start: Model, callers: [[Step; 4]; 3]) {
+  pace = Timing { gaps: [0ms, 1ms, 3ms] }
+  records = simulate(only: [], () => cores.map([0, 1, 2], caller => {
+    List.filled_by(4, n => {
+      request = (callers[caller][n], caller * 100 + n * 10)
+      concurrency_check.call(request, pace, ((step, first)) => take_step(step, first))
+    })
+  }))
+
+  violation = concurrency_check.find_violation(
+    start,
+    concurrency_check.merge(records),
+    (edit model, call) => call.result == model.take_step(call.request.0, call.request.1),
+  )
+
+  expect violation is none
+}
+
 test "calls that end a scan also act as if they came one at a time" (
   producers: Producers,
   in_hand: Few,
   queued: Few,
   callers: [[Step; 4]; 3],
 ) {
-  pace = Timing { gaps: [0ms, 1ms, 3ms] }
   var start = Model { capacity: 2, producers }
   with Numbers = Queue<Int>.new(2, -1, producers) {
     start.begin_with(in_hand, queued)
-    records = simulate(only: [], () => cores.map([0, 1, 2], caller => {
-      List.filled_by(4, n => {
-        request = (callers[caller][n], caller * 100 + n * 10)
-        concurrency_check.call(request, pace, ((step, first)) => take_step(step, first))
-      })
-    }))
+    race_steps(start, callers)
+  }
+}
 
-    violation = concurrency_check.find_violation(
-      start,
-      concurrency_check.merge(records),
-      (edit model, call) => call.result == model.take_step(call.request.0, call.request.1),
-    )
-
-    expect violation is none
+// Steps that are drawn at random seldom complete a slide and reopen, so one caller tries just that.
+test "calls that overlap a reopening also act as if they came one at a time" (
+  producers: Producers,
+  in_hand: Few,
+  next: Step,
+  others: [[Step; 4]; 2],
+) {
+  var start = Model { capacity: 2 }
+  with Numbers = Queue<Int>.new(2, -1) {
+    start.begin_with(in_hand, queued: 0)
+    race_steps(start, [
+      [:sign_off, :report(in_hand), :reopen(producers), next],
+      others[0],
+      others[1],
+    ])
   }
 }
 
@@ -409,5 +439,24 @@ test "no waiter on another core sleeps through the last report or an abort" {
     } else {
       expect boundedqueue.wait_for_placement(Numbers) == if aborts { :aborted } else { :done }
     }))
+  }
+}
+
+test "no caller on another core sleeps through a close that's followed by a reopening" {
+  style: PopStyle = each(:pop, :pop_batch(2), :pop_some(2))
+  with Numbers = Queue<Int>.new(1, -1) {
+    expect boundedqueue.push(Numbers, 7) == :done and boundedqueue.pop(Numbers) == :ok(7)
+    simulate(only: [], () => cores.each(3, thread => match thread {
+      0 => {
+        sim.sleep(1m)  // The other two are waiting by then.
+        Numbers.sign_off()
+        expect Numbers.report_placed(1) and boundedqueue.reopen(Numbers)
+        expect boundedqueue.push(Numbers, 8) == :done
+      }
+      1 => expect boundedqueue.wait_for_placement(Numbers) == :done
+      else => expect pop_as(style, forever) == Transfer { items: [], outcome: :closed }
+    }))
+
+    expect Numbers.size() == 1
   }
 }

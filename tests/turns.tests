@@ -261,8 +261,14 @@ test "each of n tasks that keep waiting moves an item in any 2n servings" (
   server: Server,
   amounts: [Few; 3],
   awaits_placement: Bool,
+  is_second_slide: Bool,
 ) {
   with Numbers = empty_queue(capacity), Turns = Record {} {
+    if is_second_slide {
+      Numbers.close()
+      expect boundedqueue.reopen(Numbers)
+    }
+
     if side is :producers { fill() }
     run_both(
       server.place,
