@@ -23,6 +23,8 @@ fn main() -> u8 {
     if buffer[..popped.count] != batch[..pushed.count] { return 1 }
     if not Numbers.report_placed(Numbers.ledger().in_hand) { return 1 }
     if boundedqueue.wait_for_placement(Numbers, 1s) != :done { return 1 }
+    Numbers.close()
+    if not boundedqueue.reopen(Numbers, producers: 1 + Random.below(3)) { return 1 }
 
     _ = boundedqueue.push(Numbers, 3, 1s)
     Numbers.sign_off()

@@ -31,6 +31,7 @@ fn make_every_call(edit buffer: [Int], timeout: Duration) {
   _ = boundedqueue.wait_for_placement(Numbers, timeout)
   Numbers.sign_off()
   Numbers.close()
+  _ = boundedqueue.reopen(Numbers, producers: 2)
   _ = Numbers.abort()
   _ = boundedqueue.reclaim(Numbers, edit buffer)
 }
