@@ -143,6 +143,8 @@ internal spec fn Queue.items(self) -> [T] { @ring.items() }
 
 internal spec fn Queue.is_aborted(self) -> Bool { @aborted }
 
+internal spec fn Queue.current_slide(self) -> Slide { @slide }
+
 // Whether the queue has been settled, before any abort, since it was in the state `earlier`.
 // proved.stet shows that this says so exactly.
 internal spec fn Queue.has_settled_since(self, earlier: Queue<T>) -> Bool {
@@ -466,6 +468,8 @@ inline fn retry<T: Plain>(
   var latest: Attempt = :blocked(slide)
   tasks.limit_waits(timeout, () => {
     while wait_for_turn(queue, side, slide) {
+      invariant latest is :blocked(_)
+
       latest = attempt(slide)
       if latest is not :blocked(_) { break }
     }

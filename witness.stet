@@ -17,17 +17,30 @@ pub port Others {
   take_steps(edit queue: Queue<Int>)
 }
 
-// `added` and `removed` are the items that this call's steps put in the queue and took from it.
-pub type Witness { queue: Queue<Int>, added: ProofOnly<List<Int>>, removed: ProofOnly<List<Int>> }
+// `queue` begins as the call's first step finds it, which may be in any state, and ends as its last
+// step leaves it. `added` and `removed` are the items that its steps put in the queue and took from
+// it. `slide` is the one that it began in, and it has `strayed` if it moved items in another.
+pub type Witness {
+  queue: Queue<Int>,
+  is_past_first_step: Bool,
+  added: ProofOnly<List<Int>>,
+  removed: ProofOnly<List<Int>>,
+  slide: ProofOnly<Slide>,
+  strayed: ProofOnly<Bool>,
+}
 
 port Witnessed = Queue<Int>
 
 pub fn push(edit witness: Witness, item: Int, timeout: Duration) -> Outcome {
   claim witness.added == (if result is :done { [item] } else { [] }) and witness.removed == []
-  claim if result is :closed { witness.queue.is_closed() }
+  claim if result is :closed { witness.queue.is_closed() or witness.is_late() }
   claim if result is :timed_out { witness.queue.blocks(:producers) }
-  claim result is :canceled or (result is :aborted) == witness.queue.is_aborted()
+  claim result is :canceled or (result is :aborted) == witness.is_aborted()
+  claim if witness.is_late() { result is :closed | :canceled }
+  claim not witness.strayed
+  claim before Queue.look(_, _, slide, _) { slide == (old witness.queue).current_slide() }
   claim Queue.close never called
+  claim Queue.try_reopen never called
 
   witness.begin()
   with Witnessed = edit witness { boundedqueue.push(Witnessed, item, timeout) }
@@ -35,10 +48,14 @@ pub fn push(edit witness: Witness, item: Int, timeout: Duration) -> Outcome {
 
 pub fn pop(edit witness: Witness, timeout: Duration) -> Popped<Int> {
   claim witness.removed == (if result is :ok(item) { [item] } else { [] }) and witness.added == []
-  claim if result is :closed { witness.is_drained() }
+  claim if result is :closed { witness.is_drained() or witness.is_late() }
   claim if result is :timed_out { witness.queue.blocks(:consumers) }
-  claim result is :canceled or (result is :aborted) == witness.queue.is_aborted()
+  claim result is :canceled or (result is :aborted) == witness.is_aborted()
+  claim if witness.is_late() { result is :closed | :canceled }
+  claim not witness.strayed
+  claim before Queue.look(_, _, slide, _) { slide == (old witness.queue).current_slide() }
   claim Queue.close never called
+  claim Queue.try_reopen never called
 
   witness.begin()
   with Witnessed = edit witness { boundedqueue.pop(Witnessed, timeout) }
@@ -47,10 +64,14 @@ pub fn pop(edit witness: Witness, timeout: Duration) -> Popped<Int> {
 pub fn push_batch(edit witness: Witness, batch: [Int], timeout: Duration) -> Moved {
   claim witness.added == batch[..result.count] and witness.removed == []
   claim batch.is_empty() or (result.outcome is :done) == (result.count == batch.size)
-  claim if result.outcome is :closed { witness.queue.is_closed() }
+  claim if result.outcome is :closed { witness.queue.is_closed() or witness.is_late() }
   claim if result.outcome is :timed_out { witness.queue.blocks(:producers) }
-  claim result.outcome is :canceled or (result.outcome is :aborted) == witness.queue.is_aborted()
+  claim result.outcome is :canceled or (result.outcome is :aborted) == witness.is_aborted()
+  claim if witness.is_late() { result.outcome is :closed | :canceled }
+  claim not witness.strayed
+  claim before Queue.look(_, _, slide, _) { slide == (old witness.queue).current_slide() }
   claim Queue.close never called
+  claim Queue.try_reopen never called
 
   witness.begin()
   with Witnessed = edit witness { boundedqueue.push_batch(Witnessed, batch, timeout) }
@@ -60,10 +81,14 @@ pub fn pop_batch(edit witness: Witness, edit buffer: [Int], timeout: Duration) -
   claim witness.removed == buffer[..result.count] and witness.added == []
   claim buffer[result.count..] == (old buffer)[result.count..]
   claim buffer.is_empty() or (result.outcome is :done) == (result.count == buffer.size)
-  claim if result.outcome is :closed { witness.is_drained() }
+  claim if result.outcome is :closed { witness.is_drained() or witness.is_late() }
   claim if result.outcome is :timed_out { witness.queue.blocks(:consumers) }
-  claim result.outcome is :canceled or (result.outcome is :aborted) == witness.queue.is_aborted()
+  claim result.outcome is :canceled or (result.outcome is :aborted) == witness.is_aborted()
+  claim if witness.is_late() { result.outcome is :closed | :canceled }
+  claim not witness.strayed
+  claim before Queue.look(_, _, slide, _) { slide == (old witness.queue).current_slide() }
   claim Queue.close never called
+  claim Queue.try_reopen never called
 
   witness.begin()
   with Witnessed = edit witness { boundedqueue.pop_batch(Witnessed, edit buffer, timeout) }
@@ -75,10 +100,14 @@ pub fn pop_some(edit witness: Witness, edit buffer: [Int], timeout: Duration) ->
   claim witness.removed == buffer[..result.count] and witness.added == []
   claim buffer[result.count..] == (old buffer)[result.count..]
   claim (result.outcome is :done) == (result.count > 0)
-  claim if result.outcome is :closed { witness.is_drained() }
+  claim if result.outcome is :closed { witness.is_drained() or witness.is_late() }
   claim if result.outcome is :timed_out { witness.queue.blocks(:consumers) }
-  claim result.outcome is :canceled or (result.outcome is :aborted) == witness.queue.is_aborted()
+  claim result.outcome is :canceled or (result.outcome is :aborted) == witness.is_aborted()
+  claim if witness.is_late() { result.outcome is :closed | :canceled }
+  claim not witness.strayed
+  claim before Queue.look(_, _, slide, _) { slide == (old witness.queue).current_slide() }
   claim Queue.close never called
+  claim Queue.try_reopen never called
 
   witness.begin()
   with Witnessed = edit witness { boundedqueue.pop_some(Witnessed, edit buffer, timeout) }
@@ -97,7 +126,6 @@ pub fn reclaim(edit witness: Witness, edit buffer: [Int]) -> Size {
   with Witnessed = edit witness { boundedqueue.reclaim(Witnessed, edit buffer) }
 }
 
-// `witness.queue` begins as the call's first step finds it, and ends as its last step leaves it.
 pub fn wait_for_placement(edit witness: Witness, timeout: Duration) -> Outcome {
   spec first = old witness.queue
 
@@ -106,26 +134,57 @@ pub fn wait_for_placement(edit witness: Witness, timeout: Duration) -> Outcome {
   claim if result is :timed_out { not witness.queue.is_aborted() }
   claim witness.added == [] and witness.removed == []
   claim Queue.close never called
+  claim Queue.try_reopen never called
 
   witness.begin()
+  witness.is_past_first_step = true  // That step only reads the goal, so `observe` doesn't see it.
   with Witnessed = edit witness { boundedqueue.wait_for_placement(Witnessed, timeout) }
+}
+
+pub fn reopen(edit witness: Witness, producers: ProducerCount) -> Bool {
+  spec first = old witness.queue
+  spec is_all_placed = first.ledger().queued == 0 and first.ledger().in_hand == 0
+
+  claim result == (first.is_closed() and is_all_placed and not first.is_aborted())
+  claim if result {
+    not witness.queue.is_closed() and witness.queue.ledger().accepted == 0
+  } else {
+    identical(witness.queue, first)
+  }
+
+  claim witness.added == [] and witness.removed == []
+  claim before Queue.try_reopen(_, given) { given == producers }
+
+  witness.begin()
+  with Witnessed = edit witness { boundedqueue.reopen(Witnessed, producers) }
 }
 
 spec fn Witness.is_drained(self) -> Bool { @queue.is_closed() and @queue.size() == 0 }
 
+// Whether the queue has been reopened since the call's first step.
+spec fn Witness.is_late(self) -> Bool { @slide != @queue.current_slide() }
+
+// Whether the call's own slide has been aborted.
+spec fn Witness.is_aborted(self) -> Bool { @queue.is_aborted() and not @is_late() }
+
 fn Witness.begin(edit self) {
+  @is_past_first_step = false
+  @slide = proof_only(@queue.current_slide())
+  @strayed = proof_only(false)
   @added = proof_only([])
   @removed = proof_only([])
 }
 
-// Lets the others go first, and then takes one step of the call.
+// Takes one step of the call, after any that the others have taken since its last.
 inline fn Witness.observe<R: Owned>(edit self, step: fn(edit Queue<Int>) -> R) -> R {
-  Others.take_steps(edit @queue)
+  if @is_past_first_step { Others.take_steps(edit @queue) }
+  @is_past_first_step = true
   spec earlier = @queue.items()
   answer = step(edit @queue)
   spec later = @queue.items()
   @added = proof_only(@added + later[min(earlier.size, later.size)..])
   @removed = proof_only(@removed + earlier[..max(earlier.size - later.size, 0)])
+  @strayed = proof_only(@strayed or (@is_late() and later.size != earlier.size))
   answer
 }
 
