@@ -1,6 +1,6 @@
 # boundedqueue
 
-A blocking first-in, first-out queue of fixed capacity, for any number of producers and consumers, with batches, timeouts and orderly closing. It can follow each item until it's placed, or abort and give back what's queued. It's a Stet package, built from a ring buffer, one lock and three condition variables: for room, for items and for placement. Its callers can be threads, or tasks on one thread.
+A blocking first-in, first-out queue of fixed capacity, for any number of producers and consumers, with batches, timeouts and orderly closing. It can follow each item until it's placed, or abort and give back what's queued, and it can be reopened for the next slide. It's a Stet package, built from a ring buffer, one lock and three condition variables: for room, for items and for placement. Its callers can be threads, or tasks on one thread.
 
 ## Using it
 Add the package to your program with `stet add PATH_TO_THIS_FOLDER lab/boundedqueue`, and write `  may use tasks` below its new entry in your package.stet. In this program (examples/basic.stet), one thread sends a thousand numbers through a queue of 16, and two others add them up.
@@ -52,7 +52,7 @@ A queue is a `locked port`, so declare one for each queue, and put its `with` ar
 | `pop_batch(queue, edit buffer)` | Fills the buffer, waiting for items as often as it has to. |
 | `pop_some(queue, edit buffer)` | Waits for one item, and then takes all that are queued and fit. It panics if the buffer's size is 0. |
 | `queue.close()` | Refuses new items, and wakes every producer and consumer. Consumers still get what's queued. |
-| `queue.sign_off()` | Says that one producer has finished, and closes the queue if it was the last. Each has to call it just once. On a closed queue it does nothing. |
+| `queue.sign_off()` | Says that one producer has finished, and closes the queue if it was the last. Each has to call it just once for a slide. On a closed queue it does nothing. |
 | `queue.size()`, `capacity()`, `is_closed()` | Report the queue's state at that moment. |
 
 Each push and pop takes a `timeout` for the whole call. It's `forever` by default, and `0s` tries once without waiting for room or items. Any longer one is rounded up to a whole millisecond. A call's outcome is one of these:
@@ -60,7 +60,7 @@ Each push and pop takes a `timeout` for the whole call. It's `forever` by defaul
 | Outcome | Meaning |
 |-|-|
 | `:done` | It moved all that it was asked to. |
-| `:closed` | The queue is closed. A consumer only sees this once the queue is empty too. |
+| `:closed` | The queue is closed, or was closed and reopened while the call waited. A consumer only sees this once its slide has no more items queued. |
 | `:aborted` | The queue has been aborted, so the call moves nothing more. Even an empty batch gets this. |
 | `:timed_out` | Its timeout ran out first. |
 | `:canceled` | Its task was canceled, or passed a deadline such as `tasks.within`'s. Once a call sees that, it moves nothing more, even if it could. |
@@ -78,7 +78,7 @@ Every item that the queue accepted is *queued*, *in hand*, *placed* or *reclaime
 | `wait_for_placement(queue)` | Waits until nothing is queued or in hand. It takes a `timeout`, and returns an outcome. |
 | `queue.abort()` | Closes the queue for good, and has every push, pop and wait for placement give `:aborted`. It returns false if the queue was already aborted, or is *complete*: closed, with nothing queued or in hand. |
 | `reclaim(queue, edit buffer)` | After an abort, moves as many of the oldest queued items as fit to the start of the buffer, and returns their count. Before one, it returns 0. |
-| `queue.ledger()` | Returns `Ledger { accepted, queued, in_hand, placed, reclaimed }`, from a single moment. The counts are exact up to the largest Int, 2⁶³ − 1, and stop there. |
+| `queue.ledger()` | Returns `Ledger { accepted, queued, in_hand, placed, reclaimed }`, from a single moment, for the items accepted since the queue was made or last reopened. The counts are exact up to the largest Int, 2⁶³ − 1, and stop there. |
 
 So a producer ends with `sign_off` and `wait_for_placement`, a consumer reports each batch once it's placed, and whoever's `abort` returns true calls `reclaim` until that returns 0. src/microscope/scan.stet does all three.
 
@@ -86,6 +86,17 @@ So a producer ends with `sign_off` and `wait_for_placement`, a consumer reports 
 - After an abort it doesn't wait for the items that are still in hand. The ledger shows those.
 - The queue only counts reports, so report each item once. That includes the `count` items of a batch that was cut short.
 - Only the wait for placement ever waits. The other four calls and `sign_off` work even in a canceled task, so that it can clean up.
+
+### Reopening for the next slide
+| Call | What it does |
+|-|-|
+| `reopen(queue, producers)` | Makes a complete queue like a new one of the same capacity: open, with a ledger of zeros, until `producers` more have signed off. `producers` is 1 by default, and below 1 it panics. It returns false, and changes nothing, if the queue is open, has items queued or in hand, or has been aborted. |
+
+So a slide ends with the last `sign_off`, a `wait_for_placement` and a `reopen`. Anyone may reopen, for any number of slides. It never waits, and works even in a canceled task. A program that reopens has to report its items placed.
+
+- **A call belongs to the slide that it finds when it first takes the lock.** If the queue is closed and reopened before a waiting call runs again, a push or pop still gives `:closed`, and moves nothing in the next slide. A wait for placement still gives `:done`. That's so even if the next slide has been aborted.
+- The queue doesn't know which slide a *caller* is working on. One that's between two calls when the queue is closed and reopened never sees `:closed`, and its next push, pop, report, close or sign-off counts for the new slide. So if you end a slide with `close`, let its producers finish before you reopen.
+- No call waits for a reopening, and a pop at a complete queue gives `:closed` at once. Threads that stay for the whole tray need a signal of your own to begin each slide.
 
 ### Taking turns
 **Tasks on one thread that wait on the same side share what comes.** Call it a *serving* when the other side brings room or items, and the waiting tasks then get to run before it brings more. If n such tasks are the only callers on their side, each that keeps waiting moves at least one item in any 2n servings in a row. That goes for all five pushes and pops, in any mix, so a long batch doesn't keep the turn until it's finished.
@@ -152,34 +163,37 @@ Keep the number of threads near the number of cores. A wake reaches everyone who
 Every call is made of steps that each hold the lock. The proofs hold for any capacity and any order of steps.
 
 **The steps** (boundedqueue.stet and proved.stet)
-- Every item that a step accepted has left exactly once, by a pop or a reclaim, or is still queued. Items leave in the order they entered.
-- The ledger agrees with what the steps told their callers, so each item is counted in just one state.
-- A step moves as many items as it can, and says exactly how many. Pushes and pops can move none after an abort, and reclaims none before one.
+- Every item that a step accepted has left exactly once, by a pop or a reclaim, or is still queued. Items leave in the order they entered. That holds across reopenings.
+- The ledger agrees with what the steps have told their callers since the last reopening, so each item is counted in just one state.
+- A step moves as many items as it can, and says exactly how many. Pushes and pops can move none after an abort or if they began in an earlier slide, and reclaims none before an abort.
 - The queue never holds more than its capacity.
-- A closed queue stays closed, accepts nothing, and gives out all that it holds before it tells a consumer that it's closed.
+- A closed queue stays closed unless it's reopened. Until then it accepts nothing, and it gives out all that it holds before it tells a consumer that it's closed.
 - The last producer's sign-off closes the queue, and no earlier one does.
 - A report is accepted just if that many items are in hand, and an abort just if the queue is neither aborted nor complete. One that's refused changes nothing. An abort is final, and drops no item.
+- A reopening is accepted just if the queue is complete and not aborted. It leaves the queue open, with a ledger of zeros and the given number of producers to sign off. One that's refused changes nothing.
 
 **Whole calls,** whatever other threads do between their steps (witness.stet)
 - `push` has added its item once if it says `:done`, and otherwise not at all. `pop` has removed just the item that it returns, or none.
 - Whatever its outcome, `push_batch` has added exactly its first `count` items, in order. `pop_batch`, `pop_some` and `reclaim` have removed exactly the items in `buffer[..count]`, in order, and left the rest of the buffer alone.
 - A batch that isn't empty is `:done` exactly when all of it was moved, and `pop_some` exactly when it got anything.
-- No push, pop or wait for placement closes the queue.
-- A call says `:closed` only if the queue is closed, and for a consumer empty too. It says `:timed_out` only if its last step found the queue open, and full for a producer or empty for a consumer.
-- A push or pop that doesn't say `:canceled` says `:aborted` just if its last step found the queue aborted.
-- A wait for placement that doesn't say `:canceled` says `:done` just if there was a moment from its first step to its last, before any abort, with nothing queued or in hand. As many items are then placed as had been accepted at its first step. Otherwise it says `:aborted` if the queue is aborted, and `:timed_out` if it isn't. This is for a queue whose counts hadn't reached the largest Int.
+- No push, pop or wait for placement closes or reopens the queue.
+- A push or pop moves items only in the slide that its first step found. If its last step finds another, it says `:closed` or `:canceled`.
+- Otherwise a call says `:closed` only if the queue is closed, and for a consumer empty too. It says `:timed_out` only if its last step found the queue open, and full for a producer or empty for a consumer.
+- A push or pop that doesn't say `:canceled` says `:aborted` just if its last step found its own slide aborted.
+- A wait for placement that doesn't say `:canceled` says `:done` just if there was a moment from its first step to its last, before any abort, with nothing queued or in hand. As many items have then been placed as had been accepted at its first step, though a reopening may have cleared the ledger since. Otherwise it says `:aborted` if the queue is aborted, and `:timed_out` if it isn't. This is for a queue whose counts hadn't reached the largest Int.
 
 **Sleeping** (boundedqueue.stet)
-- A push or pop is told to sleep only if the queue is open, and is full for a producer or empty for a consumer. The very step that brings room or items, or closes or aborts the queue, sends a wake to the key that the caller was given.
+- A push or pop is told to sleep only if the queue is open, is still on the slide of the call's first step, and is full for a producer or empty for a consumer. The very step that brings room or items, or closes or aborts the queue, sends a wake to the key that the caller was given.
 - A blocked push or pop asks as the producer or consumer that it is, and sleeps on the key that it was last given.
 - A caller is never told to begin a spin while another on its side is waiting for a wake.
 - A wait for placement is told to sleep only if its moment hasn't come and the queue isn't aborted, and it sleeps on the key that it was given. The very step that brings its moment, or aborts, sends a wake to that key.
 
-**Panics.** The package's code never panics, except in `pop_some` with an empty buffer. Stet itself still stops a canceled task that goes on calling.
+**Panics.** The package's code never panics, except in `pop_some` with an empty buffer. A capacity or a number of producers below 1 panics in the caller. Stet itself still stops a canceled task that goes on calling.
 
 ### Where the proofs stop
 - They're checked for the item types that this project uses. Those in proved.stet and witness.stet are checked for Int alone.
 - They say what's true when a call returns, and not that it returns, or when. Nor do they say anything about cancels, or that a call waits before it gives up.
+- Slides are told apart by a 64-bit count that wraps around. So what's said of a call's slide is for a call that lasts through fewer than 2⁶⁴ reopenings.
 - Stet's lock and its delivery of wakes are taken on trust, as is its promise that a wake between a caller's last look and its sleep isn't lost.
 - A claim can't name std's sleeps and wakes, or a port parameter's calls, so these name five one-line wrappers: `sleep_on`, `wake_all_on`, `look`, `placement_goal` and `check_placement`. That those do their jobs, and that a call doesn't sleep in some other way, is only tested.
 
@@ -188,8 +202,8 @@ None of the package's own code allocates once a queue is made, on any path of an
 
 ## What's only tested
 - That sleepers do wake, that a spin ends, and that timeouts and cancels end a call when they should, with the right one of those two outcomes, and that a canceled call moves nothing more. They're tested with exact simulated times, with racing cores against a plain model and a plain queue, and on real threads.
-- That a wait for placement takes its first step before it lets other tasks run, and that the calls which never wait work in a canceled task (test/real_endings.stet and tests/endings.tests).
+- That a wait for placement takes its first step before it lets other tasks run, and that the calls which never wait work in a canceled task (test/real_endings.stet, tests/endings.tests and tests/reopening.tests).
 - That a spin's pauses add up to 0.53 ms at most. The tests add up what it counts, so they don't depend on the machine. Its looks at the queue take time on top of that.
 - That tasks take turns. It relies on a thread resuming its tasks in the order that they were woken, and those on one key in the order that they fell asleep. Stet does that, but doesn't promise it, and `simulate` tries other orders. No other rule depends on the order. tests/turns.tests draws mixes of calls and timeouts, and test/real_turns.stet checks real threads.
-- That Stet's runtime doesn't allocate for each lock, sleep or wake. It makes a few tables for each thread as it first needs them. test/heap_log.sh passes 50,000 items through a queue of two, and checks that no thread asks for as much as 64 KB in all. It checks 60,000 waits for placement in the same way.
+- That Stet's runtime doesn't allocate for each lock, sleep or wake. It makes a few tables for each thread as it first needs them. test/heap_log.sh passes 50,000 items through a queue of two, and checks that no thread asks for as much as 64 KB in all. It checks 60,000 waits for placement, and a tray of 20,000 slides, in the same way.
 - The microscope. It checks the order of tiles as it runs, and checks for lost or repeated ones by a count and a 64-bit checksum.

@@ -45,8 +45,8 @@ pub type Popped<T> = ok(T) | closed | aborted | timed_out | canceled
 // The result of a batch call. Whatever the outcome, exactly the first `count` items were moved.
 pub data Moved { count: Size, outcome: Outcome }
 
-// A number of items over a whole slide. Nothing limits that, and this package mustn't panic,
-// so a sum of these stops at the largest Int. That takes 292 years at a billion items a second.
+// A number of items over a whole slide. Nothing limits that, and this package mustn't panic, so a
+// sum of these stops at the largest Int. That takes 292 years at a billion items a second.
 pub type Total = Int where it >= 0
 
 // What has become of the items that a queue accepted since it was made or last reopened. The last
@@ -191,8 +191,8 @@ pub fn Queue.ledger(self) -> Ledger {
   }
 }
 
-// Refuses all further items, and wakes every producer and consumer. Consumers still get the items
-// that are queued. Closing a second time does nothing.
+// Refuses all further items of this slide, and wakes every producer and consumer. Consumers still
+// get the items that are queued. Closing a second time does nothing.
 pub fn Queue.close(edit self) uses tasks {
   claim @is_closed() and identical(@items(), (old self).items())
   claim never panics
@@ -203,7 +203,8 @@ pub fn Queue.close(edit self) uses tasks {
 }
 
 // Says that one producer has finished, and closes the queue if it was the last. The queue can't
-// tell who is calling, so each has to call this just once. On a closed queue it does nothing.
+// tell who is calling, so each has to call this just once for a slide. On a closed queue it does
+// nothing.
 pub fn Queue.sign_off(edit self) uses tasks {
   claim @closed == (old @closed or old @producers_left == 1)
   claim @closed or @producers_left == old @producers_left - 1
