@@ -380,7 +380,8 @@ pub fn wait_for_placement<T: Plain>(queue: port Queue<T>, timeout: Duration = fo
 // signed off. Returns false, and changes nothing, unless the queue is complete and hasn't been
 // aborted. It never waits.
 pub fn reopen<T: Plain>(queue: port Queue<T>, producers: ProducerCount = 1) -> Bool {
-  queue.try_reopen(producers)  // Callers don't use this, since a port's operation has no defaults.
+  // This isn't a method like `abort`, since a port's operation can't have a default.
+  queue.try_reopen(producers)
 }
 
 // How many items of which slide have to be placed to end a wait for placement.
