@@ -60,6 +60,7 @@ internal type Slide = u64
 // The state behind a queue's port. The port holds its one lock for the length of each method, so
 // methods never wait. The functions below them do that, with the lock released.
 pub port type Queue<T: Plain> {
+  slide: Slide = 0,  // bench/scans.stet is about 3% slower with this field last.
   ring: Ring<T>,
   steps: u32,  // how many have moved items, so that a watcher can tell the pace. It wraps around.
   closed: Bool,
@@ -75,7 +76,6 @@ pub port type Queue<T: Plain> {
   // came.
   settled_at: Total = 0,
   has_settled: Condition,
-  slide: Slide = 0,
 }
   claim every method {
     @size() <= @capacity() and @capacity() == (old self).capacity()
