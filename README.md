@@ -160,42 +160,46 @@ Other tasks on its thread don't run during a spin. In bench/lateness.stet, one t
 Keep the number of threads near the number of cores. A wake reaches everyone who is asleep, so each idle thread adds to its cost. On four cores, the demo takes under a second with 32 stitchers and 4 to 6 s with 96. With 128 stitchers or 128 scanners it takes 7 to 30 s, and now and then more than 100 s. Sleeping tasks cost in the same way, so limit how many push at once: 4,000 that push one item each take 0.1 s, and 16,000 take 1.4 s.
 
 ## What's proved
-Every call is made of steps that each hold the lock. The proofs hold for any capacity and any order of steps.
+A call works in *steps*, and holds the lock for each one. A call that has to wait takes several. The proofs hold for any capacity, whatever other threads do between a call's steps.
 
-**The steps** (boundedqueue.stet and proved.stet)
-- Every item that a step accepted has left exactly once, by a pop or a reclaim, or is still queued. Items leave in the order they entered. That holds across reopenings.
-- The ledger agrees with what the steps have told their callers since the last reopening, so each item is counted in just one state.
-- A step moves as many items as it can, and says exactly how many. Pushes and pops can move none after an abort or if they began in an earlier slide, and reclaims none before an abort.
+**The queue** (boundedqueue.stet and proved.stet)
+- Every accepted item is still queued, or has left exactly once, by a pop or a reclaim. Items leave in the order they entered. That holds across reopenings.
+- The ledger counts each item accepted since the last reopening in just one state. Its counts agree with what was pushed, popped, reported and reclaimed.
+- A step moves as many items as it can, and says exactly how many. Pushes and pops move none after an abort, and reclaims none before one.
 - The queue never holds more than its capacity.
-- A closed queue stays closed unless it's reopened. Until then it accepts nothing, and it gives out all that it holds before it tells a consumer that it's closed.
-- The last producer's sign-off closes the queue, and no earlier one does.
-- A report is accepted just if that many items are in hand, and an abort just if the queue is neither aborted nor complete. One that's refused changes nothing. An abort is final, and drops no item.
-- A reopening is accepted just if the queue is complete and not aborted. It leaves the queue open, with a ledger of zeros and the given number of producers to sign off. One that's refused changes nothing.
+- A closed queue stays closed unless it's reopened. Until then it accepts nothing, and it gives out all that it holds before a consumer gets `:closed`.
+- A queue for n producers closes at the nth sign-off, whoever makes it, and at no earlier one.
+- A report is accepted exactly when its count is from 0 to the number of items in hand.
+- An abort is accepted exactly when the queue is neither aborted nor complete. It's final, and drops no item.
+- A reopening is accepted exactly when the queue is complete and not aborted. It leaves the queue open, with a ledger of zeros and the given number of producers to sign off.
+- A refused report, abort or reopening changes nothing.
 
-**Whole calls,** whatever other threads do between their steps (witness.stet)
+**What a call has moved** (witness.stet)
 - `push` has added its item once if it says `:done`, and otherwise not at all. `pop` has removed just the item that it returns, or none.
 - Whatever its outcome, `push_batch` has added exactly its first `count` items, in order. `pop_batch`, `pop_some` and `reclaim` have removed exactly the items in `buffer[..count]`, in order, and left the rest of the buffer alone.
 - A batch that isn't empty is `:done` exactly when all of it was moved, and `pop_some` exactly when it got anything.
+- A push or pop moves items only in its own slide, which is the one that its first step finds. Other tasks may run before that step, even on the caller's thread, and may reopen the queue.
 - No push, pop or wait for placement closes or reopens the queue.
-- A push or pop moves items only in the slide that its first step found. If its last step finds another, it says `:closed` or `:canceled`.
-- Otherwise a call says `:closed` only if the queue is closed, and for a consumer empty too. It says `:timed_out` only if its last step found the queue open, and full for a producer or empty for a consumer.
-- A push or pop that doesn't say `:canceled` says `:aborted` just if its last step found its own slide aborted.
-- A wait for placement that doesn't say `:canceled` says `:done` just if there was a moment from its first step to its last, before any abort, with nothing queued or in hand. As many items have then been placed as had been accepted at its first step, though a reopening may have cleared the ledger since. Otherwise it says `:aborted` if the queue is aborted, and `:timed_out` if it isn't. This is for a queue whose counts hadn't reached the largest Int.
+
+**Why a call ended,** unless it says `:canceled` (witness.stet)
+- A push or pop says `:closed` if the queue was reopened between its first step and its last.
+- Otherwise it says `:aborted` exactly when its last step found the queue aborted. It says `:closed` only if that step left the queue closed, and for a pop empty too. It says `:timed_out` only if that step left the queue open, and full for a push or empty for a pop.
+- A wait for placement says `:done` exactly when nothing was queued or in hand at some moment from its first step to its last, before any abort. Otherwise it says `:aborted` if the queue is aborted, and `:timed_out` if it isn't.
+- When that wait is `:done`, as many items have been reported placed as had been accepted when it began, even if a reopening has since cleared the ledger.
 
 **Sleeping** (boundedqueue.stet)
-- A push or pop is told to sleep only if the queue is open, is still on the slide of the call's first step, and is full for a producer or empty for a consumer. The very step that brings room or items, or closes or aborts the queue, sends a wake to the key that the caller was given.
-- A blocked push or pop asks as the producer or consumer that it is, and sleeps on the key that it was last given.
-- A caller is never told to begin a spin while another on its side is waiting for a wake.
-- A wait for placement is told to sleep only if its moment hasn't come and the queue isn't aborted, and it sleeps on the key that it was given. The very step that brings its moment, or aborts, sends a wake to that key.
+- A push goes to sleep only after it finds the queue full, and a pop only after it finds it empty. Neither does if it finds the queue closed, or on a later slide.
+- The very step that brings room or items, or closes or aborts the queue, sends a wake to the pushes or pops that were waiting for it.
+- A wait for placement goes to sleep only after it finds that it's neither `:done` nor `:aborted` yet. The very step that makes it one of those sends it a wake.
+- The queue never tells a push or pop to begin a spin while another on its side is waiting for a wake.
 
-**Panics.** The package's code never panics, except in `pop_some` with an empty buffer. A capacity or a number of producers below 1 panics in the caller. Stet itself still stops a canceled task that goes on calling.
+**Panics.** The package's code never panics, except in `pop_some` with an empty buffer. A capacity or a number of producers below 1 panics in the caller, and a capacity that doesn't fit in memory ends the program. Stet itself may stop a canceled task that goes on calling.
 
 ### Where the proofs stop
-- They're checked for the item types that this project uses. Those in proved.stet and witness.stet are checked for Int alone.
-- They say what's true when a call returns, and not that it returns, or when. Nor do they say anything about cancels, or that a call waits before it gives up.
-- Slides are told apart by a 64-bit count that wraps around. So what's said of a call's slide is for a call that lasts through fewer than 2⁶⁴ reopenings.
-- Stet's lock and its delivery of wakes are taken on trust, as is its promise that a wake between a caller's last look and its sleep isn't lost.
-- A claim can't name std's sleeps and wakes, or a port parameter's calls, so these name five one-line wrappers: `sleep_on`, `wake_all_on`, `look`, `placement_goal` and `check_placement`. That those do their jobs, and that a call doesn't sleep in some other way, is only tested.
+- **Timeouts and cancels are only tested.** The proofs don't say that a call returns, or when. A call that timed out too early, or said `:canceled` with no cancel, would still meet them.
+- **A wake is proved to be sent, and only tested to arrive.** The claims about sleeping name five one-line wrappers in place of the real calls: `sleep_on`, `wake_all_on`, `look`, `placement_goal` and `check_placement`. It's only tested that those do their jobs, and that a call doesn't sleep in some other way, or miss its wake by letting other tasks run just before it sleeps. Stet's lock and its delivery of wakes are taken on trust.
+- The proofs in proved.stet and witness.stet are checked for Int items alone, and the rest for the item types that this project uses.
+- They assume that a call lasts through fewer than 2⁶⁴ reopenings, and that a wait for placement begins before the ledger's counts reach the largest Int.
 
 ## What the compiler checks
 None of the package's own code allocates once a queue is made, on any path of any call. `claim never allocates` counts every sleep and wake as an allocation, so only the ring can say it directly. test/no_heap.sh makes that claim of all the calls, for Int, on a copy with a stand-in for std/tasks.
