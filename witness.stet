@@ -19,7 +19,8 @@ pub port Others {
 
 // `queue` begins as the call's first step finds it, which may be in any state, and ends as its last
 // step leaves it. `added` and `removed` are the items that its steps put in the queue and took from
-// it. `slide` is the one that it began in, and it has `strayed` if it moved items in another.
+// it. `slide` is the one that its caller is working on, or else the one that it began in. It has
+// `strayed` if it moved items in another.
 pub type Witness {
   queue: Queue<Int>,
   is_past_first_step: Bool,
@@ -31,85 +32,100 @@ pub type Witness {
 
 port Witnessed = Queue<Int>
 
-pub fn push(edit witness: Witness, item: Int, timeout: Duration) -> Outcome {
+pub fn push(edit witness: Witness, item: Int, timeout: Duration, slide: Slide?) -> Outcome {
   claim witness.added == (if result is :done { [item] } else { [] }) and witness.removed == []
-  claim if result is :closed { witness.queue.is_closed() or witness.is_late() }
+  claim if result is :closed { witness.queue.is_closed() or witness.is_elsewhere() }
   claim if result is :timed_out { witness.queue.blocks(:producers) }
   claim result is :canceled or (result is :aborted) == witness.is_aborted()
-  claim if witness.is_late() { result is :closed | :canceled }
+  claim if witness.is_elsewhere() { result is :closed | :canceled }
   claim not witness.strayed
-  claim before Queue.look(_, _, slide, _) { slide == (old witness.queue).current_slide() }
+  claim before Queue.look(_, _, asked, _) { asked == (old witness.queue).current_slide() }
+  claim before Queue.look(_, _, asked, _) { slide is none or slide == asked }
   claim Queue.close never called
   claim Queue.try_reopen never called
 
-  witness.begin()
+  witness.begin(slide)
   with Witnessed = edit witness { boundedqueue.push(Witnessed, item, timeout) }
 }
 
-pub fn pop(edit witness: Witness, timeout: Duration) -> Popped<Int> {
+pub fn pop(edit witness: Witness, timeout: Duration, slide: Slide?) -> Popped<Int> {
   claim witness.removed == (if result is :ok(item) { [item] } else { [] }) and witness.added == []
-  claim if result is :closed { witness.is_drained() or witness.is_late() }
+  claim if result is :closed { witness.is_drained() or witness.is_elsewhere() }
   claim if result is :timed_out { witness.queue.blocks(:consumers) }
   claim result is :canceled or (result is :aborted) == witness.is_aborted()
-  claim if witness.is_late() { result is :closed | :canceled }
+  claim if witness.is_elsewhere() { result is :closed | :canceled }
   claim not witness.strayed
-  claim before Queue.look(_, _, slide, _) { slide == (old witness.queue).current_slide() }
+  claim before Queue.look(_, _, asked, _) { asked == (old witness.queue).current_slide() }
+  claim before Queue.look(_, _, asked, _) { slide is none or slide == asked }
   claim Queue.close never called
   claim Queue.try_reopen never called
 
-  witness.begin()
+  witness.begin(slide)
   with Witnessed = edit witness { boundedqueue.pop(Witnessed, timeout) }
 }
 
-pub fn push_batch(edit witness: Witness, batch: [Int], timeout: Duration) -> Moved {
+pub fn push_batch(edit witness: Witness, batch: [Int], timeout: Duration, slide: Slide?) -> Moved {
   claim witness.added == batch[..result.count] and witness.removed == []
   claim batch.is_empty() or (result.outcome is :done) == (result.count == batch.size)
-  claim if result.outcome is :closed { witness.queue.is_closed() or witness.is_late() }
+  claim if result.outcome is :closed { witness.queue.is_closed() or witness.is_elsewhere() }
   claim if result.outcome is :timed_out { witness.queue.blocks(:producers) }
   claim result.outcome is :canceled or (result.outcome is :aborted) == witness.is_aborted()
-  claim if witness.is_late() { result.outcome is :closed | :canceled }
+  claim if witness.is_elsewhere() { result.outcome is :closed | :canceled }
   claim not witness.strayed
-  claim before Queue.look(_, _, slide, _) { slide == (old witness.queue).current_slide() }
+  claim before Queue.look(_, _, asked, _) { asked == (old witness.queue).current_slide() }
+  claim before Queue.look(_, _, asked, _) { slide is none or slide == asked }
   claim Queue.close never called
   claim Queue.try_reopen never called
 
-  witness.begin()
+  witness.begin(slide)
   with Witnessed = edit witness { boundedqueue.push_batch(Witnessed, batch, timeout) }
 }
 
-pub fn pop_batch(edit witness: Witness, edit buffer: [Int], timeout: Duration) -> Moved {
+pub fn pop_batch(
+  edit witness: Witness,
+  edit buffer: [Int],
+  timeout: Duration,
+  slide: Slide?,
+) -> Moved {
   claim witness.removed == buffer[..result.count] and witness.added == []
   claim buffer[result.count..] == (old buffer)[result.count..]
   claim buffer.is_empty() or (result.outcome is :done) == (result.count == buffer.size)
-  claim if result.outcome is :closed { witness.is_drained() or witness.is_late() }
+  claim if result.outcome is :closed { witness.is_drained() or witness.is_elsewhere() }
   claim if result.outcome is :timed_out { witness.queue.blocks(:consumers) }
   claim result.outcome is :canceled or (result.outcome is :aborted) == witness.is_aborted()
-  claim if witness.is_late() { result.outcome is :closed | :canceled }
+  claim if witness.is_elsewhere() { result.outcome is :closed | :canceled }
   claim not witness.strayed
-  claim before Queue.look(_, _, slide, _) { slide == (old witness.queue).current_slide() }
+  claim before Queue.look(_, _, asked, _) { asked == (old witness.queue).current_slide() }
+  claim before Queue.look(_, _, asked, _) { slide is none or slide == asked }
   claim Queue.close never called
   claim Queue.try_reopen never called
 
-  witness.begin()
+  witness.begin(slide)
   with Witnessed = edit witness { boundedqueue.pop_batch(Witnessed, edit buffer, timeout) }
 }
 
-pub fn pop_some(edit witness: Witness, edit buffer: [Int], timeout: Duration) -> Moved {
+pub fn pop_some(
+  edit witness: Witness,
+  edit buffer: [Int],
+  timeout: Duration,
+  slide: Slide?,
+) -> Moved {
   require not buffer.is_empty()
 
   claim witness.removed == buffer[..result.count] and witness.added == []
   claim buffer[result.count..] == (old buffer)[result.count..]
   claim (result.outcome is :done) == (result.count > 0)
-  claim if result.outcome is :closed { witness.is_drained() or witness.is_late() }
+  claim if result.outcome is :closed { witness.is_drained() or witness.is_elsewhere() }
   claim if result.outcome is :timed_out { witness.queue.blocks(:consumers) }
   claim result.outcome is :canceled or (result.outcome is :aborted) == witness.is_aborted()
-  claim if witness.is_late() { result.outcome is :closed | :canceled }
+  claim if witness.is_elsewhere() { result.outcome is :closed | :canceled }
   claim not witness.strayed
-  claim before Queue.look(_, _, slide, _) { slide == (old witness.queue).current_slide() }
+  claim before Queue.look(_, _, asked, _) { asked == (old witness.queue).current_slide() }
+  claim before Queue.look(_, _, asked, _) { slide is none or slide == asked }
   claim Queue.close never called
   claim Queue.try_reopen never called
 
-  witness.begin()
+  witness.begin(slide)
   with Witnessed = edit witness { boundedqueue.pop_some(Witnessed, edit buffer, timeout) }
 }
 
@@ -161,15 +177,15 @@ pub fn reopen(edit witness: Witness, producers: ProducerCount) -> Bool {
 
 spec fn Witness.is_drained(self) -> Bool { @queue.is_closed() and @queue.size() == 0 }
 
-// Whether the queue has been reopened since the call's first step.
-spec fn Witness.is_late(self) -> Bool { @slide != @queue.current_slide() }
+// Whether the queue is on another slide than the call's own.
+spec fn Witness.is_elsewhere(self) -> Bool { @slide != @queue.current_slide() }
 
 // Whether the call's own slide has been aborted.
-spec fn Witness.is_aborted(self) -> Bool { @queue.is_aborted() and not @is_late() }
+spec fn Witness.is_aborted(self) -> Bool { @queue.is_aborted() and not @is_elsewhere() }
 
-fn Witness.begin(edit self) {
+fn Witness.begin(edit self, slide: Slide? = none) {
   @is_past_first_step = false
-  @slide = proof_only(@queue.current_slide())
+  @slide = proof_only(slide else @queue.current_slide())
   @strayed = proof_only(false)
   @added = proof_only([])
   @removed = proof_only([])
@@ -184,7 +200,7 @@ inline fn Witness.observe<R: Owned>(edit self, step: fn(edit Queue<Int>) -> R) -
   spec later = @queue.items()
   @added = proof_only(@added + later[min(earlier.size, later.size)..])
   @removed = proof_only(@removed + earlier[..max(earlier.size - later.size, 0)])
-  @strayed = proof_only(@strayed or (@is_late() and later.size != earlier.size))
+  @strayed = proof_only(@strayed or (@is_elsewhere() and later.size != earlier.size))
   answer
 }
 
