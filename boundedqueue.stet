@@ -12,6 +12,9 @@
 //     Tiles.sign_off()                                            // as each producer ends
 //     while boundedqueue.pop(Tiles) is :ok(tile) { place(tile) }  // in a consumer
 //
+// A push or pop that's given a `slide` finds the queue closed while it's on any other. Without one,
+// it belongs to the slide that it finds.
+//
 // witness.stet has each call's claims about its outcome and the items that it moves, over all its
 // steps.
 
@@ -32,8 +35,8 @@ pub type ProducerCount = Int where it >= 1
 
 // How a call ended.
 // - `done`: it moved all that it was asked to, or the items that it waited for were placed.
-// - `closed`: the queue was closed, though it may have been reopened since. A consumer only sees
-//   this once its slide has no more items queued.
+// - `closed`: the queue was closed, or was on another slide than the call's. A consumer only sees
+//   this while its slide has no items queued.
 // - `aborted`: the queue was aborted.
 // - `timed_out`: its own timeout ran out first.
 // - `canceled`: its task was canceled, or passed a deadline that was set around the call.
@@ -53,14 +56,14 @@ pub type Total = Int where it >= 0
 // four add up to the first.
 pub data Ledger { accepted: Total, queued: Size, in_hand: Total, placed: Total, reclaimed: Total }
 
-// How many times a queue has been reopened. A caller that waits keeps this, since the queue may be
-// closed and reopened before it runs again. It wraps around, so that there's no last slide.
-internal type Slide = u64
+// A slide's number. A new queue is on slide 1, and each reopening adds one. That wraps around after
+// the largest Int, so that there's no last slide.
+pub type Slide = Int
 
 // The state behind a queue's port. The port holds its one lock for the length of each method, so
 // methods never wait. The functions below them do that, with the lock released.
 pub port type Queue<T: Plain> {
-  slide: Slide = 0,  // bench/scans.stet is about 3% slower with this field last.
+  slide: Slide = 1,  // bench/scans.stet is about 3% slower with this field last.
   ring: Ring<T>,
   steps: u32,  // how many have moved items, so that a watcher can tell the pace. It wraps around.
   closed: Bool,
@@ -143,8 +146,6 @@ internal spec fn Queue.items(self) -> [T] { @ring.items() }
 
 internal spec fn Queue.is_aborted(self) -> Bool { @aborted }
 
-internal spec fn Queue.current_slide(self) -> Slide { @slide }
-
 // Whether the queue has been settled, before any abort, since it was in the state `earlier`.
 // proved.stet shows that this says so exactly.
 internal spec fn Queue.has_settled_since(self, earlier: Queue<T>) -> Bool {
@@ -157,6 +158,7 @@ pub fn Queue.new(capacity: Capacity, blank: T, producers: ProducerCount = 1) -> 
     uses tasks {
   claim result.capacity() == capacity and result.size() == 0 and not result.is_closed()
   claim result.producers_left == producers and result.ledger().accepted == 0
+  claim result.current_slide() == 1
 
   Queue {
     ring: Ring.new(capacity, blank),
@@ -179,6 +181,9 @@ pub fn Queue.size(self) -> Size {
 }
 
 pub fn Queue.is_closed(self) -> Bool { @closed }
+
+// Returns the slide that the queue is on. Another thread may reopen it at any moment.
+pub fn Queue.current_slide(self) -> Slide { @slide }
 
 // Returns five counts from a single moment.
 pub fn Queue.ledger(self) -> Ledger {
@@ -257,19 +262,27 @@ pub fn Queue.abort(edit self) -> Bool uses tasks {
 
 // Adds an item, and waits up to `timeout` for room. The item was accepted if the result is `:done`,
 // and otherwise it wasn't.
-pub fn push<T: Plain>(queue: port Queue<T>, item: T, timeout: Duration = forever) -> Outcome
-    uses tasks {
+pub fn push<T: Plain>(
+  queue: port Queue<T>,
+  item: T,
+  timeout: Duration = forever,
+  slide: Slide? = none,
+) -> Outcome uses tasks {
   claim before look(_, side, _, _) { side is :producers }
 
-  keep_trying(queue, :producers, timeout, slide => queue.try_push(item, slide))
+  keep_trying(queue, :producers, slide, timeout, own => queue.try_push(item, own))
 }
 
 // Removes the oldest item, and waits up to `timeout` for there to be one.
-pub fn pop<T: Plain>(queue: port Queue<T>, timeout: Duration = forever) -> Popped<T> uses tasks {
+pub fn pop<T: Plain>(
+  queue: port Queue<T>,
+  timeout: Duration = forever,
+  slide: Slide? = none,
+) -> Popped<T> uses tasks {
   claim before look(_, side, _, _) { side is :consumers }
 
   var popped: T? = none
-  outcome = keep_trying(queue, :consumers, timeout, slide => queue.try_pop(edit popped, slide))
+  outcome = keep_trying(queue, :consumers, slide, timeout, own => queue.try_pop(edit popped, own))
 
   // `try_pop` claims that it gives an item exactly when it's done.
   if popped is some(item) { return :ok(item) }
@@ -281,14 +294,18 @@ pub fn pop<T: Plain>(queue: port Queue<T>, timeout: Duration = forever) -> Poppe
 // Adds all of `batch` in order, and waits up to `timeout` in total for room. It adds as many items
 // as fit each time that it has the lock, so the batch may be larger than the queue, and other
 // producers' items may come between its parts.
-pub fn push_batch<T: Plain>(queue: port Queue<T>, batch: [T], timeout: Duration = forever) -> Moved
-    uses tasks {
+pub fn push_batch<T: Plain>(
+  queue: port Queue<T>,
+  batch: [T],
+  timeout: Duration = forever,
+  slide: Slide? = none,
+) -> Moved uses tasks {
   claim result.count <= batch.size
   claim before look(_, side, _, _) { side is :producers }
 
   var count: Size = 0
   outcome =
-    keep_trying(queue, :producers, timeout, slide => push_rest(queue, batch, edit count, slide))
+    keep_trying(queue, :producers, slide, timeout, own => push_rest(queue, batch, edit count, own))
   Moved { count, outcome }
 }
 
@@ -298,6 +315,7 @@ pub fn pop_batch<T: Plain>(
   queue: port Queue<T>,
   edit buffer: [T],
   timeout: Duration = forever,
+  slide: Slide? = none,
 ) -> Moved uses tasks {
   claim result.count <= buffer.size
   claim before look(_, side, _, _) { side is :consumers }
@@ -306,8 +324,9 @@ pub fn pop_batch<T: Plain>(
   outcome = keep_trying(
     queue,
     :consumers,
+    slide,
     timeout,
-    slide => pop_rest(queue, edit buffer, edit count, :all, slide),
+    own => pop_rest(queue, edit buffer, edit count, :all, own),
   )
   Moved { count, outcome }
 }
@@ -318,6 +337,7 @@ pub fn pop_some<T: Plain>(
   queue: port Queue<T>,
   edit buffer: [T],
   timeout: Duration = forever,
+  slide: Slide? = none,
 ) -> Moved uses tasks {
   require not buffer.is_empty()  // A loop around a call that can't get an item would never end.
 
@@ -328,8 +348,9 @@ pub fn pop_some<T: Plain>(
   outcome = keep_trying(
     queue,
     :consumers,
+    slide,
     timeout,
-    slide => pop_rest(queue, edit buffer, edit count, :any, slide),
+    own => pop_rest(queue, edit buffer, edit count, :any, own),
   )
   Moved { count, outcome }
 }
@@ -392,8 +413,9 @@ internal type Placement = done | aborted | sleep(tasks.Notify)
 
 // How one attempt under the lock ended. A blocked caller waits for its turn, and then tries again.
 //
-// A call's first attempt names no slide. Each later one names the slide that the first was blocked
-// in, and is `closed` if the queue has moved on from that.
+// A call's first attempt names the slide that its caller did, if any. Each later one names the
+// slide that the first was blocked in. An attempt that names another slide than the queue's is
+// `closed`.
 internal type Attempt = done | closed | aborted | blocked(Slide)
 
 // How much of its buffer a consumer has to fill before it's done.
@@ -439,13 +461,14 @@ fn pop_rest<T: Plain>(
 inline fn keep_trying<T: Plain>(
   queue: port Queue<T>,
   side: Side,
+  named: Slide?,
   timeout: Duration,
   attempt: nonblocking fn(Slide?) -> Attempt,
 ) -> Outcome uses tasks {
   // Without this, a task that's never blocked would hog its core, and never see a cancel.
   if not tasks.may_wait() { return :canceled }
 
-  var latest = attempt(none)
+  var latest = attempt(named)
   if latest is :blocked(slide) and timeout > 0s {
     latest = retry(queue, side, slide, timeout, attempt) else return :canceled
   }
@@ -620,11 +643,11 @@ fn Queue.sight_of(self, available: Size) -> Sight {
 }
 
 internal fn Queue.try_push(edit self, item: T, slide: Slide?) -> Attempt uses tasks {
-  spec is_late = slide is some(own) and own != old @slide
+  spec is_elsewhere = slide is some(own) and own != old @slide
 
-  claim (result is :done) == (not is_late and not @closed and (old self).size() < @capacity())
-  claim (result is :closed) == (is_late or (@closed and not @aborted))
-  claim (result is :aborted) == (@aborted and not is_late)
+  claim (result is :done) == (not is_elsewhere and not @closed and (old self).size() < @capacity())
+  claim (result is :closed) == (is_elsewhere or (@closed and not @aborted))
+  claim (result is :aborted) == (@aborted and not is_elsewhere)
   claim if result is :blocked(blocked_in) { blocked_in == @slide }
   claim identical(
     @items(),
@@ -632,7 +655,7 @@ internal fn Queue.try_push(edit self, item: T, slide: Slide?) -> Attempt uses ta
   )
   claim never panics
 
-  if @closed or @has_left(slide) { return @refusal(slide) }
+  if @closed or @is_other(slide) { return @refusal(slide) }
   if not @ring.push(item) { return :blocked(@slide) }
   @steps +%= 1
   @has_items.wake_waiters()
@@ -640,12 +663,12 @@ internal fn Queue.try_push(edit self, item: T, slide: Slide?) -> Attempt uses ta
 }
 
 internal fn Queue.try_pop(edit self, edit popped: T?, slide: Slide?) -> Attempt uses tasks {
-  spec is_late = slide is some(own) and own != old @slide
+  spec is_elsewhere = slide is some(own) and own != old @slide
 
-  claim (result is :done) == (not is_late and not @aborted and (old self).size() > 0)
+  claim (result is :done) == (not is_elsewhere and not @aborted and (old self).size() > 0)
   claim (result is :done) == (popped is not none)
-  claim (result is :closed) == (is_late or (@closed and not @aborted and popped is none))
-  claim (result is :aborted) == (@aborted and not is_late)
+  claim (result is :closed) == (is_elsewhere or (@closed and not @aborted and popped is none))
+  claim (result is :aborted) == (@aborted and not is_elsewhere)
   claim if result is :blocked(blocked_in) { blocked_in == @slide }
   claim identical(
     (old self).items(),
@@ -654,7 +677,7 @@ internal fn Queue.try_pop(edit self, edit popped: T?, slide: Slide?) -> Attempt 
   claim @in_hand == (old @in_hand).saturating_add(Int(popped is not none))
   claim never panics
 
-  if @aborted or @has_left(slide) {
+  if @aborted or @is_other(slide) {
     popped = none
     return @refusal(slide)
   }
@@ -670,18 +693,18 @@ internal fn Queue.try_pop(edit self, edit popped: T?, slide: Slide?) -> Attempt 
 // Adds as much of `batch` as fits, and returns how many items that was.
 internal fn Queue.try_push_batch(edit self, batch: [T], slide: Slide?) -> (Size, Attempt)
     uses tasks {
-  spec is_late = slide is some(own) and own != old @slide
+  spec is_elsewhere = slide is some(own) and own != old @slide
 
   claim result.0
-    == if is_late or @closed { 0 } else { min(batch.size, @capacity() - (old self).size()) }
+    == if is_elsewhere or @closed { 0 } else { min(batch.size, @capacity() - (old self).size()) }
   claim identical(@items(), (old self).items() + batch[..result.0])
-  claim (result.1 is :done) == (not is_late and not @closed and result.0 == batch.size)
-  claim (result.1 is :closed) == (is_late or (@closed and not @aborted))
-  claim (result.1 is :aborted) == (@aborted and not is_late)
+  claim (result.1 is :done) == (not is_elsewhere and not @closed and result.0 == batch.size)
+  claim (result.1 is :closed) == (is_elsewhere or (@closed and not @aborted))
+  claim (result.1 is :aborted) == (@aborted and not is_elsewhere)
   claim if result.1 is :blocked(blocked_in) { blocked_in == @slide }
   claim never panics
 
-  if @closed or @has_left(slide) { return (0, @refusal(slide)) }
+  if @closed or @is_other(slide) { return (0, @refusal(slide)) }
   added = @ring.push_many(batch)
   if added > 0 {
     @steps +%= 1
@@ -698,20 +721,21 @@ internal fn Queue.try_pop_batch(
   wanted: Wanted,
   slide: Slide?,
 ) -> (Size, Attempt) uses tasks {
-  spec is_late = slide is some(own) and own != old @slide
+  spec is_elsewhere = slide is some(own) and own != old @slide
   spec enough = if wanted is :all { buffer.size } else { min(buffer.size, 1) }
 
-  claim result.0 == if is_late or @aborted { 0 } else { min(buffer.size, (old self).size()) }
+  claim result.0 == if is_elsewhere or @aborted { 0 } else { min(buffer.size, (old self).size()) }
   claim identical((old self).items(), buffer[..result.0] + @items())
   claim identical(buffer[result.0..], (old buffer)[result.0..])
-  claim (result.1 is :done) == (not is_late and not @aborted and result.0 >= enough)
-  claim (result.1 is :closed) == (is_late or (@closed and not @aborted and result.1 is not :done))
-  claim (result.1 is :aborted) == (@aborted and not is_late)
+  claim (result.1 is :done) == (not is_elsewhere and not @aborted and result.0 >= enough)
+  claim (result.1 is :closed)
+    == (is_elsewhere or (@closed and not @aborted and result.1 is not :done))
+  claim (result.1 is :aborted) == (@aborted and not is_elsewhere)
   claim if result.1 is :blocked(blocked_in) { blocked_in == @slide }
   claim @in_hand == (old @in_hand).saturating_add(result.0)
   claim never panics
 
-  if @aborted or @has_left(slide) { return (0, @refusal(slide)) }
+  if @aborted or @is_other(slide) { return (0, @refusal(slide)) }
   removed = @ring.pop_many(edit buffer)
   if removed > 0 {
     @in_hand = @in_hand.saturating_add(removed)
@@ -760,12 +784,12 @@ internal fn Queue.try_reopen(edit self, producers: ProducerCount) -> Bool uses t
 
 fn Queue.is_complete(self) -> Bool { @closed and @size() == 0 and @in_hand == 0 }
 
-// Whether the queue has been reopened since a call was blocked in `slide`.
-fn Queue.has_left(self, slide: Slide?) -> Bool { slide is some(own) and own != @slide }
+// Whether a call names a slide, earlier or later, that the queue isn't on.
+fn Queue.is_other(self, slide: Slide?) -> Bool { slide is some(own) and own != @slide }
 
-// Ends an attempt that may move nothing. A slide that the queue has left was never aborted.
+// Ends an attempt that may move nothing. An abort only ends the slide that the queue is on.
 fn Queue.refusal(self, slide: Slide?) -> Attempt {
-  if @aborted and not @has_left(slide) { :aborted } else { :closed }
+  if @aborted and not @is_other(slide) { :aborted } else { :closed }
 }
 
 // Ends the attempt of a consumer that wants more than the queue had.

@@ -222,7 +222,7 @@ test "an empty batch never waits" with Numbers = queue_of(1) {
 fn stall_watchers(side: Side, count: Int) {
   for _ in 0..count {
     var waiter = Waiter.new()
-    expect Numbers.look(side, 0, edit waiter) is :watch
+    expect Numbers.look(side, 1, edit waiter) is :watch
   }
 }
 
@@ -267,7 +267,7 @@ test "closing wakes a sleeper at once, whoever is watching" with Numbers = queue
 type Traffic {}
 
 Traffic is Numbers {
-  forward capacity, size, is_closed, ledger
+  forward capacity, size, is_closed, current_slide, ledger
   forward close, sign_off, report_placed, abort, try_reclaim, try_reopen
   forward placement_goal, check_placement, try_push, try_pop, try_push_batch, try_pop_batch
 
@@ -290,7 +290,7 @@ test "a watch ends at the first look after a cancel or a timeout" with Numbers =
 // Has the next call find the queue empty, and sleep where no wake comes. That's how it goes when an
 // item arrives after its sleep has run out, but before its thread runs again.
 fn miss_the_next_item() {
-  Numbers.try_pop.answer_next(:blocked(0))
+  Numbers.try_pop.answer_next(:blocked(1))
   Numbers.look.answer_next(:sleep(tasks.Notify.new()))
 }
 
@@ -324,7 +324,7 @@ test "a sleeper that's woken, and canceled before it runs, takes nothing"
 type Flood {}
 
 Flood is Numbers {
-  forward capacity, size, is_closed, ledger
+  forward capacity, size, is_closed, current_slide, ledger
   forward close, sign_off, report_placed, abort, try_reclaim, try_reopen
   forward placement_goal, check_placement, try_push, try_pop, try_push_batch, try_pop_batch
 
@@ -351,11 +351,11 @@ test "a watcher that passes a deadline takes nothing, unless it's the call's own
 
 test "a sleeper that's woken takes its turn even in a burst" with Numbers = queue_of(100) {
   var watcher = Waiter.new()
-  expect Numbers.look(:consumers, 0, edit watcher) is :watch
+  expect Numbers.look(:consumers, 1, edit watcher) is :watch
   (looks, popped) = tasks.all(
     () => after(1s, () => {
       for n in 1..=40 { expect push(Numbers, n) == :done }
-      expect Numbers.look(:consumers, 0, edit watcher) is :watch  // It's waiting out the burst.
+      expect Numbers.look(:consumers, 1, edit watcher) is :watch  // It's waiting out the burst.
       Numbers.look.calls.size
     }),
     () => pop(Numbers),
@@ -368,7 +368,7 @@ test "a sleeper that's woken takes its turn even in a burst" with Numbers = queu
 type Trickle {}
 
 Trickle is Numbers {
-  forward capacity, size, is_closed, ledger
+  forward capacity, size, is_closed, current_slide, ledger
   forward close, sign_off, report_placed, abort, try_reclaim, try_reopen
   forward placement_goal, check_placement, try_push, try_pop, try_push_batch, try_pop_batch
 
@@ -392,7 +392,7 @@ test "a caller doesn't spin its way past a sleeper on its thread" with Numbers =
 type Changeover {}
 
 Changeover is Numbers {
-  forward capacity, size, is_closed, ledger
+  forward capacity, size, is_closed, current_slide, ledger
   forward close, sign_off, report_placed, abort, try_reclaim, try_reopen
   forward placement_goal, check_placement, try_push, try_pop, try_push_batch, try_pop_batch
 
@@ -408,7 +408,7 @@ Changeover is Numbers {
 
 test "a watcher doesn't miss a close that comes and goes between two looks" {
   var queue = queue_of(2)
-  queue.slide = each(0, u64.max_value())  // The count of slides may wrap.
+  queue.slide = each(1, Int.max_value())  // The count of slides may wrap.
   with Numbers = take queue {
     with Numbers = Changeover {} { expect pop(Numbers) == :closed }
     expect pop(Numbers, 0s) == :ok(7)

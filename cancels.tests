@@ -61,7 +61,7 @@ fn serve(side: Side, pace: Pace) {
 type Strict { paces: [Pace; 4] }
 
 Strict is Numbers {
-  forward capacity, size, is_closed, ledger
+  forward capacity, size, is_closed, current_slide, ledger
   forward close, sign_off, report_placed, abort, try_reclaim, try_reopen
   forward placement_goal, check_placement
 

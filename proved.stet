@@ -93,8 +93,8 @@ pub fn has_settled_moment(
   proof_only(has_come)
 }
 
-spec fn slides_since(queue: Queue<Int>, earlier: Queue<Int>) -> Slide {
-  queue.current_slide() -% earlier.current_slide()
+spec fn slides_since(queue: Queue<Int>, earlier: Queue<Int>) -> u64 {
+  u64.wrap(queue.current_slide() -% earlier.current_slide())
 }
 
 spec fn is_settled(queue: Queue<Int>) -> Bool {

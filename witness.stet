@@ -45,7 +45,7 @@ pub fn push(edit witness: Witness, item: Int, timeout: Duration, slide: Slide?) 
   claim Queue.try_reopen never called
 
   witness.begin(slide)
-  with Witnessed = edit witness { boundedqueue.push(Witnessed, item, timeout) }
+  with Witnessed = edit witness { boundedqueue.push(Witnessed, item, timeout, slide) }
 }
 
 pub fn pop(edit witness: Witness, timeout: Duration, slide: Slide?) -> Popped<Int> {
@@ -61,7 +61,7 @@ pub fn pop(edit witness: Witness, timeout: Duration, slide: Slide?) -> Popped<In
   claim Queue.try_reopen never called
 
   witness.begin(slide)
-  with Witnessed = edit witness { boundedqueue.pop(Witnessed, timeout) }
+  with Witnessed = edit witness { boundedqueue.pop(Witnessed, timeout, slide) }
 }
 
 pub fn push_batch(edit witness: Witness, batch: [Int], timeout: Duration, slide: Slide?) -> Moved {
@@ -78,7 +78,7 @@ pub fn push_batch(edit witness: Witness, batch: [Int], timeout: Duration, slide:
   claim Queue.try_reopen never called
 
   witness.begin(slide)
-  with Witnessed = edit witness { boundedqueue.push_batch(Witnessed, batch, timeout) }
+  with Witnessed = edit witness { boundedqueue.push_batch(Witnessed, batch, timeout, slide) }
 }
 
 pub fn pop_batch(
@@ -101,7 +101,9 @@ pub fn pop_batch(
   claim Queue.try_reopen never called
 
   witness.begin(slide)
-  with Witnessed = edit witness { boundedqueue.pop_batch(Witnessed, edit buffer, timeout) }
+  with Witnessed = edit witness {
+    boundedqueue.pop_batch(Witnessed, edit buffer, timeout, slide)
+  }
 }
 
 pub fn pop_some(
@@ -126,7 +128,9 @@ pub fn pop_some(
   claim Queue.try_reopen never called
 
   witness.begin(slide)
-  with Witnessed = edit witness { boundedqueue.pop_some(Witnessed, edit buffer, timeout) }
+  with Witnessed = edit witness {
+    boundedqueue.pop_some(Witnessed, edit buffer, timeout, slide)
+  }
 }
 
 pub fn reclaim(edit witness: Witness, edit buffer: [Int]) -> Size {
@@ -210,6 +214,8 @@ Witness is Witnessed {
   fn size(self) -> Size { @queue.size() }
 
   fn is_closed(self) -> Bool { @queue.is_closed() }
+
+  fn current_slide(self) -> Slide { @queue.current_slide() }
 
   fn ledger(self) -> Ledger { @queue.ledger() }
 

@@ -1,12 +1,13 @@
 // How a caller keeps its calls to the slide that it's working on.
-import boundedqueue { reopen }
+import boundedqueue { Moved, Slide, reopen }
 import tasks
-import ./helpers { Numbers, after, queue_of }
+import ./helpers { Numbers, after, ledger, push_now, queue_of, timed }
 
 // A tile's number is that of its slide.
 fn scan_two_slides() {
   for slide in 1..=2 {
-    expect boundedqueue.push(Numbers, slide) == :done
+    while Numbers.current_slide() < slide { _ = tasks.sleep(1ms) }
+    expect boundedqueue.push(Numbers, slide, slide: slide) == :done
     Numbers.sign_off()
     expect boundedqueue.wait_for_placement(Numbers) == :done
     _ = reopen(Numbers, producers: 2)
@@ -14,9 +15,9 @@ fn scan_two_slides() {
 }
 
 // Returns the tiles that one slide gives out before it closes.
-fn stitch() -> List<Int> {
+fn stitch(slide: Slide) -> List<Int> {
   var tiles = List<Int>()
-  while boundedqueue.pop(Numbers) is :ok(tile) {
+  while boundedqueue.pop(Numbers, slide: slide) is :ok(tile) {
     tiles.push(tile)
     expect Numbers.report_placed(1)
   }
@@ -27,8 +28,68 @@ fn stitch() -> List<Int> {
 test "a scanner that's ahead of another puts no tile in the wrong slide"
     with Numbers = queue_of(4, producers: 2) {
   _ = tasks.all(
-    () => { expect stitch() == [1, 1] },
+    () => {
+      expect stitch(1) == [1, 1]
+      expect after(1s, () => stitch(2)) == [2, 2]
+    },
     scan_two_slides,
     () => after(20ms, scan_two_slides),
   )
+}
+
+// Makes each of the five pushes and pops with no timeout, and each that can with an empty batch.
+fn expect_closed_to(slide: Slide) {
+  var buffer = [0; 2]
+  refused = Moved { count: 0, outcome: :closed }
+  (_, time) = timed(() => {
+    expect boundedqueue.push(Numbers, 7, slide: slide) == :closed
+    expect boundedqueue.pop(Numbers, slide: slide) == :closed
+    expect boundedqueue.pop_some(Numbers, edit buffer, slide: slide) == refused
+    for size in [2, 0] {
+      expect boundedqueue.push_batch(Numbers, [7, 8][..size], slide: slide) == refused
+      expect boundedqueue.pop_batch(Numbers, edit buffer[..size], slide: slide) == refused
+    }
+  })
+
+  expect time == 0s and buffer == [0, 0]
+}
+
+test "the queue is closed to any other slide, even once it's aborted" with Numbers = queue_of(4) {
+  expect Numbers.current_slide() == 1
+  Numbers.close()
+  expect reopen(Numbers) and Numbers.current_slide() == 2
+  push_now([9])
+  other = each(1, 3, 0, Int.min_value(), Int.max_value())
+  expect_closed_to(other)
+  expect not Numbers.is_closed() and ledger() == (1, 1, 0, 0, 0)
+
+  expect Numbers.abort()
+  expect_closed_to(other)
+  expect boundedqueue.push(Numbers, 7, slide: 2) == :aborted
+  expect boundedqueue.push(Numbers, 7) == :aborted
+}
+
+test "a call for another slide doesn't wait at a queue that's empty or full"
+    with Numbers = queue_of(1) {
+  expect_closed_to(2)
+  push_now([9])
+  expect_closed_to(2)
+}
+
+test "a call for the queue's own slide waits as any other does" with Numbers = queue_of(1) {
+  var buffer = [0; 3]
+  (popped, pushed) = tasks.all(
+    () => timed(() => boundedqueue.pop_batch(Numbers, edit buffer, slide: 1)),
+    () => after(1s, () => boundedqueue.push_batch(Numbers, [1, 2, 3], slide: 1)),
+  )
+
+  expect pushed == Moved { count: 3, outcome: :done } and popped == (pushed, 1s)
+  expect buffer == [1, 2, 3]
+  expect timed(() => boundedqueue.pop(Numbers, 5ms, slide: 1)) == (:timed_out, 5ms)
+}
+
+test "a canceled call says so whichever slide it names" with Numbers = queue_of(1) {
+  slide = each(1, 2)
+  expect tasks.limit_waits(1s, () => after(2s, () => boundedqueue.push(Numbers, 7, slide: slide)))
+    == :canceled
 }
