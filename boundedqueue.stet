@@ -84,8 +84,12 @@ pub port type Queue<T: Plain> {
     @size() <= @capacity() and @capacity() == (old self).capacity()
   }
 
-  claim every method except [close, sign_off, abort, try_reopen] { @closed == old @closed }
-  claim every method except [sign_off, try_reopen] { @producers_left == old @producers_left }
+  claim every method except [close, close_slide, sign_off, sign_off_slide, abort, try_reopen] {
+    @closed == old @closed
+  }
+  claim every method except [sign_off, sign_off_slide, try_reopen] {
+    @producers_left == old @producers_left
+  }
   claim every method except [try_pop, try_pop_batch, report_placed] { @in_hand == old @in_hand }
   claim every method except [report_placed, try_reopen] { @placed == old @placed }
   claim every method except [try_reclaim] { @reclaimed == old @reclaimed }
@@ -207,6 +211,19 @@ pub fn Queue.close(edit self) uses tasks {
   @has_items.wake_waiters()
 }
 
+// Does what `close` does if the queue is on `slide`. Otherwise it returns false, and changes
+// nothing.
+pub fn Queue.close_slide(edit self, slide: Slide) -> Bool uses tasks {
+  claim result == (slide == old @slide)
+  claim if result { @is_closed() } else { identical(self, old self) }
+  claim identical(@items(), (old self).items())
+  claim never panics
+
+  if slide != @slide { return false }
+  @close()
+  true
+}
+
 // Says that one producer has finished, and closes the queue if it was the last. The queue can't
 // tell who is calling, so each has to call this just once for a slide. On a closed queue it does
 // nothing.
@@ -218,6 +235,25 @@ pub fn Queue.sign_off(edit self) uses tasks {
 
   if @closed { return }
   if @producers_left == 1 { @close() } else { @producers_left -= 1 }
+}
+
+// Does what `sign_off` does if the queue is on `slide`. Otherwise it returns false, and changes
+// nothing.
+pub fn Queue.sign_off_slide(edit self, slide: Slide) -> Bool uses tasks {
+  claim result == (slide == old @slide)
+  claim if result {
+    @closed == (old @closed or old @producers_left == 1)
+      and (@closed or @producers_left == old @producers_left - 1)
+  } else {
+    identical(self, old self)
+  }
+
+  claim identical(@items(), (old self).items())
+  claim never panics
+
+  if slide != @slide { return false }
+  @sign_off()
+  true
 }
 
 // Says that `count` of the items in hand, which any pop gave out, have been placed. Returns false,

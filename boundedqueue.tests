@@ -268,7 +268,16 @@ type Traffic {}
 
 Traffic is Numbers {
   forward capacity, size, is_closed, current_slide, ledger
-  forward close, sign_off, report_placed, abort, try_reclaim, try_reopen
+
+  forward close,
+    close_slide,
+    sign_off,
+    sign_off_slide,
+    report_placed,
+    abort,
+    try_reclaim,
+    try_reopen
+
   forward placement_goal, check_placement, try_push, try_pop, try_push_batch, try_pop_batch
 
   fn look(self, side: Side, slide: Slide, edit waiter: Waiter) -> Advice {
@@ -325,7 +334,16 @@ type Flood {}
 
 Flood is Numbers {
   forward capacity, size, is_closed, current_slide, ledger
-  forward close, sign_off, report_placed, abort, try_reclaim, try_reopen
+
+  forward close,
+    close_slide,
+    sign_off,
+    sign_off_slide,
+    report_placed,
+    abort,
+    try_reclaim,
+    try_reopen
+
   forward placement_goal, check_placement, try_push, try_pop, try_push_batch, try_pop_batch
 
   fn look(self, side: Side, slide: Slide, edit waiter: Waiter) -> Advice {
@@ -369,7 +387,16 @@ type Trickle {}
 
 Trickle is Numbers {
   forward capacity, size, is_closed, current_slide, ledger
-  forward close, sign_off, report_placed, abort, try_reclaim, try_reopen
+
+  forward close,
+    close_slide,
+    sign_off,
+    sign_off_slide,
+    report_placed,
+    abort,
+    try_reclaim,
+    try_reopen
+
   forward placement_goal, check_placement, try_push, try_pop, try_push_batch, try_pop_batch
 
   fn look(self, side: Side, slide: Slide, edit waiter: Waiter) -> Advice {
@@ -393,7 +420,16 @@ type Changeover {}
 
 Changeover is Numbers {
   forward capacity, size, is_closed, current_slide, ledger
-  forward close, sign_off, report_placed, abort, try_reclaim, try_reopen
+
+  forward close,
+    close_slide,
+    sign_off,
+    sign_off_slide,
+    report_placed,
+    abort,
+    try_reclaim,
+    try_reopen
+
   forward placement_goal, check_placement, try_push, try_pop, try_push_batch, try_pop_batch
 
   fn look(self, side: Side, slide: Slide, edit waiter: Waiter) -> Advice {

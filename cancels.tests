@@ -62,7 +62,16 @@ type Strict { paces: [Pace; 4] }
 
 Strict is Numbers {
   forward capacity, size, is_closed, current_slide, ledger
-  forward close, sign_off, report_placed, abort, try_reclaim, try_reopen
+
+  forward close,
+    close_slide,
+    sign_off,
+    sign_off_slide,
+    report_placed,
+    abort,
+    try_reclaim,
+    try_reopen
+
   forward placement_goal, check_placement
 
   fn look(self, side: Side, slide: Slide, edit waiter: Waiter) -> Advice {

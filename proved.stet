@@ -11,7 +11,9 @@ pub type Step =
   | pop(Slide?)
   | pop_batch(Size, Wanted, Slide?)
   | close
+  | close_slide(Slide)
   | sign_off
+  | sign_off_slide(Slide)
   | report_placed(Int)
   | check_placement(Goal)
   | abort
@@ -119,7 +121,9 @@ inline fn take_step(edit queue: Queue<Int>, step: Step, edit history: History) {
       history.delivered.extend(buffer[..count])
     }
     :close => queue.close()
+    :close_slide(slide) => _ = queue.close_slide(slide)
     :sign_off => queue.sign_off()
+    :sign_off_slide(slide) => _ = queue.sign_off_slide(slide)
     :report_placed(count) => if queue.report_placed(count) { history.placed += count }
     :check_placement(goal) => _ = queue.check_placement(goal)
     :abort => _ = queue.abort()

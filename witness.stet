@@ -221,7 +221,15 @@ Witness is Witnessed {
 
   fn close(edit self) { @observe((edit queue) => queue.close()) }
 
+  fn close_slide(edit self, slide: Slide) -> Bool {
+    @observe((edit queue) => queue.close_slide(slide))
+  }
+
   fn sign_off(edit self) { @observe((edit queue) => queue.sign_off()) }
+
+  fn sign_off_slide(edit self, slide: Slide) -> Bool {
+    @observe((edit queue) => queue.sign_off_slide(slide))
+  }
 
   fn report_placed(edit self, count: Int) -> Bool {
     @observe((edit queue) => queue.report_placed(count))

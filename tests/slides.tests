@@ -1,14 +1,14 @@
 // How a caller keeps its calls to the slide that it's working on.
 import boundedqueue { Moved, Slide, reopen }
 import tasks
-import ./helpers { Numbers, after, ledger, push_now, queue_of, timed }
+import ./helpers { Numbers, after, ledger, pop_now, push_now, queue_of, timed }
 
 // A tile's number is that of its slide.
 fn scan_two_slides() {
   for slide in 1..=2 {
     while Numbers.current_slide() < slide { _ = tasks.sleep(1ms) }
     expect boundedqueue.push(Numbers, slide, slide: slide) == :done
-    Numbers.sign_off()
+    expect Numbers.sign_off_slide(slide)
     expect boundedqueue.wait_for_placement(Numbers) == :done
     _ = reopen(Numbers, producers: 2)
   }
@@ -37,11 +37,37 @@ test "a scanner that's ahead of another puts no tile in the wrong slide"
   )
 }
 
-// Makes each of the five pushes and pops with no timeout, and each that can with an empty batch.
+test "a scanner that's early is turned away until its slide comes"
+    with Numbers = queue_of(4, producers: 2) {
+  expect boundedqueue.push(Numbers, 10, slide: 1) == :done and Numbers.sign_off_slide(1)
+  pop_now([10])
+  expect Numbers.report_placed(1) and boundedqueue.wait_for_placement(Numbers) == :done
+  expect not reopen(Numbers) and Numbers.current_slide() == 1
+  expect boundedqueue.push(Numbers, 20, slide: 2) == :closed and not Numbers.sign_off_slide(2)
+  expect not Numbers.is_closed() and ledger() == (1, 0, 0, 1, 0)
+
+  expect boundedqueue.push(Numbers, 11, slide: 1) == :done and Numbers.sign_off_slide(1)
+  expect Numbers.is_closed()
+  pop_now([11])
+  expect Numbers.report_placed(1) and ledger() == (2, 0, 0, 2, 0)
+  expect reopen(Numbers) and Numbers.current_slide() == 2
+  expect boundedqueue.push(Numbers, 20, slide: 2) == :done
+}
+
+test "a late sign-off doesn't count toward closing the next slide" with Numbers = queue_of(4) {
+  expect Numbers.close_slide(1) and Numbers.is_closed()
+  expect Numbers.close_slide(1) and Numbers.sign_off_slide(1)  // It's still on that slide.
+  expect reopen(Numbers, producers: 2) and not Numbers.sign_off_slide(1)
+  expect Numbers.sign_off_slide(2) and not Numbers.is_closed()
+  expect Numbers.sign_off_slide(2) and Numbers.is_closed()
+}
+
+// Makes every call that can name a slide, with no timeout, and each batch call with no items too.
 fn expect_closed_to(slide: Slide) {
   var buffer = [0; 2]
   refused = Moved { count: 0, outcome: :closed }
   (_, time) = timed(() => {
+    expect not Numbers.sign_off_slide(slide) and not Numbers.close_slide(slide)
     expect boundedqueue.push(Numbers, 7, slide: slide) == :closed
     expect boundedqueue.pop(Numbers, slide: slide) == :closed
     expect boundedqueue.pop_some(Numbers, edit buffer, slide: slide) == refused
