@@ -20,20 +20,20 @@ table Call   | side: Side {
 }
 
 // The batches are larger than the queue, so they have to wait more than once.
-fn make(call: Call) -> Outcome {
+fn make(call: Call, slide: Slide? = none) -> Outcome {
   var items = [7; 2 * capacity]
   match call {
-    :push => boundedqueue.push(Numbers, 7)
-    :push_batch => boundedqueue.push_batch(Numbers, items).outcome
-    :pop => match boundedqueue.pop(Numbers) {
+    :push => boundedqueue.push(Numbers, 7, slide: slide)
+    :push_batch => boundedqueue.push_batch(Numbers, items, slide: slide).outcome
+    :pop => match boundedqueue.pop(Numbers, slide: slide) {
       :ok(_) => :done
       :closed => :closed
       :aborted => :aborted
       :timed_out => :timed_out
       :canceled => :canceled
     }
-    :pop_batch => boundedqueue.pop_batch(Numbers, edit items).outcome
-    :pop_some => boundedqueue.pop_some(Numbers, edit items).outcome
+    :pop_batch => boundedqueue.pop_batch(Numbers, edit items, slide: slide).outcome
+    :pop_some => boundedqueue.pop_some(Numbers, edit items, slide: slide).outcome
   }
 }
 
@@ -114,11 +114,14 @@ type Millis = Int where 1 <= it <= 40
 test "a call makes no attempt after a deadline, and says :canceled just if it's cut short" (
   paces: [Pace; 4],
   deadline: Millis,
+  names_slide: Bool,
 ) {
   call = each(Call.all)
   with Numbers = queue_that_blocks(call.side) {
     with Numbers = Strict { paces } {
-      expect tasks.within(1ms * deadline, () => make(call)) is :whole(:done) | :cut_short(:canceled)
+      slide: Slide? = if names_slide { 1 } else { none }
+      expect tasks.within(1ms * deadline, () => make(call, slide)) is :whole(:done)
+        | :cut_short(:canceled)
     }
   }
 }

@@ -26,8 +26,10 @@ fn main() -> u8 {
     Numbers.close()
     if not boundedqueue.reopen(Numbers, producers: 1 + Random.below(3)) { return 1 }
 
-    _ = boundedqueue.push(Numbers, 3, 1s)
+    slide = Numbers.current_slide()
+    _ = boundedqueue.push(Numbers, 3, 1s, slide)
     Numbers.sign_off()
+    if Numbers.close_slide(1) or not Numbers.sign_off_slide(slide) { return 1 }
     if not Numbers.abort() { return 1 }
     reclaimed = boundedqueue.reclaim(Numbers, edit buffer)
     if buffer[..reclaimed] == [3] { 0 } else { 1 }

@@ -18,19 +18,20 @@ import ./boundedqueue { Queue }
 
 locked port Numbers = Queue<Int>
 
-fn make_every_call(edit buffer: [Int], timeout: Duration) {
+fn make_every_call(edit buffer: [Int], timeout: Duration, slide: Int?) {
   claim never allocates
 
-  _ = boundedqueue.push(Numbers, 7, timeout)
-  _ = boundedqueue.pop(Numbers, timeout)
-  _ = boundedqueue.push_batch(Numbers, buffer, timeout)
-  _ = boundedqueue.pop_batch(Numbers, edit buffer, timeout)
-  if not buffer.is_empty() { _ = boundedqueue.pop_some(Numbers, edit buffer, timeout) }
+  _ = boundedqueue.push(Numbers, 7, timeout, slide)
+  _ = boundedqueue.pop(Numbers, timeout, slide)
+  _ = boundedqueue.push_batch(Numbers, buffer, timeout, slide)
+  _ = boundedqueue.pop_batch(Numbers, edit buffer, timeout, slide)
+  if not buffer.is_empty() { _ = boundedqueue.pop_some(Numbers, edit buffer, timeout, slide) }
   _ = (Numbers.size(), Numbers.capacity(), Numbers.is_closed(), Numbers.ledger())
   _ = Numbers.report_placed(buffer.size)
   _ = boundedqueue.wait_for_placement(Numbers, timeout)
   Numbers.sign_off()
   Numbers.close()
+  _ = (Numbers.sign_off_slide(1), Numbers.close_slide(Numbers.current_slide()))
   _ = boundedqueue.reopen(Numbers, producers: 2)
   _ = Numbers.abort()
   _ = boundedqueue.reclaim(Numbers, edit buffer)
@@ -38,7 +39,7 @@ fn make_every_call(edit buffer: [Int], timeout: Duration) {
 
 fn main() {
   var buffer = [0; 3]
-  with Numbers = Queue<Int>.new(2, blank: 0) { make_every_call(edit buffer, 1s) }
+  with Numbers = Queue<Int>.new(2, blank: 0) { make_every_call(edit buffer, 1s, 1) }
 }
 END
 

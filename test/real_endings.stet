@@ -99,7 +99,12 @@ fn check_that_a_canceled_task_can_keep_reopening() {
       () => {
         if tasks.sleep(1h) != :canceled { panic("no cancel came") }
         for _ in 0..5000 {
+          slide = Numbers.current_slide()
           Numbers.sign_off()
+          if not (Numbers.sign_off_slide(slide) and Numbers.close_slide(slide)) {
+            panic("a call for the queue's own slide was refused")
+          }
+
           if not boundedqueue.reopen(Numbers) { panic("a reopening was refused") }
         }
       },

@@ -1,6 +1,6 @@
 // Callers on several cores use one queue at once, in many simulated orders. These tests see only
 // what a user of the package sees. A lost wake shows up as a task that waits forever.
-import boundedqueue { Ledger, Moved, Outcome, Queue }
+import boundedqueue { Ledger, Moved, Outcome, Queue, Slide }
 import concurrency_check { Call, Timing }
 import cores
 import sim
@@ -17,31 +17,31 @@ type PopStyle = pop | pop_batch(BatchSize) | pop_some(BatchSize)
 data Transfer { items: List<Int>, outcome: Outcome }
 
 // Pushes numbers that count up from `first`, and returns those that the queue says it accepted.
-fn push_as(style: PushStyle, first: Int, timeout: Duration) -> Transfer {
+fn push_as(style: PushStyle, first: Int, timeout: Duration, slide: Slide? = none) -> Transfer {
   match style {
     :push => {
-      outcome = boundedqueue.push(Numbers, first, timeout)
+      outcome = boundedqueue.push(Numbers, first, timeout, slide)
       Transfer { items: if outcome == :done { [first] } else { [] }, outcome }
     }
     :push_batch(size) => {
       batch = List.filled_by(size, n => first + n)
-      transfer_of(batch, boundedqueue.push_batch(Numbers, batch, timeout))
+      transfer_of(batch, boundedqueue.push_batch(Numbers, batch, timeout, slide))
     }
   }
 }
 
-fn pop_as(style: PopStyle, timeout: Duration) -> Transfer {
+fn pop_as(style: PopStyle, timeout: Duration, slide: Slide? = none) -> Transfer {
   var buffer = [-2; 5]
   moved = match style {
-    :pop => return match boundedqueue.pop(Numbers, timeout) {
+    :pop => return match boundedqueue.pop(Numbers, timeout, slide) {
       :ok(item) => Transfer { items: [item], outcome: :done }
       :closed => Transfer { items: [], outcome: :closed }
       :aborted => Transfer { items: [], outcome: :aborted }
       :timed_out => Transfer { items: [], outcome: :timed_out }
       :canceled => Transfer { items: [], outcome: :canceled }
     }
-    :pop_batch(size) => boundedqueue.pop_batch(Numbers, edit buffer[..size], timeout)
-    :pop_some(size) => boundedqueue.pop_some(Numbers, edit buffer[..size], timeout)
+    :pop_batch(size) => boundedqueue.pop_batch(Numbers, edit buffer[..size], timeout, slide)
+    :pop_some(size) => boundedqueue.pop_some(Numbers, edit buffer[..size], timeout, slide)
   }
 
   transfer_of(buffer, moved)
@@ -147,13 +147,16 @@ test "nobody is left asleep at a queue of one, where nearly every call waits" {
 type Request = push | push_now(BatchSize) | pop | pop_now(BatchSize) | pop_some(BatchSize) | close
 type Requests = List<Request> where it.size <= 4
 
-fn perform(request: Request, first: Int) -> Transfer {
+fn perform(request: Request, first: Int, slide: Slide? = none) -> Transfer {
   match request {
-    :push => push_as(:push, first, 5ms)
-    :push_now(size) => push_as(:push_batch(size), first, 0s)
-    :pop => pop_as(:pop, 5ms)
-    :pop_now(size) => pop_as(:pop_batch(size), 0s)
-    :pop_some(size) => pop_as(:pop_some(size), 5ms)
+    :push => push_as(:push, first, 5ms, slide)
+    :push_now(size) => push_as(:push_batch(size), first, 0s, slide)
+    :pop => pop_as(:pop, 5ms, slide)
+    :pop_now(size) => pop_as(:pop_batch(size), 0s, slide)
+    :pop_some(size) => pop_as(:pop_some(size), 5ms, slide)
+    :close if slide is some(named) => {
+      Transfer { items: [], outcome: if Numbers.close_slide(named) { :done } else { :closed } }
+    }
     :close => {
       Numbers.close()
       Transfer { items: [], outcome: :done }
@@ -164,6 +167,7 @@ fn perform(request: Request, first: Int) -> Transfer {
 // A queue for one caller at a time, written from the specification.
 data Model {
   capacity: Int,
+  slide: Int = 1,
   items: List<Int> = [],
   is_closed: Bool = false,
   is_aborted: Bool = false,
@@ -251,8 +255,12 @@ type Step =
   | abort
   | reclaim(Few)
   | reopen(Producers)
+  | move_for(NearSlide, Request)
+  | sign_off_for(NearSlide)
+  | current_slide
 
 type Few = Int where 0 <= it <= 2
+type NearSlide = Int where 1 <= it <= 2
 type Producers = Int where 1 <= it <= 3
 
 type Answer =
@@ -261,6 +269,7 @@ type Answer =
   | waited(Outcome)
   | counts(Ledger)
   | reclaimed(List<Int>)
+  | slide(Int)
   | nothing
 
 fn take_step(step: Step, first: Int) -> Answer {
@@ -282,6 +291,9 @@ fn take_step(step: Step, first: Int) -> Answer {
       :reclaimed(copy buffer[..count])
     }
     :reopen(producers) => :accepted(boundedqueue.reopen(Numbers, producers))
+    :move_for(slide, request) => :moved(perform(request, first, slide))
+    :sign_off_for(slide) => :accepted(Numbers.sign_off_slide(slide))
+    :current_slide => :slide(Numbers.current_slide())
   }
 }
 
@@ -322,9 +334,16 @@ fn Model.take_step(edit self, step: Step, first: Int) -> Answer {
     }
     :reopen(_) if @is_aborted or not @is_closed or @placed < @accepted => :accepted(false)
     :reopen(producers) => {
-      self = Model { capacity: @capacity, producers }
+      self = Model { capacity: @capacity, slide: @slide + 1, producers }
       :accepted(true)
     }
+    :move_for(slide, _) if slide != @slide => :moved(Transfer { items: [], outcome: :closed })
+    :move_for(_, request) => :moved(@perform(request, first))
+    :sign_off_for(slide) => {
+      if slide == @slide { _ = @take_step(:sign_off, first) }
+      :accepted(slide == @slide)
+    }
+    :current_slide => :slide(@slide)
   }
 }
 
