@@ -60,7 +60,7 @@ Each push and pop takes a `timeout` for the whole call. It's `forever` by defaul
 | Outcome | Meaning |
 |-|-|
 | `:done` | It moved all that it was asked to. |
-| `:closed` | The queue is closed, or was closed and reopened while the call waited. A consumer only sees this once its slide has no more items queued. |
+| `:closed` | The queue is closed, or is on another slide than the call's. A consumer only sees this while its slide has no items queued. |
 | `:aborted` | The queue has been aborted, so the call moves nothing more. Even an empty batch gets this. |
 | `:timed_out` | Its timeout ran out first. |
 | `:canceled` | Its task was canceled, or passed a deadline such as `tasks.within`'s. Once a call sees that, it moves nothing more, even if it could. |
@@ -94,9 +94,22 @@ So a producer ends with `sign_off` and `wait_for_placement`, a consumer reports 
 
 So a slide ends with the last `sign_off`, a `wait_for_placement` and a `reopen`. Anyone may reopen, for any number of slides. It never waits, and works even in a canceled task. A program that reopens has to report its items placed.
 
-- **A call belongs to the slide that it finds when it first takes the lock.** If the queue is closed and reopened before a waiting call runs again, a push or pop still gives `:closed`, and moves nothing in the next slide. A wait for placement still gives `:done`. That's so even if the next slide has been aborted.
-- The queue doesn't know which slide a *caller* is working on. One that's between two calls when the queue is closed and reopened never sees `:closed`, and its next push, pop, report, close or sign-off counts for the new slide. So if you end a slide with `close`, let its producers finish before you reopen.
-- No call waits for a reopening, and a pop at a complete queue gives `:closed` at once. Threads that stay for the whole tray need a signal of your own to begin each slide.
+If the queue is closed and reopened before a waiting call runs again, a push or pop still gives `:closed`, and moves nothing in the next slide. A wait for placement still gives `:done`. That's so even if the next slide has been aborted.
+
+### Keeping to a slide
+A new queue is on slide 1, and each accepted reopening adds one. **Only calls that name their slide are kept to it,** so in a program that reopens, name it in every push, pop, sign-off and close.
+
+| Call | What it does |
+|-|-|
+| `queue.current_slide()` | Returns the slide that the queue is on, as an Int. It never waits. |
+| `push(queue, item, slide: 2)`, and likewise the other four pushes and pops | Acts as usual while the queue is on that slide. On any other it gives `:closed` without waiting, and moves nothing. That goes for an empty batch and an aborted queue too. |
+| `queue.sign_off_slide(2)`, `queue.close_slide(2)` | Signs off or closes, and returns true, while the queue is on that slide. On any other it returns false, and changes nothing. |
+
+- **Nothing waits for a slide to come.** A caller that's early gets the same `:closed` or false as one that's late. It has to make the call again once its slide has come, so it needs a signal of your own, or has to poll.
+- **A caller is early while `queue.current_slide()` is less than its own slide.** Ask before the call, since the slide may come just after a refusal. Once it has come, a `:closed` or a false is final.
+- An aborted queue never reaches another slide, so a caller that polls should stop when `wait_for_placement(queue, 0s)` gives `:aborted`.
+- A call that names no slide belongs to the one that it finds when it first takes the lock. So a caller that's ahead of the others puts its tiles in their slide. One that's behind may never see `:closed`, and its next push, pop, close or sign-off counts for the new slide.
+- Reports, waits for placement, aborts, reclaims and reopenings can't name a slide.
 
 ### Taking turns
 **Tasks on one thread that wait on the same side share what comes.** Call it a *serving* when the other side brings room or items, and the waiting tasks then get to run before it brings more. If n such tasks are the only callers on their side, each that keeps waiting moves at least one item in any 2n servings in a row. That goes for all five pushes and pops, in any mix, so a long batch doesn't keep the turn until it's finished.
@@ -172,23 +185,25 @@ A call works in *steps*, and holds the lock for each one. A call that has to wai
 - A report is accepted exactly when its count is from 0 to the number of items in hand.
 - An abort is accepted exactly when the queue is neither aborted nor complete. It's final, and drops no item.
 - A reopening is accepted exactly when the queue is complete and not aborted. It leaves the queue open, with a ledger of zeros and the given number of producers to sign off.
-- A refused report, abort or reopening changes nothing.
+- A new queue is on slide 1. An accepted reopening adds one, and nothing else changes that number. After the largest Int it wraps around.
+- A sign-off or close that names a slide is accepted exactly when the queue is on that slide, and then does what one that names none would.
+- A refused report, abort, reopening, sign-off or close changes nothing.
 
 **What a call has moved** (witness.stet)
 - `push` has added its item once if it says `:done`, and otherwise not at all. `pop` has removed just the item that it returns, or none.
 - Whatever its outcome, `push_batch` has added exactly its first `count` items, in order. `pop_batch`, `pop_some` and `reclaim` have removed exactly the items in `buffer[..count]`, in order, and left the rest of the buffer alone.
 - A batch that isn't empty is `:done` exactly when all of it was moved, and `pop_some` exactly when it got anything.
-- A push or pop moves items only in its own slide, which is the one that its first step finds. Other tasks may run before that step, even on the caller's thread, and may reopen the queue.
+- A push or pop moves items only in its own slide. That's the one that it names, or else the one that its first step finds. Other tasks may run before that step, even on the caller's thread, and may reopen the queue.
 - No push, pop or wait for placement closes or reopens the queue.
 
 **Why a call ended,** unless it says `:canceled` (witness.stet)
-- A push or pop says `:closed` if the queue was reopened between its first step and its last.
+- A push or pop says `:closed` if its last step found the queue on another slide than its own. If its first step did, it neither spins nor sleeps.
 - Otherwise it says `:aborted` exactly when its last step found the queue aborted. It says `:closed` only if that step left the queue closed, and for a pop empty too. It says `:timed_out` only if that step left the queue open, and full for a push or empty for a pop.
 - A wait for placement says `:done` exactly when nothing was queued or in hand at some moment from its first step to its last, before any abort. Otherwise it says `:aborted` if the queue is aborted, and `:timed_out` if it isn't.
 - When that wait is `:done`, as many items have been reported placed as had been accepted when it began, even if a reopening has since cleared the ledger.
 
 **Sleeping** (boundedqueue.stet)
-- A push goes to sleep only after it finds the queue full, and a pop only after it finds it empty. Neither does if it finds the queue closed, or on a later slide.
+- A push goes to sleep only after it finds the queue full, and a pop only after it finds it empty. Neither does if it finds the queue closed, or on another slide.
 - The very step that brings room or items, or closes or aborts the queue, sends a wake to the pushes or pops that were waiting for it.
 - A wait for placement goes to sleep only after it finds that it's neither `:done` nor `:aborted` yet. The very step that makes it one of those sends it a wake.
 - The queue never tells a push or pop to begin a spin while another on its side is waiting for a wake.
