@@ -1,0 +1,137 @@
+// Tasks on one thread take turns, in whatever order it resumes them, and whatever the callers on
+// other threads do. Here no wake of the queue's own arrives. The test wakes each task itself.
+import sim
+import tasks
+import ./boundedqueue { Queue, Side, Slide }
+import ./condition { Advice }
+import ./pacing { Waiter }
+
+locked port Numbers = Queue<Int>
+
+// Wraps the queue so that one task sleeps on a key of its own.
+type Rerouted { key: tasks.Notify }
+
+Rerouted is Numbers {
+  forward capacity, size, is_closed, current_slide, ledger
+  forward close, close_slide, sign_off, sign_off_slide, report_placed, abort
+  forward try_reclaim, try_reopen, placement_goal, check_placement
+  forward try_push, try_pop, try_push_batch, try_pop_batch
+
+  fn look(self, side: Side, slide: Slide, edit waiter: Waiter) -> Advice {
+    advice = Numbers.look(side, slide, edit waiter)
+    if advice is :sleep(_) { :sleep(@key) } else { advice }
+  }
+}
+
+shared port Turns = Record { begin_serving, note_end, longest_wait }
+
+// `last` has the serving in which each task's wait last ended, by a move or by a timeout.
+type Record { serving: Int = 0, last: List<Int>, longest: Int = 0 }
+
+fn Record.begin_serving(edit self) {
+  for end in @last { @longest = max(@longest, @serving - end) }
+  @serving += 1
+}
+
+fn Record.note_end(edit self, task: Int) { @last[task] = @serving }
+
+// Returns the most servings in a row that any task waited through, and moved nothing in.
+fn Record.longest_wait(self) -> Int { @longest }
+
+fn keep_calling(side: Side, key: tasks.Notify, timeout: Duration, note_end: fn()) {
+  with Numbers = Rerouted { key } {
+    while not Numbers.is_closed() {
+      match side {
+        :producers => _ = boundedqueue.push(Numbers, 7, timeout)
+        :consumers => _ = boundedqueue.pop(Numbers, timeout)
+      }
+
+      note_end()
+    }
+  }
+}
+
+fn serve(side: Side) {
+  match side {
+    :producers => expect boundedqueue.pop(Numbers, 0s) is :ok(_)
+    :consumers => expect boundedqueue.push(Numbers, 7, 0s) == :done
+  }
+}
+
+// Wakes these keys in order, and lets their tasks run until they're all waiting again.
+fn resume(keys: [tasks.Notify]) {
+  for key in keys { key.wake_all() }
+  _ = tasks.sleep(1ms)
+}
+
+// How a caller on another thread, who began to wait first, keeps up with the tasks.
+// - `slow`: it always runs just after them, and so gets nothing.
+// - `stalled`: it never runs again.
+// - `quick`: it takes an extra serving before each of theirs.
+type Rival = absent | slow | stalled | quick
+
+type Few = Int where 1 <= it <= 4
+
+// The tasks are resumed in the order of their `places`, which take turns from one serving to the
+// next. A timeout's milliseconds are few enough to end just as a serving comes.
+data Caller { places: [u8; 2], timeout: Few? }
+
+type Callers = List<Caller> where 2 <= it.size <= 6
+
+fn give_servings(
+  side: Side,
+  callers: Callers,
+  keys: [tasks.Notify],
+  rival: Rival,
+  rival_key: tasks.Notify,
+  needless_wakes: [Bool; 3],
+) {
+  _ = tasks.sleep(2ms)
+  for serving in 0..40 {
+    order = List
+      .filled_by(callers.size, task => task)
+      .sorted_by(task => callers[task].places[serving % 2])
+    in_order = order.map(task => keys[task])
+    if needless_wakes[serving % 3] { resume(in_order) }
+    if rival is :quick {
+      serve(side)
+      resume([rival_key])
+    }
+
+    Turns.begin_serving()
+    serve(side)
+    resume(in_order)
+    expect Numbers.size() == Int(side is :producers)  // Nothing is held back for the rival.
+    if rival is :slow { resume([rival_key]) }
+  }
+
+  Numbers.close()
+  resume(keys + [rival_key])
+}
+
+test "each of n tasks moves an item in any 2n servings, in whatever order they're resumed" (
+  side: Side,
+  callers: Callers,
+  rival: Rival,
+  needless_wakes: [Bool; 3],
+) {
+  sim.set_max_delay(0ms)
+  keys = List.filled_by(callers.size, _ => tasks.Notify.new())
+  rival_key = tasks.Notify.new()
+  with Numbers = Queue<Int>.new(1, 0), Turns = Record { last: List.filled(callers.size, 0) } {
+    if side is :producers { serve(:consumers) }
+    _ = tasks.all(
+      () => if rival is not :absent {
+        keep_calling(side, rival_key, forever, () => {})
+      },
+      () => tasks.each_index(callers.size, task => {
+        _ = tasks.sleep(1ms)
+        timeout = if callers[task].timeout is some(count) { 1ms * count } else { forever }
+        keep_calling(side, keys[task], timeout, () => Turns.note_end(task))
+      }),
+      () => give_servings(side, callers, keys, rival, rival_key, needless_wakes),
+    )
+
+    expect Turns.longest_wait() < 2 * callers.size
+  }
+}
