@@ -24,6 +24,7 @@ must not panic
 
 import tasks
 import ./condition { Advice, Condition }
+import ./line { Place }
 import ./pacing { Sight, Waiter }
 import ./ring { Ring }
 
@@ -304,7 +305,7 @@ pub fn push<T: Plain>(
   timeout: Duration = forever,
   slide: Slide? = none,
 ) -> Outcome uses tasks {
-  claim before look(_, side, _, _) { side is :producers }
+  claim before look(_, side, _, _, _) { side is :producers }
 
   keep_trying(queue, :producers, slide, timeout, own => queue.try_push(item, own))
 }
@@ -315,7 +316,7 @@ pub fn pop<T: Plain>(
   timeout: Duration = forever,
   slide: Slide? = none,
 ) -> Popped<T> uses tasks {
-  claim before look(_, side, _, _) { side is :consumers }
+  claim before look(_, side, _, _, _) { side is :consumers }
 
   var popped: T? = none
   outcome = keep_trying(queue, :consumers, slide, timeout, own => queue.try_pop(edit popped, own))
@@ -337,7 +338,7 @@ pub fn push_batch<T: Plain>(
   slide: Slide? = none,
 ) -> Moved uses tasks {
   claim result.count <= batch.size
-  claim before look(_, side, _, _) { side is :producers }
+  claim before look(_, side, _, _, _) { side is :producers }
 
   var count: Size = 0
   outcome =
@@ -354,7 +355,7 @@ pub fn pop_batch<T: Plain>(
   slide: Slide? = none,
 ) -> Moved uses tasks {
   claim result.count <= buffer.size
-  claim before look(_, side, _, _) { side is :consumers }
+  claim before look(_, side, _, _, _) { side is :consumers }
 
   var count: Size = 0
   outcome = keep_trying(
@@ -378,7 +379,7 @@ pub fn pop_some<T: Plain>(
   require not buffer.is_empty()  // A loop around a call that can't get an item would never end.
 
   claim result.count <= buffer.size
-  claim before look(_, side, _, _) { side is :consumers }
+  claim before look(_, side, _, _, _) { side is :consumers }
 
   var count: Size = 0
   outcome = keep_trying(
@@ -526,9 +527,9 @@ inline fn retry<T: Plain>(
   timeout: Duration,
   attempt: nonblocking fn(Slide?) -> Attempt,
 ) -> Attempt? uses tasks {
-  var latest: Attempt = :blocked(slide)
+  var latest: Attempt = :blocked(slide), place = Place.new()
   tasks.limit_waits(timeout, () => {
-    while wait_for_turn(queue, side, slide) {
+    while wait_for_turn(queue, side, slide, edit place) {
       invariant latest is :blocked(_)
 
       latest = attempt(slide)
@@ -539,38 +540,39 @@ inline fn retry<T: Plain>(
   if latest is not :blocked(_) { return latest }
 
   // A call whose own time is up gets one more attempt.
-  if wait_for_last_turn(queue, side) { attempt(slide) } else { none }
+  if wait_for_last_turn(queue, side, edit place) { attempt(slide) } else { none }
 }
 
 // Follows a wait that was cut short, and returns false if the task is canceled.
-//
-// A caller whose time runs out just as room or items come is resumed ahead of the sleepers that
-// they woke. It lets those go first, or one whose timeout kept time with the other side would take
-// it all. To yield when there's nothing to have could put it ahead of the next wake instead.
-fn wait_for_last_turn<T: Plain>(queue: port Queue<T>, side: Side) -> Bool uses tasks {
-  is_blocked = queue.size() == if side is :producers { queue.capacity() } else { 0 }
-  if not is_blocked { _ = tasks.sleep(0s) }
+fn wait_for_last_turn<T: Plain>(queue: port Queue<T>, side: Side, edit place: Place) -> Bool
+    uses tasks {
+  while queue.give_up(side, edit place) and tasks.sleep(0s) is :woke {}
   not tasks.is_canceled()
 }
 
 // Watches or sleeps until another attempt is worth making. Returns false if a deadline or a cancel
 // comes first.
-fn wait_for_turn<T: Plain>(queue: port Queue<T>, side: Side, slide: Slide) -> Bool uses tasks {
+fn wait_for_turn<T: Plain>(
+  queue: port Queue<T>,
+  side: Side,
+  slide: Slide,
+  edit place: Place,
+) -> Bool uses tasks {
   // A caller only sleeps on the key that a look just gave it, so Queue's claims cover its sleep.
   claim before sleep_on(key) { last look returned :sleep(given) and given == key }
 
   // One that has been woken says so, or it could be made to wait out every burst.
-  claim before watch(_, _, _, woken) { woken == (sleep_on called) }
+  claim before watch(_, _, _, woken, _) { woken == (sleep_on called) }
 
   // One whose sleep is cut short gives up.
-  claim before look(_, _, _, _) { not sleep_on returned false }
+  claim before look(_, _, _, _, _) { not sleep_on returned false }
 
   // A long batch may go from watch to watch and never sleep, so this lets other tasks run.
   if not tasks.may_wait() { return false }
 
   // No wake is missed between the last look and the sleep, as long as nothing else waits there.
   var was_woken = false
-  while watch(queue, side, slide, was_woken) is some(key) {
+  while watch(queue, side, slide, was_woken, edit place) is some(key) {
     invariant was_woken == (sleep_on called)
 
     if not sleep_on(key) { return false }
@@ -582,14 +584,20 @@ fn wait_for_turn<T: Plain>(queue: port Queue<T>, side: Side, slide: Slide) -> Bo
   not tasks.is_canceled()
 }
 
-// Looks until the caller is told to go, or is given a key to sleep on.
-fn watch<T: Plain>(queue: port Queue<T>, side: Side, slide: Slide, was_woken: Bool) -> tasks.Notify?
-    uses tasks {
+// Looks until the caller is told to go, is cut short as it gives way, or gets a key to sleep on.
+fn watch<T: Plain>(
+  queue: port Queue<T>,
+  side: Side,
+  slide: Slide,
+  was_woken: Bool,
+  edit place: Place,
+) -> tasks.Notify? uses tasks {
   var waiter = Waiter.new(was_woken)
   loop {
-    match look(queue, side, slide, edit waiter) {
+    match look(queue, side, slide, edit waiter, edit place) {
       :go => return none
       :sleep(key) => return key
+      :give_way => if tasks.sleep(0s) is not :woke { return none }
       :watch => {
         waiter.spin()
         if tasks.is_canceled() { waiter.stop_watching() }
@@ -599,8 +607,14 @@ fn watch<T: Plain>(queue: port Queue<T>, side: Side, slide: Slide, was_woken: Bo
 }
 
 // Claims name these four, since they can't ask about the calls of a port parameter or std/tasks.
-fn look<T: Plain>(queue: port Queue<T>, side: Side, slide: Slide, edit waiter: Waiter) -> Advice {
-  queue.look(side, slide, edit waiter)
+fn look<T: Plain>(
+  queue: port Queue<T>,
+  side: Side,
+  slide: Slide,
+  edit waiter: Waiter,
+  edit place: Place,
+) -> Advice {
+  queue.look(side, slide, edit waiter, edit place)
 }
 
 fn placement_goal<T: Plain>(queue: port Queue<T>) -> Goal? { queue.placement_goal() }
@@ -612,8 +626,13 @@ fn check_placement<T: Plain>(queue: port Queue<T>, goal: Goal) -> Placement {
 fn sleep_on(key: tasks.Notify) -> Bool uses tasks { key.wait() is :woke }
 
 // Tells a caller that was blocked in `slide` what to do next.
-internal fn Queue.look(edit self, side: Side, slide: Slide, edit waiter: Waiter) -> Advice
-    uses tasks {
+internal fn Queue.look(
+  edit self,
+  side: Side,
+  slide: Slide,
+  edit waiter: Waiter,
+  edit place: Place,
+) -> Advice uses tasks {
   claim identical(@items(), (old self).items())
   claim if result is :sleep(key) {
     sleepers = @condition_of(side)
@@ -626,19 +645,33 @@ internal fn Queue.look(edit self, side: Side, slide: Slide, edit waiter: Waiter)
   // A close or a cancel ends a watch, and a woken caller that can proceed doesn't begin one.
   claim if @closed or slide != @slide { result is :go }
   claim if (old waiter).must_stop { result is not :watch }
-  claim if (old waiter).role is :off_duty and not @blocks(side) { result is :go }
+  claim if (old waiter).role is :off_duty and not @blocks(side) { result is :go | :give_way }
 
   // Nor does any caller while another on its side is asleep.
   claim if (old self).condition_of(side).has_waiters and result is :watch {
     (old waiter).is_watching()
   }
 
+  // Giving way is always counted, and a place's type limits that count.
+  claim if result is :give_way { place.yields == (old place).yields + 1 }
+  claim if result is :watch { place.yields == (old place).yields }
+
   claim never panics
 
-  if slide != @slide { return :go }
   match side {
-    :producers => @has_room.advise(edit waiter, @sight_of(@capacity() - @size()))
-    :consumers => @has_items.advise(edit waiter, @sight_of(@size()))
+    :producers => @has_room.advise(edit waiter, edit place, @sight_of(@capacity() - @size(), slide))
+    :consumers => @has_items.advise(edit waiter, edit place, @sight_of(@size(), slide))
+  }
+}
+
+// Ends a wait that was cut short. Returns whether the caller should give way and ask again.
+internal fn Queue.give_up(edit self, side: Side, edit place: Place) -> Bool uses tasks {
+  claim identical(@items(), (old self).items())
+  claim never panics
+
+  match side {
+    :producers => @has_room.give_up(edit place, @capacity() - @size())
+    :consumers => @has_items.give_up(edit place, @size())
   }
 }
 
@@ -672,10 +705,10 @@ spec fn Queue.condition_of(self, side: Side) -> Condition {
   }
 }
 
-fn Queue.sight_of(self, available: Size) -> Sight {
+fn Queue.sight_of(self, available: Size, slide: Slide) -> Sight {
   require available <= @capacity()
 
-  Sight { available, capacity: @capacity(), is_closed: @closed, steps: @steps }
+  Sight { available, capacity: @capacity(), is_closed: @closed or slide != @slide, steps: @steps }
 }
 
 internal fn Queue.try_push(edit self, item: T, slide: Slide?) -> Attempt uses tasks {

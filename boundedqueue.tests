@@ -221,8 +221,8 @@ test "an empty batch never waits" with Numbers = queue_of(1) {
 // Leaves callers on one side that were told to watch, and never look again.
 fn stall_watchers(side: Side, count: Int) {
   for _ in 0..count {
-    var waiter = Waiter.new()
-    expect Numbers.look(side, 1, edit waiter) is :watch
+    var waiter = Waiter.new(), place = Place.new()
+    expect Numbers.look(side, 1, edit waiter, edit place) is :watch
   }
 }
 
@@ -268,24 +268,16 @@ type Traffic {}
 
 Traffic is Numbers {
   forward capacity, size, is_closed, current_slide, ledger
+  forward close, close_slide, sign_off, sign_off_slide, report_placed, abort
+  forward try_reclaim, try_reopen, placement_goal, check_placement, give_up
+  forward try_push, try_pop, try_push_batch, try_pop_batch
 
-  forward close,
-    close_slide,
-    sign_off,
-    sign_off_slide,
-    report_placed,
-    abort,
-    try_reclaim,
-    try_reopen
-
-  forward placement_goal, check_placement, try_push, try_pop, try_push_batch, try_pop_batch
-
-  fn look(self, side: Side, slide: Slide, edit waiter: Waiter) -> Advice {
+  fn look(self, side: Side, slide: Slide, edit waiter: Waiter, edit place: Place) -> Advice {
     Sim.delay(1)
     var popped: Int? = none
     _ = Numbers.try_push(7, none)
     _ = Numbers.try_pop(edit popped, none)
-    Numbers.look(side, slide, edit waiter)
+    Numbers.look(side, slide, edit waiter, edit place)
   }
 }
 
@@ -334,25 +326,17 @@ type Flood {}
 
 Flood is Numbers {
   forward capacity, size, is_closed, current_slide, ledger
+  forward close, close_slide, sign_off, sign_off_slide, report_placed, abort
+  forward try_reclaim, try_reopen, placement_goal, check_placement, give_up
+  forward try_push, try_pop, try_push_batch, try_pop_batch
 
-  forward close,
-    close_slide,
-    sign_off,
-    sign_off_slide,
-    report_placed,
-    abort,
-    try_reclaim,
-    try_reopen
-
-  forward placement_goal, check_placement, try_push, try_pop, try_push_batch, try_pop_batch
-
-  fn look(self, side: Side, slide: Slide, edit waiter: Waiter) -> Advice {
+  fn look(self, side: Side, slide: Slide, edit waiter: Waiter, edit place: Place) -> Advice {
     Sim.delay(1)
     if waiter.is_watching() {
       for _ in 0..200 { _ = Numbers.try_push(7, none) }
     }
 
-    Numbers.look(side, slide, edit waiter)
+    Numbers.look(side, slide, edit waiter, edit place)
   }
 }
 
@@ -368,12 +352,14 @@ test "a watcher that passes a deadline takes nothing, unless it's the call's own
 }
 
 test "a sleeper that's woken takes its turn even in a burst" with Numbers = queue_of(100) {
-  var watcher = Waiter.new()
-  expect Numbers.look(:consumers, 1, edit watcher) is :watch
+  var watcher = Waiter.new(), place = Place.new()
+  expect Numbers.look(:consumers, 1, edit watcher, edit place) is :watch
   (looks, popped) = tasks.all(
     () => after(1s, () => {
       for n in 1..=40 { expect push(Numbers, n) == :done }
-      expect Numbers.look(:consumers, 1, edit watcher) is :watch  // It's waiting out the burst.
+
+      // It's waiting out the burst.
+      expect Numbers.look(:consumers, 1, edit watcher, edit place) is :watch
       Numbers.look.calls.size
     }),
     () => pop(Numbers),
@@ -387,21 +373,13 @@ type Trickle {}
 
 Trickle is Numbers {
   forward capacity, size, is_closed, current_slide, ledger
+  forward close, close_slide, sign_off, sign_off_slide, report_placed, abort
+  forward try_reclaim, try_reopen, placement_goal, check_placement, give_up
+  forward try_push, try_pop, try_push_batch, try_pop_batch
 
-  forward close,
-    close_slide,
-    sign_off,
-    sign_off_slide,
-    report_placed,
-    abort,
-    try_reclaim,
-    try_reopen
-
-  forward placement_goal, check_placement, try_push, try_pop, try_push_batch, try_pop_batch
-
-  fn look(self, side: Side, slide: Slide, edit waiter: Waiter) -> Advice {
+  fn look(self, side: Side, slide: Slide, edit waiter: Waiter, edit place: Place) -> Advice {
     if waiter.is_watching() { _ = Numbers.try_push(7, none) }
-    Numbers.look(side, slide, edit waiter)
+    Numbers.look(side, slide, edit waiter, edit place)
   }
 }
 
@@ -420,25 +398,17 @@ type Changeover {}
 
 Changeover is Numbers {
   forward capacity, size, is_closed, current_slide, ledger
+  forward close, close_slide, sign_off, sign_off_slide, report_placed, abort
+  forward try_reclaim, try_reopen, placement_goal, check_placement, give_up
+  forward try_push, try_pop, try_push_batch, try_pop_batch
 
-  forward close,
-    close_slide,
-    sign_off,
-    sign_off_slide,
-    report_placed,
-    abort,
-    try_reclaim,
-    try_reopen
-
-  forward placement_goal, check_placement, try_push, try_pop, try_push_batch, try_pop_batch
-
-  fn look(self, side: Side, slide: Slide, edit waiter: Waiter) -> Advice {
+  fn look(self, side: Side, slide: Slide, edit waiter: Waiter, edit place: Place) -> Advice {
     if waiter.is_watching() {
       Numbers.close()
       expect reopen(Numbers) and Numbers.try_push(7, none) == :done
     }
 
-    Numbers.look(side, slide, edit waiter)
+    Numbers.look(side, slide, edit waiter, edit place)
   }
 }
 

@@ -5,6 +5,7 @@ import sim
 import tasks
 import ./boundedqueue { Attempt, Outcome, Queue, Side, Slide, Wanted }
 import ./condition { Advice }
+import ./line { Place }
 import ./pacing { Waiter }
 
 locked port Numbers = Queue<Int>
@@ -62,22 +63,13 @@ type Strict { paces: [Pace; 4] }
 
 Strict is Numbers {
   forward capacity, size, is_closed, current_slide, ledger
+  forward close, close_slide, sign_off, sign_off_slide, report_placed, abort
+  forward try_reclaim, try_reopen, placement_goal, check_placement, give_up
 
-  forward close,
-    close_slide,
-    sign_off,
-    sign_off_slide,
-    report_placed,
-    abort,
-    try_reclaim,
-    try_reopen
-
-  forward placement_goal, check_placement
-
-  fn look(self, side: Side, slide: Slide, edit waiter: Waiter) -> Advice {
+  fn look(self, side: Side, slide: Slide, edit waiter: Waiter, edit place: Place) -> Advice {
     Sim.delay(1)
     serve(side, @paces[Numbers.look.calls.size % @paces.size])
-    Numbers.look(side, slide, edit waiter)
+    Numbers.look(side, slide, edit waiter, edit place)
   }
 
   fn try_push(self, item: Int, slide: Slide?) -> Attempt {

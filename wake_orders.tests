@@ -4,6 +4,7 @@ import sim
 import tasks
 import ./boundedqueue { Queue, Side, Slide }
 import ./condition { Advice }
+import ./line { Place }
 import ./pacing { Waiter }
 
 locked port Numbers = Queue<Int>
@@ -14,11 +15,11 @@ type Rerouted { key: tasks.Notify }
 Rerouted is Numbers {
   forward capacity, size, is_closed, current_slide, ledger
   forward close, close_slide, sign_off, sign_off_slide, report_placed, abort
-  forward try_reclaim, try_reopen, placement_goal, check_placement
+  forward try_reclaim, try_reopen, placement_goal, check_placement, give_up
   forward try_push, try_pop, try_push_batch, try_pop_batch
 
-  fn look(self, side: Side, slide: Slide, edit waiter: Waiter) -> Advice {
-    advice = Numbers.look(side, slide, edit waiter)
+  fn look(self, side: Side, slide: Slide, edit waiter: Waiter, edit place: Place) -> Advice {
+    advice = Numbers.look(side, slide, edit waiter, edit place)
     if advice is :sleep(_) { :sleep(@key) } else { advice }
   }
 }
@@ -134,4 +135,73 @@ test "each of n tasks moves an item in any 2n servings, in whatever order they'r
 
     expect Turns.longest_wait() < 2 * callers.size
   }
+}
+
+// Returns how often a consumer that's woken for an item gives way before it takes it.
+fn times_given_way() -> Int {
+  (popped, looks) = tasks.all(
+    () => boundedqueue.pop(Numbers),
+    () => {
+      _ = tasks.sleep(1ms)
+      serve(:consumers)
+      Numbers.look.calls.size
+    },
+  )
+
+  expect popped == :ok(7)
+  Numbers.look.calls.size - looks - 1
+}
+
+type Ending = timeout | cancel | stop
+
+test "a waiter that has gone keeps nobody giving way" with Numbers = Queue<Int>.new(1, 0) {
+  sim.set_max_delay(0ms)
+  sim.allow_panics(1)
+  ending = each(Ending.all)
+  key = tasks.Notify.new()
+  _ = tasks.all(
+    () => {
+      _ = tasks.sleep(1ms)
+      serve(:consumers)
+      serve(:producers)
+      expect times_given_way() > 0
+    },
+    () => with Numbers = Rerouted { key } {
+      match ending {
+        :timeout => _ = boundedqueue.pop(Numbers, 1s)
+        :cancel => _ = tasks.limit_waits(1s, () => boundedqueue.pop(Numbers))
+        :stop => tasks.isolated(() => {
+          _ = tasks.all(
+            () => boundedqueue.pop(Numbers),
+            () => {
+              _ = tasks.sleep(1s)
+              panic("stop")
+            },
+          )
+        }) catch tasks.StopReport(_) {}
+      }
+    },
+  )
+
+  expect times_given_way() == 0
+}
+
+test "a caller that's canceled as it gives way takes nothing" with Numbers = Queue<Int>.new(1, 0) {
+  sim.set_max_delay(0ms)
+  var stalled = Waiter.new(was_woken: true), place = Place.new()
+  stalled.stop_watching()
+  expect Numbers.look(:consumers, 1, edit stalled, edit place) is :sleep(_)
+  serve(:consumers)
+  serve(:producers)
+  popped = tasks.cancel_when(
+    () => boundedqueue.pop(Numbers),
+    () => {
+      _ = tasks.sleep(1ms)
+      serve(:consumers)
+      _ = tasks.sleep(0s)
+      expect Numbers.look.calls.last()?.result is some(:give_way)
+    },
+  )
+
+  expect popped == :canceled and Numbers.size() == 1
 }

@@ -9,6 +9,7 @@ import ./boundedqueue {
   Wanted,
 }
 import ./condition { Advice }
+import ./line { Place }
 import ./pacing { Waiter }
 
 // Stands for all the other threads, between two steps of the call. Nothing provides it, so a proof
@@ -39,8 +40,8 @@ pub fn push(edit witness: Witness, item: Int, timeout: Duration, slide: Slide?) 
   claim result is :canceled or (result is :aborted) == witness.is_aborted()
   claim if witness.is_elsewhere() { result is :closed | :canceled }
   claim not witness.strayed
-  claim before Queue.look(_, _, asked, _) { asked == (old witness.queue).current_slide() }
-  claim before Queue.look(_, _, asked, _) { slide is none or slide == asked }
+  claim before Queue.look(_, _, asked, _, _) { asked == (old witness.queue).current_slide() }
+  claim before Queue.look(_, _, asked, _, _) { slide is none or slide == asked }
   claim Queue.close never called
   claim Queue.try_reopen never called
 
@@ -55,8 +56,8 @@ pub fn pop(edit witness: Witness, timeout: Duration, slide: Slide?) -> Popped<In
   claim result is :canceled or (result is :aborted) == witness.is_aborted()
   claim if witness.is_elsewhere() { result is :closed | :canceled }
   claim not witness.strayed
-  claim before Queue.look(_, _, asked, _) { asked == (old witness.queue).current_slide() }
-  claim before Queue.look(_, _, asked, _) { slide is none or slide == asked }
+  claim before Queue.look(_, _, asked, _, _) { asked == (old witness.queue).current_slide() }
+  claim before Queue.look(_, _, asked, _, _) { slide is none or slide == asked }
   claim Queue.close never called
   claim Queue.try_reopen never called
 
@@ -72,8 +73,8 @@ pub fn push_batch(edit witness: Witness, batch: [Int], timeout: Duration, slide:
   claim result.outcome is :canceled or (result.outcome is :aborted) == witness.is_aborted()
   claim if witness.is_elsewhere() { result.outcome is :closed | :canceled }
   claim not witness.strayed
-  claim before Queue.look(_, _, asked, _) { asked == (old witness.queue).current_slide() }
-  claim before Queue.look(_, _, asked, _) { slide is none or slide == asked }
+  claim before Queue.look(_, _, asked, _, _) { asked == (old witness.queue).current_slide() }
+  claim before Queue.look(_, _, asked, _, _) { slide is none or slide == asked }
   claim Queue.close never called
   claim Queue.try_reopen never called
 
@@ -95,8 +96,8 @@ pub fn pop_batch(
   claim result.outcome is :canceled or (result.outcome is :aborted) == witness.is_aborted()
   claim if witness.is_elsewhere() { result.outcome is :closed | :canceled }
   claim not witness.strayed
-  claim before Queue.look(_, _, asked, _) { asked == (old witness.queue).current_slide() }
-  claim before Queue.look(_, _, asked, _) { slide is none or slide == asked }
+  claim before Queue.look(_, _, asked, _, _) { asked == (old witness.queue).current_slide() }
+  claim before Queue.look(_, _, asked, _, _) { slide is none or slide == asked }
   claim Queue.close never called
   claim Queue.try_reopen never called
 
@@ -122,8 +123,8 @@ pub fn pop_some(
   claim result.outcome is :canceled or (result.outcome is :aborted) == witness.is_aborted()
   claim if witness.is_elsewhere() { result.outcome is :closed | :canceled }
   claim not witness.strayed
-  claim before Queue.look(_, _, asked, _) { asked == (old witness.queue).current_slide() }
-  claim before Queue.look(_, _, asked, _) { slide is none or slide == asked }
+  claim before Queue.look(_, _, asked, _, _) { asked == (old witness.queue).current_slide() }
+  claim before Queue.look(_, _, asked, _, _) { slide is none or slide == asked }
   claim Queue.close never called
   claim Queue.try_reopen never called
 
@@ -251,10 +252,15 @@ Witness is Witnessed {
     @observe((edit queue) => queue.check_placement(goal))
   }
 
-  // `Queue.look` claims that it leaves the items alone, so there's nothing to note.
-  fn look(edit self, side: Side, slide: Slide, edit waiter: Waiter) -> Advice {
+  // These two claim that they leave the items alone, so there's nothing to note.
+  fn look(edit self, side: Side, slide: Slide, edit waiter: Waiter, edit place: Place) -> Advice {
     Others.take_steps(edit @queue)
-    @queue.look(side, slide, edit waiter)
+    @queue.look(side, slide, edit waiter, edit place)
+  }
+
+  fn give_up(edit self, side: Side, edit place: Place) -> Bool {
+    Others.take_steps(edit @queue)
+    @queue.give_up(side, edit place)
   }
 
   fn try_push(edit self, item: Int, slide: Slide?) -> Attempt {
