@@ -22,6 +22,7 @@ pub module
 
 must not panic
 
+import hint
 import tasks
 import ./condition { Advice, Condition }
 import ./line { Place }
@@ -546,6 +547,7 @@ inline fn retry<T: Plain>(
 // Follows a wait that was cut short, and returns false if the task is canceled.
 fn wait_for_last_turn<T: Plain>(queue: port Queue<T>, side: Side, edit place: Place) -> Bool
     uses tasks {
+  hint.no_inline()
   while queue.give_up(side, edit place) and tasks.sleep(0s) is :woke {}
   not tasks.is_canceled()
 }
@@ -566,6 +568,8 @@ fn wait_for_turn<T: Plain>(
 
   // One whose sleep is cut short gives up.
   claim before look(_, _, _, _, _) { not sleep_on returned false }
+
+  hint.no_inline()  // Otherwise its locals would add to the frame of every caller, blocked or not.
 
   // A long batch may go from watch to watch and never sleep, so this lets other tasks run.
   if not tasks.may_wait() { return false }

@@ -34,12 +34,13 @@ pub fn Line.new() -> Line { Line {} }
 
 pub fn Line.note_wake(edit self) { @wakes +%= 1 }
 
-// Notes a caller that's about to sleep. One that's in line already keeps its place.
+// Gives a place to a caller that's about to sleep, or lets it keep the one that it has. It's only
+// noted once it has been passed over, so a caller that's alone on its side costs next to nothing.
 pub fn Line.join(edit self, edit place: Place) {
   since = place.since else @wakes
   place = Place { since }
-  if @longest is some(longest) and @wait_since(longest.since) >= @wait_since(since) { return }
-  @longest = Longest { since, unit: tasks.current_unit() }
+  most = if @longest is some(longest) { @wait_since(longest.since) } else { 0 }
+  if @wait_since(since) > most { @longest = Longest { since, unit: tasks.current_unit() } }
 }
 
 pub fn Line.leave(edit self, edit place: Place) {

@@ -13,6 +13,9 @@ test "a waiter gives way no less often than one that has waited longer, and at m
     line.wakes +%= gap / 4 + 1  // The count may wrap.
   }
 
+  for edit place in places { line.join(edit place) }
+  line.note_wake()
+
   var given_up = Place.new()
   counts = List.filled_by(3, n => times_given_way(edit line, edit places[n]))
   expect 0 == counts[0] < counts[1] <= counts[2] < times_given_way(edit line, edit given_up) <= 33

@@ -68,18 +68,19 @@ pub fn Waiter.spin(edit self) {
   @watched = min(@watched + elapsed.to_int_clamped(0, longest_pause), longest_watch)
 }
 
-// What one side of a queue has learned from its watchers.
+// What one side of a queue has learned from its watchers. Its fields are narrow so that a look
+// touches few cache lines while it holds the lock.
 pub type Pacer {
   // A look that finds a burst sets this to 2, and any other lowers it. So a burst survives one
   // stumble, such as the one that a look itself causes.
-  heat: Int where 0 <= it <= 2 = 0,
+  heat: u8 where it <= 2 = 0,
   // Watching is wasted if traffic is light, or if the other side needs this thread or its core. So
   // each miss in a row doubles the number of blocked calls that don't try it.
-  misses: Int where 0 <= it <= most_misses = 0,
-  skips: Size = 0,
+  misses: u8 where it <= most_misses = 0,
+  skips: u32 = 0,
   // How long a burst takes for a thousand items. A measurement is often too slow, since it includes
   // a change of turns, so this falls to a faster one at once, and only creeps up.
-  time_per_thousand: Int where 0 <= it <= 1000 * longest_pause = 1000 * burst_gap,
+  time_per_thousand: u32 where it <= 1000 * longest_pause = 1000 * burst_gap,
 }
 
 pub fn Pacer.new() -> Pacer { Pacer {} }
@@ -127,7 +128,7 @@ fn Pacer.next_pause(edit self, waiter: Waiter, sight: Sight) -> Pause? {
   }
 
   is_burst = waiter.sees_burst(sight)
-  @heat = if is_burst { 2 } else { max(@heat - 1, 0) }
+  @heat = if is_burst { 2 } else { @heat.saturating_sub(1) }
   if sight.available == 0 {
     silence = waiter.watched - waiter.last_moved
     if silence < longest_silence { return max(shortest_pause, silence / 4) }
@@ -141,7 +142,7 @@ fn Pacer.next_pause(edit self, waiter: Waiter, sight: Sight) -> Pause? {
 
   gain = sight.available - waiter.seen_available
   if gain <= 0 { return longest_pause }  // Another caller on this side is having the turn.
-  @time_per_thousand = min(1000 * waiter.pause / gain, @time_per_thousand * 9 / 8 + 1)
+  @time_per_thousand = u32(min(1000 * waiter.pause / gain, Int(@time_per_thousand) * 9 / 8 + 1))
   @time_to_end_of_burst(sight)
 }
 

@@ -164,6 +164,7 @@ test "a waiter that has gone keeps nobody giving way" with Numbers = Queue<Int>.
       _ = tasks.sleep(1ms)
       serve(:consumers)
       serve(:producers)
+      resume([key])
       expect times_given_way() > 0
     },
     () => with Numbers = Rerouted { key } {
@@ -189,10 +190,13 @@ test "a waiter that has gone keeps nobody giving way" with Numbers = Queue<Int>.
 test "a caller that's canceled as it gives way takes nothing" with Numbers = Queue<Int>.new(1, 0) {
   sim.set_max_delay(0ms)
   var stalled = Waiter.new(was_woken: true), place = Place.new()
-  stalled.stop_watching()
-  expect Numbers.look(:consumers, 1, edit stalled, edit place) is :sleep(_)
-  serve(:consumers)
-  serve(:producers)
+  for _ in 0..2 {
+    stalled.stop_watching()
+    expect Numbers.look(:consumers, 1, edit stalled, edit place) is :sleep(_)
+    serve(:consumers)
+    serve(:producers)
+  }
+
   popped = tasks.cancel_when(
     () => boundedqueue.pop(Numbers),
     () => {
