@@ -7,12 +7,12 @@ None.
 1. Every item that the queue accepted is in exactly one state: queued, in hand, placed or reclaimed. It leaves the queue once, in the order it went in, by a pop or a reclaim.
 2. A call that's cut short says exactly how many items got through, and they're the first ones.
 3. The queue never holds more than its capacity. Items in hand take no room.
-4. Nobody stays asleep when they could proceed, or after an abort, and no push or pop does after a close. That holds whoever's turn it is, and even if that caller times out or is canceled. A caller that spins for at most about 0.5 ms, and needs nobody's wake, doesn't count as asleep.
+4. Nobody stays asleep when they could proceed, or after an abort, and no push or pop does after a close. That holds whoever's turn it is, and even if that caller times out or is canceled. A caller that needs nobody's wake doesn't count as asleep while it spins for at most about 0.5 ms, or gives way a limited number of times.
 5. A closed queue accepts nothing more unless it's reopened, and still gives out all that it holds: to pops until it's aborted, and only to reclaims after that. The last producer's sign-off closes it.
 6. The queue allocates nothing once it has been created.
 7. A canceled push or pop moves nothing more. Signing off, reporting, aborting, reclaiming, reopening and reading the ledger or the slide never wait, and work in a canceled task.
-8. No task that keeps waiting is passed over for good by the other waiting tasks on its thread, while the other side keeps serving them. README.md gives the bound.
-9. Nothing is held back for a waiter.
+8. No task that keeps waiting is passed over for good by the other waiting tasks on its thread, while the other side keeps serving them, whatever else is woken there. README.md gives the bound.
+9. Nothing is held back for a waiter, so a task that polls may beat one.
 10. A wait for placement never gives `:done` while an item accepted before it began is unplaced, and never sleeps through a moment, before any abort, when nothing is queued or in hand.
 11. An abort is final, and drops no item. A complete queue can't be aborted.
 12. Only a complete queue that hasn't been aborted can be reopened, so reopening never discards an item. A refused one changes nothing. There's no limit on the number of slides.

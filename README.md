@@ -112,7 +112,9 @@ A new queue is on slide 1, and each accepted reopening adds one. **Only calls th
 - Reports, waits for placement, aborts, reclaims and reopenings can't name a slide.
 
 ### Taking turns
-**Tasks on one thread that wait on the same side share what comes.** Call it a *serving* when the other side brings room or items, and the waiting tasks then get to run before it brings more. If n such tasks are the only callers on their side, each that keeps waiting moves at least one item in any 2n servings in a row. That goes for all five pushes and pops, in any mix, so a long batch doesn't keep the turn until it's finished.
+**Tasks on one thread that wait on the same side share what comes.** Call it a *serving* when the other side brings room or items, and the waiting tasks then get to run before it brings more. If n such tasks are the only callers on their side, each that keeps waiting moves at least one item in any 2n servings in a row. That goes for all five pushes and pops, in any mix, so a long batch doesn't keep the turn until it's finished. It holds however many other tasks share their thread, and whatever else is woken there.
+
+To keep that order, a waiter that finds room or items may first *give way* to one that has waited longer: it lets the other ready tasks on its thread run, and looks again. The queue can't tell which thread the longer waiter is on, so if that one is slow to run, a waiter gives way several times, and at most 33. That takes under a microsecond each time, plus however long those tasks run.
 
 It isn't a strict line:
 - Nothing is held back for a waiter. A step moves all that it can, and a call that finds room or items takes them at once. So a task that pauses between its calls, and always comes just after a serving, can keep the waiters out.
@@ -223,6 +225,6 @@ None of the package's own code allocates once a queue is made, on any path of an
 - That sleepers do wake, that a spin ends, and that timeouts and cancels end a call when they should, with the right one of those two outcomes, and that a canceled call moves nothing more. They're tested with exact simulated times, with racing cores against a plain model and a plain queue, and on real threads.
 - That a wait for placement takes its first step before it lets other tasks run, and that the calls which never wait work in a canceled task (test/real_endings.stet, tests/endings.tests and tests/reopening.tests).
 - That a spin's pauses add up to 0.53 ms at most. The tests add up what it counts, so they don't depend on the machine. Its looks at the queue take time on top of that.
-- That tasks take turns. It relies on a thread resuming its tasks in the order that they were woken, and those on one key in the order that they fell asleep. Stet does that, but doesn't promise it, and `simulate` tries other orders. No other rule depends on the order. tests/turns.tests draws mixes of calls and timeouts, and test/real_turns.stet checks real threads.
+- That tasks take turns, and that giving way ends. Turns rely on `tasks.sleep(0s)` letting a thread's other ready tasks run, but not on the order in which it resumes them. tests/turns.tests draws mixes of calls and timeouts, and wake_orders.tests draws orders and rivals on other threads. test/real_turns.stet checks real threads, and test/crowded_turns.stet ones with up to 10,000 other tasks.
 - That Stet's runtime doesn't allocate for each lock, sleep or wake. It makes a few tables for each thread as it first needs them. test/heap_log.sh passes 50,000 items through a queue of two, and checks that no thread asks for as much as 64 KB in all. It checks 60,000 waits for placement, and a tray of 20,000 slides, in the same way.
 - The microscope. It checks the order of tiles as it runs, and checks for lost or repeated ones by a count and a 64-bit checksum.
