@@ -111,6 +111,13 @@ A new queue is on slide 1, and each accepted reopening adds one. **Only calls th
 - A call that names no slide belongs to the one that it finds when it first takes the lock. So a caller that's ahead of the others puts its tiles in their slide. One that's behind may never see `:closed`, and its next push, pop, close or sign-off counts for the new slide.
 - Reports, waits for placement, aborts, reclaims and reopenings can't name a slide.
 
+### If a call is stopped
+A panic or a limit stops every task in its unit of work, such as a `tasks.isolated` call. A call that's stopped as it waits never returns, so nobody gets its count. The queue goes on working for everyone else.
+
+- **A stopped `pop_batch` strands the items that it had taken.** The queue can't know what became of them, so they stay in hand. Unless someone reports them, no wait for placement is `:done` and reopening is refused. An abort doesn't bring them back, since `reclaim` only gives what's queued. The same goes for items that a consumer had got from any pop, and not yet reported.
+- **`pop` and `pop_some` hold nothing while they wait,** and `pop_batch` with a timeout of `0s` doesn't wait for items. So where a stop is possible, use one of those, and report what it gave before you wait again.
+- **A stopped `push_batch` leaves the first items that had got in.** They're accepted, and are given out as usual. The rest never go in, and nor does the item of a `push` that's stopped as it waits. Only the ledger's `accepted` shows how far it got, among other producers' items. Its producer hasn't signed off, so someone else has to, or has to close or abort the queue.
+
 ### Taking turns
 **Tasks on one thread that wait on the same side share what comes.** Call it a *serving* when the other side brings room or items, and the waiting tasks then get to run before it brings more. If n such tasks are the only callers on their side, each that keeps waiting moves at least one item in any 2n servings in a row. That goes for all five pushes and pops, in any mix, so a long batch doesn't keep the turn until it's finished. It holds however many other tasks share their thread, and whatever else is woken there.
 
@@ -224,6 +231,7 @@ None of the package's own code allocates once a queue is made, on any path of an
 ## What's only tested
 - That sleepers do wake, that a spin ends, and that timeouts and cancels end a call when they should, with the right one of those two outcomes, and that a canceled call moves nothing more. They're tested with exact simulated times, with racing cores against a plain model and a plain queue, and on real threads.
 - That a wait for placement takes its first step before it lets other tasks run, and that the calls which never wait work in a canceled task (test/real_endings.stet, tests/endings.tests and tests/reopening.tests).
+- What a stopped call leaves (tests/stops.tests).
 - That a spin's pauses add up to 0.53 ms at most. The tests add up what it counts, so they don't depend on the machine. Its looks at the queue take time on top of that.
 - That tasks take turns, and that giving way ends. Turns rely on `tasks.sleep(0s)` letting a thread's other ready tasks run, but not on the order in which it resumes them. tests/turns.tests draws mixes of calls and timeouts, and wake_orders.tests draws orders and rivals on other threads. test/real_turns.stet checks real threads, and test/crowded_turns.stet ones with up to 10,000 other tasks.
 - That Stet's runtime doesn't allocate for each lock, sleep or wake. It makes a few tables for each thread as it first needs them. test/heap_log.sh passes 50,000 items through a queue of two, and checks that no thread asks for as much as 64 KB in all. It checks 60,000 waits for placement, and a tray of 20,000 slides, in the same way.

@@ -349,6 +349,7 @@ pub fn push_batch<T: Plain>(
 
 // Fills `buffer` with the oldest items, and waits up to `timeout` in total for enough of them. If
 // it's cut short, the items in `buffer[..count]` have still left the queue, and are the caller's.
+// If it's stopped as it waits, as by a panic in a sibling task, they stay in hand.
 pub fn pop_batch<T: Plain>(
   queue: port Queue<T>,
   edit buffer: [T],
