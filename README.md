@@ -181,6 +181,20 @@ Other tasks on its thread don't run during a spin. In bench/lateness.stet, one t
 
 Keep the number of threads near the number of cores. A wake reaches everyone who is asleep, so each idle thread adds to its cost. On four cores, the demo takes under a second with 32 stitchers and 4 to 6 s with 96. With 128 stitchers or 128 scanners it takes 7 to 30 s, and now and then more than 100 s. Sleeping tasks cost in the same way, so limit how many push at once: 4,000 that push one item each take 0.1 s, and 16,000 take 1.4 s.
 
+### On one CPU
+**Threads that share one CPU crawl at a small queue, so give it a capacity of at least 256.** They lose about 90 µs each time that it fills and drains. These are the demo's times in seconds for 400,000 tiles, with `--stitchers 1 --rows 200`. slow/one_cpu.sh repeats the first row.
+
+| Capacity | 1 | 4 | 16 | 64 | 256 | 4,096 |
+|-|-|-|-|-|-|-|
+| One CPU | 36 | 10 | 2.1 | 0.5 | 0.3 | 0.3 |
+| Four CPUs | 0.4 | 0.2 | 0.2 | 0.2 | 0.2 | 0.2 |
+
+So on one CPU the whole slide of four million takes about six minutes at a capacity of 1, and under 3 s at 256. A machine whose CPUs are all busy can be slow in the same way.
+
+A step sends its wake while it holds the lock. Linux gives the CPU to the woken thread at once, and Stet has that thread spin for a lock whose holder can't run. By perf, those spins are 81% of the time at a capacity of 1, and the kernel is 11%. A trial that sent its wakes after releasing the lock took 2.1 s. But a caller that's stopped between the two would leave others asleep, and the proof that the very step sends the wake would be lost, so the package doesn't do that.
+
+If the queue has to be small, make its callers tasks on one thread, where a million items pass through a queue of one in 0.5 s. Or start the program with `chrt --batch 0`, under which a woken thread waits for the CPU, and the 36 s becomes 3 s.
+
 ## What's proved
 A call works in *steps*, and holds the lock for each one. A call that has to wait takes several. The proofs hold for any capacity, whatever other threads do between a call's steps.
 

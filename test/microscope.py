@@ -56,5 +56,10 @@ report, large_peak = scan("--stitchers 1")
 assert report["held"][1] != "0", report
 assert large_peak <= small_peak + 2048, (small_peak, large_peak)
 
+# The scan that crawls on one CPU, at the capacity that README.md advises there.
+os.sched_setaffinity(0, {min(os.sched_getaffinity(0))})
+report, _ = scan("--capacity 256 --stitchers 1 --rows 200")
+assert report["stitched"][0] == "400,000" and report["mosaic"] == ["9be90b890dc13c31"], report
+
 refused = subprocess.run([os.environ["PROGRAM"], "--capacity", "0"], capture_output=True, text=True)
 assert refused.returncode == 2 and "--capacity must be at least 1" in refused.stderr, refused
