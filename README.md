@@ -179,7 +179,11 @@ Other tasks on its thread don't run during a spin. In bench/lateness.stet, one t
 | 100,000 | 0.45 ms | 3.6 ms |
 | 1,000,000 | 0.46 ms | 3.6 ms |
 
-Keep the number of threads near the number of cores. A wake reaches everyone who is asleep, so each idle thread adds to its cost. On four cores, the demo takes under a second with 32 stitchers and 4 to 6 s with 96. With 128 stitchers or 128 scanners it takes 7 to 30 s, and now and then more than 100 s. Sleeping tasks cost in the same way, so limit how many push at once: 4,000 that push one item each take 0.1 s, and 16,000 take 1.4 s.
+Keep the number of threads near the number of cores. A wake reaches everyone who is asleep, so each idle thread adds to its cost. On four cores, the demo takes under a second with 32 stitchers and 4 to 6 s with 96. With 128 stitchers or 128 scanners it takes 7 to 30 s, and now and then more than 100 s.
+
+Idle stitchers cost far more at a small queue, where nearly every tile wakes them all. With `--capacity 1 --rows 200`, which is a tenth of the slide, the demo takes about 1 s with its 3 stitchers, 5 s with 32 and 20 s with 128. So with 128, the whole slide takes minutes.
+
+Sleeping tasks cost in the same way, so limit how many push at once: 4,000 that push one item each take 0.1 s, and 16,000 take 1.4 s.
 
 ### On one CPU
 **Threads that share one CPU crawl at a small queue, so give it a capacity of at least 256.** They lose about 90 µs each time that it fills and drains. These are the demo's times in seconds for 400,000 tiles, with `--stitchers 1 --rows 200`. slow/one_cpu.sh repeats the first row.
