@@ -90,7 +90,7 @@ So a producer ends with `sign_off` and `wait_for_placement`, a consumer reports 
 ### Reopening for the next slide
 | Call | What it does |
 |-|-|
-| `reopen(queue, producers)` | Makes a complete queue like a new one of the same capacity: open, with a ledger of zeros, until `producers` more have signed off. `producers` is 1 by default, and below 1 it panics. It returns false, and changes nothing, if the queue is open, has items queued or in hand, or has been aborted. |
+| `reopen(queue, producers)` | Moves a complete queue on to the next slide, where it's like a new one of the same capacity: open, with a ledger of zeros, until `producers` more have signed off. `producers` is 1 by default, and below 1 it panics. It returns false, and changes nothing, if the queue is open, has items queued or in hand, or has been aborted. |
 
 So a slide ends with the last `sign_off`, a `wait_for_placement` and a `reopen`. Anyone may reopen, for any number of slides. It never waits, and works even in a canceled task. A program that reopens has to report its items placed.
 
@@ -152,18 +152,18 @@ Its scanners sign off, and stay until the tiles are placed. With `--abort-after 
     aborted: every tile was placed or reclaimed once
 
 ## Speed
-A batch takes the lock once for all the items that it can move. bench/scans.stet passes four million 16-byte tiles through a queue of 1,024, with almost no work for each. These are its times in seconds on four cores, as medians of nine runs.
+A batch takes the lock once for all the items that it can move. bench/scans.stet passes four million 16-byte tiles through a queue of 1,024, with almost no work for each. These are its times in seconds on four cores, as medians of 21 runs.
 
     stet build bench/scans.stet -o tmp/scans
     tmp/scans
 
 | Producers and consumers | One at a time | Batches of 16 | Batches of 256 |
 |-|-|-|-|
-| 1 and 3 | 0.53 | 0.14 | 0.07 |
-| 4 and 4 | 0.53 | 0.13 | 0.06 |
-| 2 and 32 | 1.26 | 0.34 | 0.17 |
+| 1 and 3 | 0.62 | 0.11 | 0.06 |
+| 4 and 4 | 0.51 | 0.12 | 0.05 |
+| 2 and 32 | 1.31 | 0.32 | 0.16 |
 
-The nine take 3.2 s in all. In an earlier trial, a version whose callers never spin took half as long again. One that put off its wakes took 40% less time, but it left callers asleep who could have proceeded.
+The nine take 3.3 s in all. In an earlier trial, a version whose callers never spin took half as long again. One that put off its wakes took 40% less time, but it left callers asleep who could have proceeded.
 
 A report takes the lock too, so report a batch at a time. Reports cost the demo nothing measurable with its batches of 256, but with `--batch 1` they make it take about half as long again.
 

@@ -22,7 +22,6 @@ pub module
 
 must not panic
 
-import hint
 import tasks
 import ./condition { Advice, Condition }
 import ./line { Place }
@@ -548,13 +547,12 @@ inline fn retry<T: Plain>(
 // Follows a wait that was cut short, and returns false if the task is canceled.
 fn wait_for_last_turn<T: Plain>(queue: port Queue<T>, side: Side, edit place: Place) -> Bool
     uses tasks {
-  hint.no_inline()
   while queue.give_up(side, edit place) and tasks.sleep(0s) is :woke {}
   not tasks.is_canceled()
 }
 
-// Watches or sleeps until another attempt is worth making. Returns false if a deadline or a cancel
-// comes first.
+// Watches, sleeps or gives way until another attempt is worth making. Returns false if a deadline
+// or a cancel comes first.
 fn wait_for_turn<T: Plain>(
   queue: port Queue<T>,
   side: Side,
@@ -570,18 +568,22 @@ fn wait_for_turn<T: Plain>(
   // One whose sleep is cut short gives up.
   claim before look(_, _, _, _, _) { not sleep_on returned false }
 
-  hint.no_inline()  // Otherwise its locals would add to the frame of every caller, blocked or not.
-
   // A long batch may go from watch to watch and never sleep, so this lets other tasks run.
   if not tasks.may_wait() { return false }
 
   // No wake is missed between the last look and the sleep, as long as nothing else waits there.
   var was_woken = false
-  while watch(queue, side, slide, was_woken, edit place) is some(key) {
+  loop {
     invariant was_woken == (sleep_on called)
 
-    if not sleep_on(key) { return false }
-    was_woken = true
+    match watch(queue, side, slide, was_woken, edit place) {
+      :sleep(key) => {
+        if not sleep_on(key) { return false }
+        was_woken = true
+      }
+      :give_way => if tasks.sleep(0s) is not :woke { return false }
+      else => break
+    }
   }
 
   // A deadline may have ended the watch, or a cancel may have come after the wake. An item that was
@@ -589,25 +591,20 @@ fn wait_for_turn<T: Plain>(
   not tasks.is_canceled()
 }
 
-// Looks until the caller is told to go, is cut short as it gives way, or gets a key to sleep on.
+// Looks until the caller is told to do something other than watch. It never waits.
 fn watch<T: Plain>(
   queue: port Queue<T>,
   side: Side,
   slide: Slide,
   was_woken: Bool,
   edit place: Place,
-) -> tasks.Notify? uses tasks {
+) -> Advice uses tasks {
   var waiter = Waiter.new(was_woken)
   loop {
-    match look(queue, side, slide, edit waiter, edit place) {
-      :go => return none
-      :sleep(key) => return key
-      :give_way => if tasks.sleep(0s) is not :woke { return none }
-      :watch => {
-        waiter.spin()
-        if tasks.is_canceled() { waiter.stop_watching() }
-      }
-    }
+    advice = look(queue, side, slide, edit waiter, edit place)
+    if advice is not :watch { return advice }
+    waiter.spin()
+    if tasks.is_canceled() { waiter.stop_watching() }
   }
 }
 
