@@ -26,6 +26,15 @@ test "items leave in the order they entered" with Numbers = queue_of(3) {
   expect Numbers.size() == 0
 }
 
+locked port Optionals = Queue<Int?>
+
+test "an item may be none, or equal to the blank" with Optionals = Queue<Int?>.new(2, blank: 7) {
+  expect push(Optionals, none) == :done and push(Optionals, 7) == :done
+  Optionals.close()
+  expect pop(Optionals) == :ok(none) and pop(Optionals) == :ok(7) and pop(Optionals) == :closed
+  expect Optionals.ledger().in_hand == 2
+}
+
 test "a producer waits until there's room" with Numbers = queue_of(1) {
   expect push(Numbers, 1) == :done
   (pushed, popped) =
@@ -46,6 +55,13 @@ test "a call gives up at its timeout, and changes nothing" with Numbers = queue_
   expect timed(() => push(Numbers, 2, timeout)) == (:timed_out, max(timeout, 0s))
   expect pop(Numbers, timeout) == :ok(1)
   expect Numbers.size() == 0
+}
+
+test "a timeout is rounded up to a whole millisecond" with Numbers = queue_of(1) {
+  expect timed(() => pop(Numbers, 1us)) == (:timed_out, 1ms)
+  expect push(Numbers, 1) == :done
+  expect timed(() => push(Numbers, 2, 1.5ms)) == (:timed_out, 2ms)
+  expect timed(() => wait_for_placement(Numbers, 1.5ms)) == (:timed_out, 2ms)
 }
 
 test "a waiter that gives up doesn't leave another asleep" with Numbers = queue_of(1) {

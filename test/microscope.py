@@ -50,6 +50,11 @@ aborted_scan("--rows 4294967295 --columns 4294967295 --scanners 8 --capacity 1 -
 report, _ = scan("--scanners 4 --stitchers 4 --capacity 1 --batch 1 --rows 100")
 assert report["stitched"][0] == "200,000", report
 
+# A scanner that gets no rows still signs off.
+report, _ = scan("--rows 2 --columns 3 --scanners 8 --effort 0")
+assert report["scanned"][0] == report["stitched"][0] == "6" and report["held"][1] == "0", report
+assert report["mosaic"] == ["a263329e55e38807"], report
+
 # A scanner that outruns its stitcher waits for it, so a larger slide takes no more memory.
 _, small_peak = scan("--stitchers 1 --rows 20")
 report, large_peak = scan("--stitchers 1")
@@ -61,5 +66,10 @@ os.sched_setaffinity(0, {min(os.sched_getaffinity(0))})
 report, _ = scan("--capacity 256 --stitchers 1 --rows 200")
 assert report["stitched"][0] == "400,000" and report["mosaic"] == ["9be90b890dc13c31"], report
 
-refused = subprocess.run([os.environ["PROGRAM"], "--capacity", "0"], capture_output=True, text=True)
-assert refused.returncode == 2 and "--capacity must be at least 1" in refused.stderr, refused
+for option, value, message in [
+    ("--capacity", "0", "--capacity must be at least 1"),
+    ("--stitchers", "129", "--stitchers must be 1 to 128"),
+    ("--abort-after", "-1", "--abort-after must be at least 0"),
+]:
+    refused = subprocess.run([os.environ["PROGRAM"], option, value], capture_output=True, text=True)
+    assert refused.returncode == 2 and message in refused.stderr, refused

@@ -1,7 +1,7 @@
 // How a caller keeps its calls to the slide that it's working on.
 import boundedqueue { Moved, Slide, reopen }
 import tasks
-import ./helpers { Numbers, after, ledger, pop_now, push_now, queue_of, timed }
+import ./helpers { Numbers, after, ledger, pop_now, push_now, queue_of, timed, timed_wait }
 
 // A tile's number is that of its slide.
 fn scan_two_slides() {
@@ -112,6 +112,47 @@ test "a call for the queue's own slide waits as any other does" with Numbers = q
   expect pushed == Moved { count: 3, outcome: :done } and popped == (pushed, 1s)
   expect buffer == [1, 2, 3]
   expect timed(() => boundedqueue.pop(Numbers, 5ms, slide: 1)) == (:timed_out, 5ms)
+}
+
+test "a refused close or sign-off doesn't end a wait in the queue's own slide"
+    with Numbers = queue_of(2) {
+  Numbers.close()
+  expect reopen(Numbers)
+  (popped, _) = tasks.all(
+    () => timed(() => boundedqueue.pop(Numbers, slide: 2)),
+    () => {
+      expect after(1s, () => not Numbers.close_slide(1) and not Numbers.sign_off_slide(3))
+      expect after(1s, () => Numbers.sign_off_slide(2))
+    },
+  )
+
+  expect popped == (:closed, 2s)
+}
+
+test "the rest of a batch doesn't go into the next slide" with Numbers = queue_of(2) {
+  batch = [1, 2, 3]
+  expect boundedqueue.push_batch(Numbers, batch, 0s, slide: 1)
+    == Moved { count: 2, outcome: :timed_out }
+  expect Numbers.close_slide(1) and boundedqueue.pop(Numbers, slide: 2) == :closed
+  for item in 1..=2 { expect boundedqueue.pop(Numbers, slide: 1) == :ok(item) }
+  expect Numbers.report_placed(2) and reopen(Numbers)
+  expect boundedqueue.push_batch(Numbers, batch[2..], slide: 1)
+    == Moved { count: 0, outcome: :closed }
+  expect ledger() == (0, 0, 0, 0, 0)
+}
+
+test "an aborted queue stays on its slide, and keeps its items for a reclaim"
+    with Numbers = queue_of(2) {
+  push_now([5])
+  expect Numbers.abort()
+  expect boundedqueue.push(Numbers, 6, slide: 2) == :closed and timed_wait(0s) == (:aborted, 0s)
+  expect Numbers.sign_off_slide(1) and Numbers.close_slide(1)
+  expect not reopen(Numbers) and Numbers.current_slide() == 1
+
+  var buffer = [0; 2]
+  expect boundedqueue.reclaim(Numbers, edit buffer[..0]) == 0 and ledger() == (1, 1, 0, 0, 0)
+  expect boundedqueue.reclaim(Numbers, edit buffer) == 1 and buffer == [5, 0]
+  expect ledger() == (1, 0, 0, 0, 1)
 }
 
 test "a canceled call says so whichever slide it names" with Numbers = queue_of(1) {

@@ -1,4 +1,5 @@
-// What a call leaves behind if it's stopped as it waits, so that it never returns.
+// What a call leaves behind if it's stopped as it waits, so that it never returns, or if
+// it panics.
 import boundedqueue { reopen }
 import sim
 import tasks
@@ -60,4 +61,17 @@ test "a push that's stopped leaves the items that had got in, and adds no more"
 
   pop_now([1, 2, 3])
   expect boundedqueue.pop(Numbers, 1s) == :timed_out and ledger() == (3, 0, 3, 0, 0)
+}
+
+test "pop_some panics at an empty buffer, and leaves the queue as it was"
+    with Numbers = queue_of(2) {
+  sim.allow_panics(1)
+  push_now([5])
+  tasks.isolated(() => {
+    var buffer = List<Int>()
+    _ = boundedqueue.pop_some(Numbers, edit buffer)
+  }) catch tasks.StopReport(_) {}
+
+  expect sim.panic_count() == 1 and ledger() == (1, 1, 0, 0, 0)
+  pop_now([5])
 }
