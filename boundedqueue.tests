@@ -1,23 +1,5 @@
 import sim
-
-locked port Numbers = Queue<Int>
-
-fn queue_of(capacity: Capacity) -> Queue<Int> {
-  sim.set_max_delay(0ms)  // This makes the simulated times exact.
-  Queue<Int>.new(capacity, -1)
-}
-
-// Returns the result of `call`, and how long it took.
-fn timed<R: Owned>(call: fn() -> R) -> (R, Duration) {
-  start = Clock.monotonic()
-  result = call()
-  (result, Clock.monotonic() - start)
-}
-
-fn after<R: Owned>(delay: Duration, call: fn() -> R) -> R {
-  _ = tasks.sleep(delay)
-  call()
-}
+import ./tests/helpers { Numbers, after, queue_of, timed }
 
 test "items leave in the order they entered" with Numbers = queue_of(3) {
   for n in 1..=3 { expect push(Numbers, n) == :done }

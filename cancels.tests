@@ -7,35 +7,21 @@ import ./boundedqueue { Attempt, Outcome, Queue, Side, Slide, Wanted }
 import ./condition { Advice }
 import ./line { Place }
 import ./pacing { Waiter }
-
-locked port Numbers = Queue<Int>
+import ./tests/helpers { Call, Numbers, make, pop_now, push_now, queue_of }
 
 const capacity = 500
 
-table Call   | side: Side {
-  push       | :producers
-  push_batch | :producers
-  pop        | :consumers
-  pop_batch  | :consumers
-  pop_some   | :consumers
+fn side_of(call: Call) -> Side {
+  match call {
+    :push | :push_batch => :producers
+    :pop | :pop_batch | :pop_some => :consumers
+  }
 }
 
 // The batches are larger than the queue, so they have to wait more than once.
-fn make(call: Call, slide: Slide? = none) -> Outcome {
+fn outcome_of(call: Call, slide: Slide? = none) -> Outcome {
   var items = [7; 2 * capacity]
-  match call {
-    :push => boundedqueue.push(Numbers, 7, slide: slide)
-    :push_batch => boundedqueue.push_batch(Numbers, items, slide: slide).outcome
-    :pop => match boundedqueue.pop(Numbers, slide: slide) {
-      :ok(_) => :done
-      :closed => :closed
-      :aborted => :aborted
-      :timed_out => :timed_out
-      :canceled => :canceled
-    }
-    :pop_batch => boundedqueue.pop_batch(Numbers, edit items, slide: slide).outcome
-    :pop_some => boundedqueue.pop_some(Numbers, edit items, slide: slide).outcome
-  }
+  make(call, edit items, slide: slide).outcome
 }
 
 // How many steps the other side takes at a time. A burst keeps a watcher watching.
@@ -95,8 +81,7 @@ Strict is Numbers {
 
 // Returns a queue at which a caller on `side` has to wait.
 fn queue_that_blocks(side: Side) -> Queue<Int> {
-  sim.set_max_delay(0ms)
-  var queue = Queue<Int>.new(capacity, -1)
+  var queue = queue_of(capacity)
   if side is :producers { _ = queue.try_push_batch([7; capacity], none) }
   queue
 }
@@ -109,10 +94,10 @@ test "a call makes no attempt after a deadline, and says :canceled just if it's 
   names_slide: Bool,
 ) {
   call = each(Call.all)
-  with Numbers = queue_that_blocks(call.side) {
+  with Numbers = queue_that_blocks(side_of(call)) {
     with Numbers = Strict { paces } {
       slide: Slide? = if names_slide { 1 } else { none }
-      expect tasks.within(1ms * deadline, () => make(call, slide)) is :whole(:done)
+      expect tasks.within(1ms * deadline, () => outcome_of(call, slide)) is :whole(:done)
         | :cut_short(:canceled)
     }
   }
@@ -124,12 +109,12 @@ test "a call makes no attempt after a cancel, even one that comes with its wake"
   last_pace: Pace,
 ) {
   call = each(Call.all)
-  with Numbers = queue_that_blocks(call.side) {
+  with Numbers = queue_that_blocks(side_of(call)) {
     outcome = tasks.cancel_when(
-      () => with Numbers = Strict { paces } { make(call) },
+      () => with Numbers = Strict { paces } { outcome_of(call) },
       () => {
         _ = tasks.sleep(1ms * delay)
-        serve(call.side, last_pace)
+        serve(side_of(call), last_pace)
       },
     )
 
@@ -141,7 +126,8 @@ type Waker = nobody | last_report | reopening | abort
 
 test "a wait for placement says :canceled, even if the cancel comes with its wake"
     with Numbers = queue_that_blocks(:consumers) {
-  expect make(:push) == :done and make(:pop) == :done
+  push_now([7])
+  pop_now([7])
   outcomes = tasks.cancel_when(
     () => [1h, 1h, 0s].map(timeout => boundedqueue.wait_for_placement(Numbers, timeout)),
     () => {

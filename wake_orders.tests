@@ -2,12 +2,11 @@
 // other threads do. Here no wake of the queue's own arrives. The test wakes each task itself.
 import sim
 import tasks
-import ./boundedqueue { Queue, Side, Slide }
+import ./boundedqueue { Side, Slide }
 import ./condition { Advice }
 import ./line { Place }
 import ./pacing { Waiter }
-
-locked port Numbers = Queue<Int>
+import ./tests/helpers { Numbers, queue_of }
 
 // Wraps the queue so that one task sleeps on a key of its own.
 type Rerouted { key: tasks.Notify }
@@ -116,10 +115,9 @@ test "each of n tasks moves an item in any 2n servings, in whatever order they'r
   rival: Rival,
   needless_wakes: [Bool; 3],
 ) {
-  sim.set_max_delay(0ms)
   keys = List.filled_by(callers.size, _ => tasks.Notify.new())
   rival_key = tasks.Notify.new()
-  with Numbers = Queue<Int>.new(1, 0), Turns = Record { last: List.filled(callers.size, 0) } {
+  with Numbers = queue_of(1), Turns = Record { last: List.filled(callers.size, 0) } {
     if side is :producers { serve(:consumers) }
     _ = tasks.all(
       () => if rival is not :absent {
@@ -154,8 +152,7 @@ fn times_given_way() -> Int {
 
 type Ending = timeout | cancel | stop
 
-test "a waiter that has gone keeps nobody giving way" with Numbers = Queue<Int>.new(1, 0) {
-  sim.set_max_delay(0ms)
+test "a waiter that has gone keeps nobody giving way" with Numbers = queue_of(1) {
   sim.allow_panics(1)
   ending = each(Ending.all)
   key = tasks.Notify.new()
@@ -187,8 +184,7 @@ test "a waiter that has gone keeps nobody giving way" with Numbers = Queue<Int>.
   expect times_given_way() == 0
 }
 
-test "a caller that's canceled as it gives way takes nothing" with Numbers = Queue<Int>.new(1, 0) {
-  sim.set_max_delay(0ms)
+test "a caller that's canceled as it gives way takes nothing" with Numbers = queue_of(1) {
   var stalled = Waiter.new(was_woken: true), place = Place.new()
   for _ in 0..2 {
     stalled.stop_watching()

@@ -1,17 +1,15 @@
 // Callers on several cores use one queue at once, in many simulated orders. These tests see only
 // what a user of the package sees. A lost wake shows up as a task that waits forever.
-import boundedqueue { Ledger, Moved, Outcome, Queue, Slide }
-import concurrency_check { Call, Timing }
+import boundedqueue { Ledger, Outcome, Queue, Slide }
+import concurrency_check { Timing }
 import cores
 import sim
 import tasks
-
-locked port Numbers = Queue<Int>
+import ./helpers { Call, Numbers, make }
 
 type SmallCapacity = Int where 1 <= it <= 4
 type BatchSize = Int where 1 <= it <= 5
 
-// Each kind of call is given the same shape, so that tests can mix them.
 type PushStyle = push | push_batch(BatchSize)
 type PopStyle = pop | pop_batch(BatchSize) | pop_some(BatchSize)
 data Transfer { items: List<Int>, outcome: Outcome }
@@ -19,35 +17,22 @@ data Transfer { items: List<Int>, outcome: Outcome }
 // Pushes numbers that count up from `first`, and returns those that the queue says it accepted.
 fn push_as(style: PushStyle, first: Int, timeout: Duration, slide: Slide? = none) -> Transfer {
   match style {
-    :push => {
-      outcome = boundedqueue.push(Numbers, first, timeout, slide)
-      Transfer { items: if outcome == :done { [first] } else { [] }, outcome }
-    }
-    :push_batch(size) => {
-      batch = List.filled_by(size, n => first + n)
-      transfer_of(batch, boundedqueue.push_batch(Numbers, batch, timeout, slide))
-    }
+    :push => transfer(:push, [first], timeout, slide)
+    :push_batch(size) => transfer(:push_batch, List.filled_by(size, n => first + n), timeout, slide)
   }
 }
 
 fn pop_as(style: PopStyle, timeout: Duration, slide: Slide? = none) -> Transfer {
-  var buffer = [-2; 5]
-  moved = match style {
-    :pop => return match boundedqueue.pop(Numbers, timeout, slide) {
-      :ok(item) => Transfer { items: [item], outcome: :done }
-      :closed => Transfer { items: [], outcome: :closed }
-      :aborted => Transfer { items: [], outcome: :aborted }
-      :timed_out => Transfer { items: [], outcome: :timed_out }
-      :canceled => Transfer { items: [], outcome: :canceled }
-    }
-    :pop_batch(size) => boundedqueue.pop_batch(Numbers, edit buffer[..size], timeout, slide)
-    :pop_some(size) => boundedqueue.pop_some(Numbers, edit buffer[..size], timeout, slide)
+  match style {
+    :pop => transfer(:pop, [-2], timeout, slide)
+    :pop_batch(size) => transfer(:pop_batch, List.filled(size, -2), timeout, slide)
+    :pop_some(size) => transfer(:pop_some, List.filled(size, -2), timeout, slide)
   }
-
-  transfer_of(buffer, moved)
 }
 
-fn transfer_of(items: [Int], moved: Moved) -> Transfer {
+fn transfer(call: Call, given: [Int], timeout: Duration, slide: Slide?) -> Transfer {
+  var items = copy given
+  moved = make(call, edit items, timeout, slide)
   Transfer { items: copy items[..moved.count], outcome: moved.outcome }
 }
 

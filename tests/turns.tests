@@ -1,61 +1,22 @@
 // Tasks on one thread that wait on the same side share what comes, and nothing is held back for
 // them.
-import boundedqueue { Capacity, Moved, Outcome, Queue }
+import boundedqueue { Moved, Outcome }
 import cores
-import sim
 import tasks
+import ./helpers { Call, Numbers, after, make, next_item, queue_of, timed }
 
-locked port Numbers = Queue<Int>
-
-const filler = -1
-
-fn empty_queue(capacity: Capacity) -> Queue<Int> {
-  sim.set_max_delay(0ms)  // This makes the simulated times exact.
-  Queue<Int>.new(capacity, 0)
-}
+const filler = -2
 
 fn fill() {
   while Numbers.size() < Numbers.capacity() { expect boundedqueue.push(Numbers, filler) == :done }
 }
 
-fn after<R: Owned>(delay: Duration, call: fn() -> R) -> R {
-  _ = tasks.sleep(delay)
-  call()
-}
-
-// Returns the outcome of a push, and how long it took.
 fn timed_push(item: Int, timeout: Duration = forever) -> (Outcome, Duration) {
-  start = Clock.monotonic()
-  outcome = boundedqueue.push(Numbers, item, timeout)
-  (outcome, Clock.monotonic() - start)
-}
-
-fn pop_now() -> Int {
-  :ok(item) = boundedqueue.pop(Numbers, 0s) else panic("the queue should have had an item")
-  item
+  timed(() => boundedqueue.push(Numbers, item, timeout))
 }
 
 fn pop_each_millisecond(count: Size) -> List<Int> {
-  List.filled_by(count, _ => after(1ms, pop_now))
-}
-
-type PopCall = pop | pop_batch | pop_some
-
-fn pop_by(call: PopCall, edit buffer: [Int], timeout: Duration) -> Moved {
-  match call {
-    :pop => match boundedqueue.pop(Numbers, timeout) {
-      :ok(item) => {
-        buffer[0] = item
-        Moved { count: 1, outcome: :done }
-      }
-      :closed => Moved { count: 0, outcome: :closed }
-      :aborted => Moved { count: 0, outcome: :aborted }
-      :timed_out => Moved { count: 0, outcome: :timed_out }
-      :canceled => Moved { count: 0, outcome: :canceled }
-    }
-    :pop_batch => boundedqueue.pop_batch(Numbers, edit buffer, timeout)
-    :pop_some => boundedqueue.pop_some(Numbers, edit buffer, timeout)
-  }
+  List.filled_by(count, _ => after(1ms, next_item))
 }
 
 type Place = same_thread | own_thread
@@ -67,7 +28,7 @@ fn run_both(place: Place, waiters: concurrent fn(), server: concurrent fn()) {
   }
 }
 
-test "four scanners on one thread all keep going" with Numbers = empty_queue(16) {
+test "four scanners on one thread all keep going" with Numbers = queue_of(16) {
   fill()
   run_both(
     each(Place.all),
@@ -87,12 +48,12 @@ test "four scanners on one thread all keep going" with Numbers = empty_queue(16)
   )
 }
 
-test "three kinds of consumer on one thread share the items" with Numbers = empty_queue(16) {
+test "three kinds of consumer on one thread share the items" with Numbers = queue_of(16) {
   (shares, _) = tasks.all(
-    () => tasks.map(PopCall.all, call => {
+    () => tasks.map([Call.pop, :pop_batch, :pop_some], call => {
       var buffer = [0; 8], share = List<Int>()
       loop {
-        moved = pop_by(call, edit buffer, 200ms)
+        moved = make(call, edit buffer, 200ms)
         share.extend(buffer[..moved.count])
         if moved.outcome == :closed { return share }
         expect moved.outcome == :done
@@ -113,7 +74,7 @@ test "three kinds of consumer on one thread share the items" with Numbers = empt
   }
 }
 
-test "a long batch doesn't keep the turn" with Numbers = empty_queue(2) {
+test "a long batch doesn't keep the turn" with Numbers = queue_of(2) {
   fill()
   batch = List.filled_by(1000, n => n + 1)
   (moved, (outcome, waited), popped) = tasks.all(
@@ -126,12 +87,12 @@ test "a long batch doesn't keep the turn" with Numbers = empty_queue(2) {
   expect moved == Moved { count: 1000, outcome: :done } and popped.filter(n => n > 0) == batch
 }
 
-test "a waiter that's canceled as its turn comes holds nobody up" with Numbers = empty_queue(1) {
+test "a waiter that's canceled as its turn comes holds nobody up" with Numbers = queue_of(1) {
   fill()
   (first, others, popped) = tasks.all(
-    () => tasks.cancel_when(() => timed_push(1), () => { _ = after(1s, pop_now) }),
+    () => tasks.cancel_when(() => timed_push(1), () => { _ = after(1s, next_item) }),
     () => tasks.map([2, 3], n => timed_push(n)),
-    () => List.filled_by(2, _ => after(2s, pop_now)),
+    () => List.filled_by(2, _ => after(2s, next_item)),
   )
 
   expect first == (:canceled, 1s)
@@ -139,7 +100,7 @@ test "a waiter that's canceled as its turn comes holds nobody up" with Numbers =
   expect popped.sorted() == [2, 3] and Numbers.size() == 0
 }
 
-test "room for every waiter serves them all at once" with Numbers = empty_queue(4) {
+test "room for every waiter serves them all at once" with Numbers = queue_of(4) {
   fill()
   var buffer = [0; 4]
   (moved, pushed) = tasks.all(
@@ -150,14 +111,14 @@ test "room for every waiter serves them all at once" with Numbers = empty_queue(
   expect moved.count == 4 and pushed.all(push => push == (:done, 1s))
 }
 
-test "room isn't held back for a waiter" with Numbers = empty_queue(1) {
+test "room isn't held back for a waiter" with Numbers = queue_of(1) {
   fill()
   (waiter, _) = tasks.all(
     () => timed_push(1),
     () => {
-      expect after(1s, pop_now) == filler
+      expect after(1s, next_item) == filler
       expect timed_push(2, each(0s, forever)) == (:done, 0s)
-      expect after(1s, pop_now) == 2
+      expect after(1s, next_item) == 2
     },
   )
 
@@ -166,7 +127,8 @@ test "room isn't held back for a waiter" with Numbers = empty_queue(1) {
 
 type Few = Int where 1 <= it <= 4
 type Side = producers | consumers
-type PushCall = push | push_batch
+type PushCall = Call where it is :push | :push_batch
+type PopCall = Call where it is :pop | :pop_batch | :pop_some
 
 // A size of none is a batch that never ends. A caller with a timeout calls again when it runs out,
 // and its milliseconds are few enough to end just as a serving comes.
@@ -213,10 +175,9 @@ fn keep_calling(side: Side, task: Int, caller: Caller) {
   timeout = if caller.timeout is some(count) { 1ms * count } else { forever }
   loop {
     outcome = match side {
-      :producers if caller.push_call is :push => boundedqueue.push(Numbers, task, timeout)
-      :producers => boundedqueue.push_batch(Numbers, items, timeout).outcome
+      :producers => make(caller.push_call, edit items, timeout).outcome
       :consumers => {
-        moved = pop_by(caller.pop_call, edit items, timeout)
+        moved = make(caller.pop_call, edit items, timeout)
         for serving in items[..moved.count] { Turns.note_move(task, serving) }
         moved.outcome
       }
@@ -263,7 +224,7 @@ test "each of n tasks that keep waiting moves an item in any 2n servings" (
   awaits_placement: Bool,
   is_second_slide: Bool,
 ) {
-  with Numbers = empty_queue(capacity), Turns = Record {} {
+  with Numbers = queue_of(capacity), Turns = Record {} {
     if is_second_slide {
       Numbers.close()
       expect boundedqueue.reopen(Numbers)
