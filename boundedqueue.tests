@@ -1,5 +1,5 @@
-import sim
 import ./tests/helpers { Numbers, after, queue_of, timed }
+import ./tests/meddling { Meddled, Meddler }
 
 test "items leave in the order they entered" with Numbers = queue_of(3) {
   for n in 1..=3 { expect push(Numbers, n) == :done }
@@ -260,18 +260,12 @@ test "closing wakes a sleeper at once, whoever is watching" with Numbers = queue
   expect popped == (:closed, 1s)
 }
 
-// Wraps the queue so that each look takes a millisecond, in which other callers push an item and
-// pop it again. There's never one to be had, but the queue never stands still either.
+// At each look, other callers push an item and pop it again. There's never one to be had, but the
+// queue never stands still either.
 type Traffic {}
 
-Traffic is Numbers {
-  forward capacity, size, is_closed, current_slide, ledger
-  forward close, close_slide, sign_off, sign_off_slide, report_placed, abort
-  forward try_reclaim, try_reopen, placement_goal, check_placement, give_up
-  forward try_push, try_pop, try_push_batch, try_pop_batch
-
+Traffic is Meddler {
   fn look(self, side: Side, slide: Slide, edit waiter: Waiter, edit place: Place) -> Advice {
-    Sim.delay(1)
     var popped: Int? = none
     _ = Numbers.try_push(7, none)
     _ = Numbers.try_pop(edit popped, none)
@@ -280,7 +274,7 @@ Traffic is Numbers {
 }
 
 test "a watch ends at the first look after a cancel or a timeout" with Numbers = queue_of(2) {
-  with Numbers = Traffic {} {
+  with Meddler = Traffic {}, Numbers = Meddled { ms_per_look: 1 } {
     expect timed(() => tasks.limit_waits(10ms, () => pop(Numbers))) == (:canceled, 11ms)
     expect timed(() => pop(Numbers, 10ms)) == (:timed_out, 11ms)
   }
@@ -319,17 +313,11 @@ test "a sleeper that's woken, and canceled before it runs, takes nothing"
   expect popped == :canceled and Numbers.size() == 1
 }
 
-// Wraps the queue so that each look takes a millisecond, in which a producer has a burst.
+// A producer has a burst during any spin.
 type Flood {}
 
-Flood is Numbers {
-  forward capacity, size, is_closed, current_slide, ledger
-  forward close, close_slide, sign_off, sign_off_slide, report_placed, abort
-  forward try_reclaim, try_reopen, placement_goal, check_placement, give_up
-  forward try_push, try_pop, try_push_batch, try_pop_batch
-
+Flood is Meddler {
   fn look(self, side: Side, slide: Slide, edit waiter: Waiter, edit place: Place) -> Advice {
-    Sim.delay(1)
     if waiter.is_watching() {
       for _ in 0..200 { _ = Numbers.try_push(7, none) }
     }
@@ -340,7 +328,7 @@ Flood is Numbers {
 
 test "a watcher that passes a deadline takes nothing, unless it's the call's own timeout"
     with Numbers = queue_of(10_000) {
-  with Numbers = Flood {} {
+  with Meddler = Flood {}, Numbers = Meddled { ms_per_look: 1 } {
     if each(false, true) {
       expect tasks.within(5ms, () => pop(Numbers)) == :cut_short(:canceled)
     } else {
@@ -366,15 +354,10 @@ test "a sleeper that's woken takes its turn even in a burst" with Numbers = queu
   expect popped == :ok(1) and Numbers.look.calls.size == looks + 1
 }
 
-// Wraps the queue so that an item comes during any spin, as it could from another thread.
+// An item comes during any spin, as it could from another thread.
 type Trickle {}
 
-Trickle is Numbers {
-  forward capacity, size, is_closed, current_slide, ledger
-  forward close, close_slide, sign_off, sign_off_slide, report_placed, abort
-  forward try_reclaim, try_reopen, placement_goal, check_placement, give_up
-  forward try_push, try_pop, try_push_batch, try_pop_batch
-
+Trickle is Meddler {
   fn look(self, side: Side, slide: Slide, edit waiter: Waiter, edit place: Place) -> Advice {
     if waiter.is_watching() { _ = Numbers.try_push(7, none) }
     Numbers.look(side, slide, edit waiter, edit place)
@@ -384,22 +367,19 @@ Trickle is Numbers {
 test "a caller doesn't spin its way past a sleeper on its thread" with Numbers = queue_of(2) {
   (sleeper, latecomer, _) = tasks.all(
     () => timed(() => pop(Numbers)),
-    () => timed(() => after(1s, () => with Numbers = Trickle {} { pop(Numbers) })),
+    () => with Meddler = Trickle {}, Numbers = Meddled {} {
+      timed(() => after(1s, () => pop(Numbers)))
+    },
     () => after(2s, () => push(Numbers, 7)),
   )
 
   expect sleeper.0 == :ok(7) and latecomer.0 == :ok(7) and sleeper.1 <= latecomer.1
 }
 
-// Wraps the queue so that the slide ends, and the next one's first item comes, during any spin.
+// The slide ends, and the next one's first item comes, during any spin.
 type Changeover {}
 
-Changeover is Numbers {
-  forward capacity, size, is_closed, current_slide, ledger
-  forward close, close_slide, sign_off, sign_off_slide, report_placed, abort
-  forward try_reclaim, try_reopen, placement_goal, check_placement, give_up
-  forward try_push, try_pop, try_push_batch, try_pop_batch
-
+Changeover is Meddler {
   fn look(self, side: Side, slide: Slide, edit waiter: Waiter, edit place: Place) -> Advice {
     if waiter.is_watching() {
       Numbers.close()
@@ -414,7 +394,7 @@ test "a watcher doesn't miss a close that comes and goes between two looks" {
   var queue = queue_of(2)
   queue.slide = each(1, Int.max_value())  // The count of slides may wrap.
   with Numbers = take queue {
-    with Numbers = Changeover {} { expect pop(Numbers) == :closed }
+    with Meddler = Changeover {}, Numbers = Meddled {} { expect pop(Numbers) == :closed }
     expect pop(Numbers, 0s) == :ok(7)
   }
 }

@@ -1,13 +1,13 @@
 // Cancels each kind of call at some point in its wait, with the other side idle or at work. Whoever
 // canceled a call may drop its result, so an item that it moved afterward would be lost, or be sent
-// again.
-import sim
+// again. `Meddled` fails these tests at any attempt after the cancel.
 import tasks
-import ./boundedqueue { Attempt, Outcome, Queue, Side, Slide, Wanted }
+import ./boundedqueue { Outcome, Queue, Side, Slide }
 import ./condition { Advice }
 import ./line { Place }
 import ./pacing { Waiter }
 import ./tests/helpers { Call, Numbers, make, pop_now, push_now, queue_of }
+import ./tests/meddling { Meddled, Meddler }
 
 const capacity = 500
 
@@ -43,39 +43,13 @@ fn serve(side: Side, pace: Pace) {
   }
 }
 
-// Wraps the queue so that each look takes a millisecond, in which the other side is at work, and so
-// that an attempt by a canceled task fails the test.
-type Strict { paces: [Pace; 4] }
+// The other side is at work at each look.
+type Busy { paces: [Pace; 4] }
 
-Strict is Numbers {
-  forward capacity, size, is_closed, current_slide, ledger
-  forward close, close_slide, sign_off, sign_off_slide, report_placed, abort
-  forward try_reclaim, try_reopen, placement_goal, check_placement, give_up
-
+Busy is Meddler {
   fn look(self, side: Side, slide: Slide, edit waiter: Waiter, edit place: Place) -> Advice {
-    Sim.delay(1)
     serve(side, @paces[Numbers.look.calls.size % @paces.size])
     Numbers.look(side, slide, edit waiter, edit place)
-  }
-
-  fn try_push(self, item: Int, slide: Slide?) -> Attempt {
-    expect not tasks.is_canceled()
-    Numbers.try_push(item, slide)
-  }
-
-  fn try_pop(self, edit popped: Int?, slide: Slide?) -> Attempt {
-    expect not tasks.is_canceled()
-    Numbers.try_pop(edit popped, slide)
-  }
-
-  fn try_push_batch(self, batch: [Int], slide: Slide?) -> (Size, Attempt) {
-    expect not tasks.is_canceled()
-    Numbers.try_push_batch(batch, slide)
-  }
-
-  fn try_pop_batch(self, edit buffer: [Int], wanted: Wanted, slide: Slide?) -> (Size, Attempt) {
-    expect not tasks.is_canceled()
-    Numbers.try_pop_batch(edit buffer, wanted, slide)
   }
 }
 
@@ -95,7 +69,7 @@ test "a call makes no attempt after a deadline, and says :canceled just if it's 
 ) {
   call = each(Call.all)
   with Numbers = queue_that_blocks(side_of(call)) {
-    with Numbers = Strict { paces } {
+    with Meddler = Busy { paces }, Numbers = Meddled { ms_per_look: 1 } {
       slide: Slide? = if names_slide { 1 } else { none }
       expect tasks.within(1ms * deadline, () => outcome_of(call, slide)) is :whole(:done)
         | :cut_short(:canceled)
@@ -111,7 +85,9 @@ test "a call makes no attempt after a cancel, even one that comes with its wake"
   call = each(Call.all)
   with Numbers = queue_that_blocks(side_of(call)) {
     outcome = tasks.cancel_when(
-      () => with Numbers = Strict { paces } { outcome_of(call) },
+      () => with Meddler = Busy { paces }, Numbers = Meddled { ms_per_look: 1 } {
+        outcome_of(call)
+      },
       () => {
         _ = tasks.sleep(1ms * delay)
         serve(side_of(call), last_pace)

@@ -7,16 +7,12 @@ import ./condition { Advice }
 import ./line { Place }
 import ./pacing { Waiter }
 import ./tests/helpers { Numbers, queue_of }
+import ./tests/meddling { Meddled, Meddler }
 
-// Wraps the queue so that one task sleeps on a key of its own.
+// Has one task sleep on a key of its own.
 type Rerouted { key: tasks.Notify }
 
-Rerouted is Numbers {
-  forward capacity, size, is_closed, current_slide, ledger
-  forward close, close_slide, sign_off, sign_off_slide, report_placed, abort
-  forward try_reclaim, try_reopen, placement_goal, check_placement, give_up
-  forward try_push, try_pop, try_push_batch, try_pop_batch
-
+Rerouted is Meddler {
   fn look(self, side: Side, slide: Slide, edit waiter: Waiter, edit place: Place) -> Advice {
     advice = Numbers.look(side, slide, edit waiter, edit place)
     if advice is :sleep(_) { :sleep(@key) } else { advice }
@@ -39,7 +35,7 @@ fn Record.note_end(edit self, task: Int) { @last[task] = @serving }
 fn Record.longest_wait(self) -> Int { @longest }
 
 fn keep_calling(side: Side, key: tasks.Notify, timeout: Duration, note_end: fn()) {
-  with Numbers = Rerouted { key } {
+  with Meddler = Rerouted { key }, Numbers = Meddled {} {
     while not Numbers.is_closed() {
       match side {
         :producers => _ = boundedqueue.push(Numbers, 7, timeout)
@@ -164,7 +160,7 @@ test "a waiter that has gone keeps nobody giving way" with Numbers = queue_of(1)
       resume([key])
       expect times_given_way() > 0
     },
-    () => with Numbers = Rerouted { key } {
+    () => with Meddler = Rerouted { key }, Numbers = Meddled {} {
       match ending {
         :timeout => _ = boundedqueue.pop(Numbers, 1s)
         :cancel => _ = tasks.limit_waits(1s, () => boundedqueue.pop(Numbers))
