@@ -8,6 +8,7 @@ import ./line { Place }
 import ./pacing { Waiter }
 import ./tests/helpers { Numbers, queue_of }
 import ./tests/meddling { Meddled, Meddler }
+import ./tests/turn_log { TurnLog, Turns }
 
 // Has one task sleep on a key of its own.
 type Rerouted { key: tasks.Notify }
@@ -18,21 +19,6 @@ Rerouted is Meddler {
     if advice is :sleep(_) { :sleep(@key) } else { advice }
   }
 }
-
-shared port Turns = Record { begin_serving, note_end, longest_wait }
-
-// `last` has the serving in which each task's wait last ended, by a move or by a timeout.
-type Record { serving: Int = 0, last: List<Int>, longest: Int = 0 }
-
-fn Record.begin_serving(edit self) {
-  for end in @last { @longest = max(@longest, @serving - end) }
-  @serving += 1
-}
-
-fn Record.note_end(edit self, task: Int) { @last[task] = @serving }
-
-// Returns the most servings in a row that any task waited through, and moved nothing in.
-fn Record.longest_wait(self) -> Int { @longest }
 
 fn keep_calling(side: Side, key: tasks.Notify, timeout: Duration, note_end: fn()) {
   with Meddler = Rerouted { key }, Numbers = Meddled {} {
@@ -113,7 +99,7 @@ test "each of n tasks moves an item in any 2n servings, in whatever order they'r
 ) {
   keys = List.filled_by(callers.size, _ => tasks.Notify.new())
   rival_key = tasks.Notify.new()
-  with Numbers = queue_of(1), Turns = Record { last: List.filled(callers.size, 0) } {
+  with Numbers = queue_of(1), Turns = TurnLog.new(callers.size) {
     if side is :producers { serve(:consumers) }
     _ = tasks.all(
       () => if rival is not :absent {

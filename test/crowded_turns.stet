@@ -4,6 +4,7 @@
 import boundedqueue { Queue }
 import cores
 import tasks
+import /tests/turn_log { TurnLog, Turns }
 
 const waiters = 4
 const servings = 200
@@ -11,26 +12,11 @@ const servings = 200
 type Side = scanners | stitchers
 
 locked port Tiles = Queue<Int>
-locked port Turns = Record { note, count, check }
-
-// `last` has the latest serving in which each waiter moved a tile.
-type Record { served: Int = 0, last: [Int; waiters] = [0; waiters] }
-
-fn Record.note(edit self, waiter: Int) {
-  @served += 1
-  @last[waiter] = @served
-}
-
-fn Record.count(self) -> Int { @served }
-
-fn Record.check(self) {
-  if @last.any(turn => @served - turn >= 2 * waiters) { panic("a waiter was passed over") }
-}
 
 fn keep_calling(side: Side, waiter: Int) {
   match side {
-    :scanners => while boundedqueue.push(Tiles, waiter) == :done { Turns.note(waiter) }
-    :stitchers => while boundedqueue.pop(Tiles) is :ok(_) { Turns.note(waiter) }
+    :scanners => while boundedqueue.push(Tiles, waiter) == :done { Turns.note_end(waiter) }
+    :stitchers => while boundedqueue.pop(Tiles) is :ok(_) { Turns.note_end(waiter) }
   }
 }
 
@@ -54,14 +40,15 @@ fn serve(side: Side, keys: [tasks.Notify]) {
     keys[0].wake_all()
     _ = tasks.sleep(1ms)
     for key in keys { key.wake_all() }
+    Turns.begin_serving()
     match side {
       :scanners => _ = boundedqueue.pop(Tiles)
       :stitchers => _ = boundedqueue.push(Tiles, 7)
     }
 
     // However busy the machine is, the waiters get to run before the next serving.
-    while Turns.count() < serving and tasks.sleep(1ms) is :woke {}
-    Turns.check()
+    while Turns.count_ends() < serving and tasks.sleep(1ms) is :woke {}
+    if Turns.longest_wait() >= 2 * waiters { panic("a waiter was passed over") }
   }
 
   Tiles.close()
@@ -69,7 +56,7 @@ fn serve(side: Side, keys: [tasks.Notify]) {
 
 fn check_that_a_crowd_starves_nobody(side: Side, crowd: Size, busy: Duration) {
   keys = List.filled_by(crowd, _ => tasks.Notify.new())
-  with Tiles = Queue<Int>.new(1, 0), Turns = Record {} {
+  with Tiles = Queue<Int>.new(1, 0), Turns = TurnLog.new(waiters) {
     if side is :scanners { _ = boundedqueue.push(Tiles, 7) }
     cores.each(2, thread => if thread == 0 {
       run_crowded_thread(side, keys, busy)

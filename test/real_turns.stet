@@ -4,6 +4,7 @@
 import boundedqueue { Queue }
 import cores
 import tasks
+import /tests/turn_log { TurnLog, Turns }
 
 const scanners = 4
 const servings = 200
@@ -34,10 +35,10 @@ fn order_servings() {
 }
 
 fn stitch() {
-  var last_turns = [0; scanners]
   while boundedqueue.pop(Orders) is :ok(serving) and boundedqueue.pop(Tiles) is :ok(scanner) {
-    last_turns[scanner] = serving
-    if last_turns.any(turn => serving - turn >= 2 * scanners) { panic("a scanner was passed over") }
+    Turns.begin_serving()
+    Turns.note_end(scanner)
+    if Turns.longest_wait() >= 2 * scanners { panic("a scanner was passed over") }
     _ = boundedqueue.push(Receipts, serving)
   }
 
@@ -51,7 +52,8 @@ fn run_scanners() {
 fn check_that_servings_are_shared(is_apart: Bool) {
   with Tiles = Queue<Int>.new(1, 0),
       Orders = Queue<Int>.new(1, 0),
-      Receipts = Queue<Int>.new(1, 0) {
+      Receipts = Queue<Int>.new(1, 0),
+      Turns = TurnLog.new(scanners) {
     if is_apart {
       cores.each(2, thread => if thread == 0 { run_scanners() } else { stitch() })
     } else {

@@ -4,6 +4,7 @@ import boundedqueue { Moved, Outcome }
 import cores
 import tasks
 import ./helpers { Call, Numbers, after, make, next_item, queue_of, timed }
+import ./turn_log { TurnLog, Turns }
 
 const filler = -2
 
@@ -146,28 +147,6 @@ type Callers = List<Caller> where 2 <= it.size <= 5
 
 const servings = 40
 
-locked port Turns = Record { begin_serving, note_move, note_timeout, longest_wait }
-
-// `ends` has a task and a serving for each time that one of that task's waits ended.
-type Record { serving: Int = 0, ends: List<(Int, Int)> = [] }
-
-fn Record.begin_serving(edit self, serving: Int) { @serving = serving }
-
-fn Record.note_move(edit self, task: Int, serving: Int) { @ends.push((task, serving)) }
-
-fn Record.note_timeout(edit self, task: Int) { @ends.push((task, @serving)) }
-
-// Returns the most servings in a row that a task waited through, and moved nothing in.
-fn Record.longest_wait(self, task: Int) -> Int {
-  var longest = 0, wait = 0
-  for serving in 1..=servings {
-    wait = if @ends.has((task, serving)) { 0 } else { wait + 1 }
-    longest = max(longest, wait)
-  }
-
-  longest
-}
-
 // Makes a caller's call until the queue is closed. A producer's items say which task pushed them,
 // and a consumer's say which serving brought them.
 fn keep_calling(side: Side, task: Int, caller: Caller) {
@@ -178,13 +157,13 @@ fn keep_calling(side: Side, task: Int, caller: Caller) {
       :producers => make(caller.push_call, edit items, timeout).outcome
       :consumers => {
         moved = make(caller.pop_call, edit items, timeout)
-        for serving in items[..moved.count] { Turns.note_move(task, serving) }
+        for serving in items[..moved.count] { Turns.note_end_in(task, serving) }
         moved.outcome
       }
     }
 
     if outcome is :closed { return }
-    if outcome is :timed_out { Turns.note_timeout(task) }
+    if outcome is :timed_out { Turns.note_end(task) }
   }
 }
 
@@ -192,14 +171,14 @@ fn serve(side: Side, amounts: [Few], rest: Duration) {
   var made_room = List<Int>()  // the servings that the producers' queued items got in by
   _ = tasks.sleep(1ms)
   for serving in 1..=servings {
-    Turns.begin_serving(serving)
+    Turns.begin_serving()
     start = Clock.monotonic()
     var items = List.filled(min(amounts[serving % amounts.size], Numbers.capacity()), serving)
     if side is :producers {
       expect boundedqueue.pop_batch(Numbers, edit items).outcome == :done
       made_room.grow_by(items.size, serving)
       for task in items.filter(item => item != filler) {
-        Turns.note_move(task, made_room.remove(0))
+        Turns.note_end_in(task, made_room.remove(0))
       }
     } else {
       expect boundedqueue.push_batch(Numbers, items).outcome == :done
@@ -211,7 +190,7 @@ fn serve(side: Side, amounts: [Few], rest: Duration) {
 
   Numbers.close()
   while boundedqueue.pop(Numbers) is :ok(task) {
-    if task != filler and side is :producers { Turns.note_move(task, made_room.remove(0)) }
+    if task != filler and side is :producers { Turns.note_end_in(task, made_room.remove(0)) }
   }
 }
 
@@ -224,7 +203,7 @@ test "each of n tasks that keep waiting moves an item in any 2n servings" (
   awaits_placement: Bool,
   is_second_slide: Bool,
 ) {
-  with Numbers = queue_of(capacity), Turns = Record {} {
+  with Numbers = queue_of(capacity), Turns = TurnLog.new(callers.size) {
     if is_second_slide {
       Numbers.close()
       expect boundedqueue.reopen(Numbers)
@@ -242,6 +221,6 @@ test "each of n tasks that keep waiting moves an item in any 2n servings" (
       () => serve(side, amounts, server.rest),
     )
 
-    for task in 0..callers.size { expect Turns.longest_wait(task) < 2 * callers.size }
+    expect Turns.longest_wait() < 2 * callers.size
   }
 }
