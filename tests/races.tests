@@ -127,25 +127,64 @@ test "nobody is left asleep at a queue of one, where nearly every call waits" {
   })
 }
 
-// The calls that take effect in one step. `push_batch` and `pop_batch` only do so if they can't
-// wait.
-type Request = push | push_now(BatchSize) | pop | pop_now(BatchSize) | pop_some(BatchSize) | close
-type Requests = List<Request> where it.size <= 4
+// A call that takes effect in one step. `push_batch` and `pop_batch` only do so if they can't wait.
+type Step =
+  | push(NearSlide?)
+  | push_batch(BatchSize, NearSlide?)
+  | pop(NearSlide?)
+  | pop_batch(BatchSize, NearSlide?)
+  | pop_some(BatchSize, NearSlide?)
+  | close(NearSlide?)
+  | sign_off(NearSlide?)
+  | report(Few)
+  | wait
+  | ledger
+  | abort
+  | reclaim(Few)
+  | reopen(Producers)
+  | current_slide
 
-fn perform(request: Request, first: Int, slide: Slide? = none) -> Transfer {
-  match request {
-    :push => push_as(:push, first, 5ms, slide)
-    :push_now(size) => push_as(:push_batch(size), first, 0s, slide)
-    :pop => pop_as(:pop, 5ms, slide)
-    :pop_now(size) => pop_as(:pop_batch(size), 0s, slide)
-    :pop_some(size) => pop_as(:pop_some(size), 5ms, slide)
-    :close if slide is some(named) => {
-      Transfer { items: [], outcome: if Numbers.close_slide(named) { :done } else { :closed } }
-    }
-    :close => {
+type Few = Int where 0 <= it <= 2
+type NearSlide = Int where 1 <= it <= 2
+type Producers = Int where 1 <= it <= 3
+
+type Answer =
+  | moved(Transfer)
+  | accepted(Bool)
+  | waited(Outcome)
+  | counts(Ledger)
+  | reclaimed(List<Int>)
+  | slide(Int)
+
+// A push's numbers count up from `first`.
+fn take_step(step: Step, first: Int) -> Answer {
+  match step {
+    :push(slide) => :moved(push_as(:push, first, 5ms, slide))
+    :push_batch(size, slide) => :moved(push_as(:push_batch(size), first, 0s, slide))
+    :pop(slide) => :moved(pop_as(:pop, 5ms, slide))
+    :pop_batch(size, slide) => :moved(pop_as(:pop_batch(size), 0s, slide))
+    :pop_some(size, slide) => :moved(pop_as(:pop_some(size), 5ms, slide))
+    :close(some(slide)) => :accepted(Numbers.close_slide(slide))
+    :close(none) => {
       Numbers.close()
-      Transfer { items: [], outcome: :done }
+      :accepted(true)
     }
+    :sign_off(some(slide)) => :accepted(Numbers.sign_off_slide(slide))
+    :sign_off(none) => {
+      Numbers.sign_off()
+      :accepted(true)
+    }
+    :report(count) => :accepted(Numbers.report_placed(count))
+    :wait => :waited(boundedqueue.wait_for_placement(Numbers, 5ms))
+    :ledger => :counts(Numbers.ledger())
+    :abort => :accepted(Numbers.abort())
+    :reclaim(size) => {
+      var buffer = List.filled(size, -2)
+      count = boundedqueue.reclaim(Numbers, edit buffer)
+      :reclaimed(copy buffer[..count])
+    }
+    :reopen(producers) => :accepted(boundedqueue.reopen(Numbers, producers))
+    :current_slide => :slide(Numbers.current_slide())
   }
 }
 
@@ -163,19 +202,61 @@ data Model {
   reclaimed: Int = 0,
 }
 
-fn Model.perform(edit self, request: Request, first: Int) -> Transfer {
-  if @is_aborted and request is not :close { return Transfer { items: [], outcome: :aborted } }
-  match request {
-    :push => @add(first, 1)
-    :push_now(size) => @add(first, size)
-    :pop => @remove(1, 1)
-    :pop_now(size) => @remove(size, size)
-    :pop_some(size) => @remove(1, size)
-    :close => {
+fn Model.take_step(edit self, step: Step, first: Int) -> Answer {
+  match step {
+    :push(slide) => :moved(@refusal(slide) else @add(first, 1))
+    :push_batch(size, slide) => :moved(@refusal(slide) else @add(first, size))
+    :pop(slide) => :moved(@refusal(slide) else @remove(1, 1))
+    :pop_batch(size, slide) => :moved(@refusal(slide) else @remove(size, size))
+    :pop_some(size, slide) => :moved(@refusal(slide) else @remove(1, size))
+    :close(some(slide)) | :sign_off(some(slide)) if slide != @slide => :accepted(false)
+    :close(_) => {
       @is_closed = true
-      Transfer { items: [], outcome: :done }
+      :accepted(true)
     }
+    :sign_off(_) => {
+      @producers -= 1
+      if @producers == 0 { @is_closed = true }
+      :accepted(true)
+    }
+    :report(count) if count > @in_hand => :accepted(false)
+    :report(count) => {
+      @in_hand -= count
+      @placed += count
+      :accepted(true)
+    }
+    :wait => :waited(@end_of_wait() else :timed_out)
+    :ledger => :counts(Ledger {
+      accepted: @accepted,
+      queued: @items.size,
+      in_hand: @in_hand,
+      placed: @placed,
+      reclaimed: @reclaimed,
+    })
+    :abort if @is_aborted or (@is_closed and @placed == @accepted) => :accepted(false)
+    :abort => {
+      @is_closed = true
+      @is_aborted = true
+      :accepted(true)
+    }
+    :reclaim(size) => {
+      items = @take_oldest(if @is_aborted { size } else { 0 })
+      @reclaimed += items.size
+      :reclaimed(items)
+    }
+    :reopen(_) if @is_aborted or not @is_closed or @placed < @accepted => :accepted(false)
+    :reopen(producers) => {
+      self = Model { capacity: @capacity, slide: @slide + 1, producers }
+      :accepted(true)
+    }
+    :current_slide => :slide(@slide)
   }
+}
+
+// Returns how a push or pop ends if it may move nothing at all.
+fn Model.refusal(self, slide: NearSlide?) -> Transfer? {
+  if (slide else @slide) != @slide { return Transfer { items: [], outcome: :closed } }
+  if @is_aborted { Transfer { items: [], outcome: :aborted } } else { none }
 }
 
 fn Model.add(edit self, first: Int, size: Int) -> Transfer {
@@ -204,134 +285,6 @@ fn Model.remove(edit self, at_least: Int, at_most: Int) -> Transfer {
   Transfer { items, outcome: if @is_closed { :closed } else { :timed_out } }
 }
 
-test "overlapping calls act as if they came one at a time" (
-  capacity: SmallCapacity,
-  callers: [Requests; 3],
-) {
-  pace = Timing { gaps: [0ms, 1ms, 3ms] }
-  with Numbers = Queue<Int>.new(capacity, -1) {
-    records = simulate(only: [], () => cores.map([0, 1, 2], caller => {
-      List.filled_by(callers[caller].size, n => {
-        step = (callers[caller][n], caller * 100 + n * 10)
-        concurrency_check.call(step, pace, ((request, first)) => perform(request, first))
-      })
-    }))
-
-    violation = concurrency_check.find_violation(
-      Model { capacity },
-      concurrency_check.merge(records),
-      (edit model, call) => call.result == model.perform(call.request.0, call.request.1),
-    )
-
-    expect violation is none
-  }
-}
-
-// Any call at all. `push_one` and `pop_one` are also moves, but are listed so that they're drawn
-// about as often as reports.
-type Step =
-  | move(Request)
-  | push_one
-  | pop_one
-  | report(Few)
-  | wait
-  | ledger
-  | sign_off
-  | abort
-  | reclaim(Few)
-  | reopen(Producers)
-  | move_for(NearSlide, Request)
-  | sign_off_for(NearSlide)
-  | current_slide
-
-type Few = Int where 0 <= it <= 2
-type NearSlide = Int where 1 <= it <= 2
-type Producers = Int where 1 <= it <= 3
-
-type Answer =
-  | moved(Transfer)
-  | accepted(Bool)
-  | waited(Outcome)
-  | counts(Ledger)
-  | reclaimed(List<Int>)
-  | slide(Int)
-  | nothing
-
-fn take_step(step: Step, first: Int) -> Answer {
-  match step {
-    :move(request) => :moved(perform(request, first))
-    :push_one => :moved(perform(:push_now(1), first))
-    :pop_one => :moved(perform(:pop_now(1), first))
-    :report(count) => :accepted(Numbers.report_placed(count))
-    :wait => :waited(boundedqueue.wait_for_placement(Numbers, 5ms))
-    :ledger => :counts(Numbers.ledger())
-    :sign_off => {
-      Numbers.sign_off()
-      :nothing
-    }
-    :abort => :accepted(Numbers.abort())
-    :reclaim(size) => {
-      var buffer = List.filled(size, -2)
-      count = boundedqueue.reclaim(Numbers, edit buffer)
-      :reclaimed(copy buffer[..count])
-    }
-    :reopen(producers) => :accepted(boundedqueue.reopen(Numbers, producers))
-    :move_for(slide, request) => :moved(perform(request, first, slide))
-    :sign_off_for(slide) => :accepted(Numbers.sign_off_slide(slide))
-    :current_slide => :slide(Numbers.current_slide())
-  }
-}
-
-fn Model.take_step(edit self, step: Step, first: Int) -> Answer {
-  match step {
-    :move(request) => :moved(@perform(request, first))
-    :push_one => :moved(@perform(:push_now(1), first))
-    :pop_one => :moved(@perform(:pop_now(1), first))
-    :report(count) if count > @in_hand => :accepted(false)
-    :report(count) => {
-      @in_hand -= count
-      @placed += count
-      :accepted(true)
-    }
-    :wait => :waited(@end_of_wait() else :timed_out)
-    :ledger => :counts(Ledger {
-      accepted: @accepted,
-      queued: @items.size,
-      in_hand: @in_hand,
-      placed: @placed,
-      reclaimed: @reclaimed,
-    })
-    :sign_off => {
-      @producers -= 1
-      if @producers == 0 { @is_closed = true }
-      :nothing
-    }
-    :abort if @is_aborted or (@is_closed and @placed == @accepted) => :accepted(false)
-    :abort => {
-      @is_closed = true
-      @is_aborted = true
-      :accepted(true)
-    }
-    :reclaim(size) => {
-      items = @take_oldest(if @is_aborted { size } else { 0 })
-      @reclaimed += items.size
-      :reclaimed(items)
-    }
-    :reopen(_) if @is_aborted or not @is_closed or @placed < @accepted => :accepted(false)
-    :reopen(producers) => {
-      self = Model { capacity: @capacity, slide: @slide + 1, producers }
-      :accepted(true)
-    }
-    :move_for(slide, _) if slide != @slide => :moved(Transfer { items: [], outcome: :closed })
-    :move_for(_, request) => :moved(@perform(request, first))
-    :sign_off_for(slide) => {
-      if slide == @slide { _ = @take_step(:sign_off, first) }
-      :accepted(slide == @slide)
-    }
-    :current_slide => :slide(@slide)
-  }
-}
-
 // Returns how a wait for placement ends at this moment, or none if it goes on.
 fn Model.end_of_wait(self) -> Outcome? {
   if @is_aborted { :aborted } else if @placed == @accepted { :done } else { none }
@@ -345,16 +298,16 @@ fn Model.follow(edit self, step: Step, first: Int) {
 
 fn Model.begin_with(edit self, in_hand: Few, queued: Few) {
   for n in 0..in_hand + queued {
-    @follow(:push_one, -10 - n)
-    if n < in_hand { @follow(:pop_one, 0) }
+    @follow(:push(none), -10 - n)
+    if n < in_hand { @follow(:pop(none), 0) }
   }
 }
 
 // Has three cores take their steps at once, on a queue that's in the same state as `start`.
-fn race_steps(start: Model, callers: [[Step; 4]; 3]) {
+fn race_steps(start: Model, callers: [List<Step>]) {
   pace = Timing { gaps: [0ms, 1ms, 3ms] }
   records = simulate(only: [], () => cores.map([0, 1, 2], caller => {
-    List.filled_by(4, n => {
+    List.filled_by(callers[caller].size, n => {
       request = (callers[caller][n], caller * 100 + n * 10)
       concurrency_check.call(request, pace, ((step, first)) => take_step(step, first))
     })
@@ -369,6 +322,32 @@ fn race_steps(start: Model, callers: [[Step; 4]; 3]) {
   expect violation is none
 }
 
+// Picks a step of a program that only pushes, pops and closes. A `where` on Step could say that,
+// but then most of what's drawn would be thrown away.
+data Pick { kind: Int where 0 <= it < 6, size: BatchSize }
+type Picks = List<Pick> where it.size <= 4
+
+fn Pick.step(self) -> Step {
+  steps: [Step; 6] = [
+    :push(none),
+    :push_batch(@size, none),
+    :pop(none),
+    :pop_batch(@size, none),
+    :pop_some(@size, none),
+    :close(none),
+  ]
+  steps[@kind]
+}
+
+test "overlapping calls act as if they came one at a time" (
+  capacity: SmallCapacity,
+  callers: [Picks; 3],
+) {
+  with Numbers = Queue<Int>.new(capacity, -1) {
+    race_steps(Model { capacity }, callers.map(picks => picks.map(pick => pick.step())))
+  }
+}
+
 test "calls that end a scan also act as if they came one at a time" (
   producers: Producers,
   in_hand: Few,
@@ -378,7 +357,7 @@ test "calls that end a scan also act as if they came one at a time" (
   var start = Model { capacity: 2, producers }
   with Numbers = Queue<Int>.new(2, -1, producers) {
     start.begin_with(in_hand, queued)
-    race_steps(start, callers)
+    race_steps(start, callers.map(steps => steps.list()))
   }
 }
 
@@ -393,9 +372,9 @@ test "calls that overlap a reopening also act as if they came one at a time" (
   with Numbers = Queue<Int>.new(2, -1) {
     start.begin_with(in_hand, queued: 0)
     race_steps(start, [
-      [:sign_off, :report(in_hand), :reopen(producers), next],
-      others[0],
-      others[1],
+      [:sign_off(none), :report(in_hand), :reopen(producers), next],
+      others[0].list(),
+      others[1].list(),
     ])
   }
 }
