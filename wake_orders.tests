@@ -91,12 +91,8 @@ fn give_servings(
   resume(keys + [rival_key])
 }
 
-test "each of n tasks moves an item in any 2n servings, in whatever order they're resumed" (
-  side: Side,
-  callers: Callers,
-  rival: Rival,
-  needless_wakes: [Bool; 3],
-) {
+// Each of n tasks has to move an item in any 2n servings.
+fn check_turns(side: Side, callers: Callers, rival: Rival, needless_wakes: [Bool; 3]) {
   keys = List.filled_by(callers.size, _ => tasks.Notify.new())
   rival_key = tasks.Notify.new()
   with Numbers = queue_of(1), Turns = TurnLog.new(callers.size) {
@@ -115,6 +111,22 @@ test "each of n tasks moves an item in any 2n servings, in whatever order they'r
 
     expect Turns.longest_wait() < 2 * callers.size
   }
+}
+
+test "producers take turns in whatever order they're resumed" (
+  callers: Callers,
+  rival: Rival,
+  needless_wakes: [Bool; 3],
+) {
+  check_turns(:producers, callers, rival, needless_wakes)
+}
+
+test "consumers take turns in whatever order they're resumed" (
+  callers: Callers,
+  rival: Rival,
+  needless_wakes: [Bool; 3],
+) {
+  check_turns(:consumers, callers, rival, needless_wakes)
 }
 
 // Returns how often a consumer that's woken for an item gives way before it takes it.
