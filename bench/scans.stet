@@ -30,7 +30,7 @@ const blank = Tile { number: 0, scanner: 0, pixels: 0 }
 const timeout = 5s
 
 locked port Tiles = Queue<Tile>
-locked port Books = Ledger { finish_scanner, finish_stitcher, is_balanced }
+locked port Auditor = Audit { finish_scanner, finish_stitcher, is_balanced }
 
 fn main() -> u8 {
   options = cli.read<Options>("scans") catch e { return cli.report(e) }
@@ -73,12 +73,12 @@ fn scans_for(options: Options) -> List<Scan> {
 // Returns whether every tile arrived once and in order.
 fn run(scan: Scan, options: Options) -> Bool {
   with Tiles = Queue<Tile>.new(options.capacity, blank),
-      Books = Ledger { scanners_left: scan.scanners } {
+      Auditor = Audit { scanners_left: scan.scanners } {
     cores.each(scan.scanners + scan.stitchers, thread => {
       if thread < scan.scanners { send(scan, options, thread) } else { stitch(scan, options) }
     })
 
-    Books.is_balanced()
+    Auditor.is_balanced()
   }
 }
 
@@ -102,7 +102,7 @@ fn send(scan: Scan, options: Options, scanner: Int) {
     if outcome != :done { panic("a scanner gave up: {outcome}") }
   }
 
-  if Books.finish_scanner(sent) { Tiles.close() }
+  if Auditor.finish_scanner(sent) { Tiles.close() }
 }
 
 fn stitch(scan: Scan, options: Options) {
@@ -121,7 +121,7 @@ fn stitch(scan: Scan, options: Options) {
     if moved.outcome is :closed | :canceled { break }
   }
 
-  Books.finish_stitcher(placed, mosaic, is_in_order)
+  Auditor.finish_stitcher(placed, mosaic, is_in_order)
 }
 
 fn receive(edit batch: [Tile], whole_batches: Bool) -> Moved {
@@ -160,7 +160,7 @@ fn Tally.merge(edit self, other: Tally) {
 }
 
 // `mosaic` is only kept so that the compiler can't drop the stitchers' work.
-type Ledger {
+type Audit {
   scanners_left: Int,
   sent: Tally = Tally {},
   placed: Tally = Tally {},
@@ -169,16 +169,16 @@ type Ledger {
 }
 
 // Returns true for the last scanner to finish.
-fn Ledger.finish_scanner(edit self, sent: Tally) -> Bool {
+fn Audit.finish_scanner(edit self, sent: Tally) -> Bool {
   @sent.merge(sent)
   @scanners_left -= 1
   @scanners_left == 0
 }
 
-fn Ledger.finish_stitcher(edit self, placed: Tally, mosaic: u64, is_in_order: Bool) {
+fn Audit.finish_stitcher(edit self, placed: Tally, mosaic: u64, is_in_order: Bool) {
   @placed.merge(placed)
   @mosaic ^= mosaic
   @is_in_order = @is_in_order and is_in_order
 }
 
-fn Ledger.is_balanced(self) -> Bool { @placed == @sent and @is_in_order }
+fn Audit.is_balanced(self) -> Bool { @placed == @sent and @is_in_order }

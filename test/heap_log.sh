@@ -8,6 +8,7 @@ folder=$(mktemp -d)
 trap 'rm -rf "$folder"' EXIT
 stet build bench/scans.stet --debug heap -o "$folder/scans"
 stet build test/real_endings.stet --debug heap -o "$folder/real_endings"
+stet build test/real_reopening.stet --debug heap -o "$folder/real_reopening"
 cd "$folder"
 
 check_heap() {
@@ -23,3 +24,4 @@ for options in '--batch 1' '--batch 3' '--batch 3 --whole-batches' '--batch 1 --
 done
 
 check_heap real_endings
+check_heap real_reopening

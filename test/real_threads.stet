@@ -13,21 +13,21 @@ data Item { producer: Int, number: Int }
 const blank = Item { producer: -1, number: -1 }
 
 locked port Items = Queue<Item>
-locked port Books = Ledger { add_accepted, add_received, is_balanced }
+locked port Auditor = Audit { add_accepted, add_received, is_balanced }
 
 // For each producer, how many of its items the queue accepted, and the numbers that came out.
-type Ledger {
+type Audit {
   accepted: [Int; producers] = [0; producers],
   received: [List<Int>; producers] = [[], [], []],
 }
 
-fn Ledger.add_accepted(edit self, producer: Int, count: Int) { @accepted[producer] = count }
+fn Audit.add_accepted(edit self, producer: Int, count: Int) { @accepted[producer] = count }
 
-fn Ledger.add_received(edit self, items: [Item]) {
+fn Audit.add_received(edit self, items: [Item]) {
   for item in items { @received[item.producer].push(item.number) }
 }
 
-fn Ledger.is_balanced(self) -> Bool {
+fn Audit.is_balanced(self) -> Bool {
   every producer in 0..producers {
     @received[producer].sorted() == List.filled_by(@accepted[producer], n => n)
   }
@@ -53,7 +53,7 @@ fn produce(producer: Int) {
     if moved.outcome == :closed { break }
   }
 
-  Books.add_accepted(producer, accepted)
+  Auditor.add_accepted(producer, accepted)
 }
 
 fn consume(consumer: Int) {
@@ -82,12 +82,12 @@ fn consume(consumer: Int) {
     if not numbers.is_sorted() { panic("a consumer got items out of order") }
   }
 
-  Books.add_received(received)
+  Auditor.add_received(received)
 }
 
 fn main() {
   for round in 0..200 {
-    with Items = Queue<Item>.new(1 + round % 8, blank), Books = Ledger {} {
+    with Items = Queue<Item>.new(1 + round % 8, blank), Auditor = Audit {} {
       cores.each(producers + consumers + 1, thread => {
         if thread < producers {
           produce(thread)
@@ -99,7 +99,7 @@ fn main() {
         }
       })
 
-      if not Books.is_balanced() { panic("what came out isn't what was accepted") }
+      if not Auditor.is_balanced() { panic("what came out isn't what was accepted") }
     }
   }
 }

@@ -20,19 +20,20 @@ fn pop_each_millisecond(count: Size) -> List<Int> {
   List.filled_by(count, _ => after(1ms, next_item))
 }
 
-type Place = same_thread | own_thread
+// Where the other side runs, compared with the waiters.
+type ServerThread = shared | own
 
-fn run_both(place: Place, waiters: concurrent fn(), server: concurrent fn()) {
-  match place {
-    :same_thread => _ = tasks.all(() => waiters(), () => server())
-    :own_thread => cores.each(2, thread => if thread == 0 { waiters() } else { server() })
+fn run_both(server_thread: ServerThread, waiters: concurrent fn(), server: concurrent fn()) {
+  match server_thread {
+    :shared => _ = tasks.all(() => waiters(), () => server())
+    :own => cores.each(2, thread => if thread == 0 { waiters() } else { server() })
   }
 }
 
 test "four scanners on one thread all keep going" with Numbers = queue_of(16) {
   fill()
   run_both(
-    each(Place.all),
+    each(ServerThread.all),
     () => tasks.each_index(4, scanner => {
       var count = 0, outcome = boundedqueue.push(Numbers, scanner, 200ms)
       while outcome == :done {
@@ -136,11 +137,11 @@ type PopCall = Call where it is :pop | :pop_batch | :pop_some
 data Caller { push_call: PushCall, pop_call: PopCall, size: Few?, timeout: Few? }
 
 // How the other side lets the waiting tasks run between two servings.
-table Server | place: Place | rest: Duration {
-  yielding   | :same_thread | 0s
-  quick      | :same_thread | 1ms
-  slow       | :same_thread | 2ms
-  distant    | :own_thread  | 1ms
+table Server | thread: ServerThread | rest: Duration {
+  yielding   | :shared              | 0s
+  quick      | :shared              | 1ms
+  slow       | :shared              | 2ms
+  distant    | :own                 | 1ms
 }
 
 type Callers = List<Caller> where 2 <= it.size <= 5
@@ -211,7 +212,7 @@ test "each of n tasks that keep waiting moves an item in any 2n servings" (
 
     if side is :producers { fill() }
     run_both(
-      server.place,
+      server.thread,
       () => tasks.each_index(callers.size + Int(awaits_placement), task => if task < callers.size {
         keep_calling(side, task, callers[task])
       } else {
