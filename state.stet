@@ -1,0 +1,160 @@
+// What a queue holds, the rules that every step keeps, and the methods that only read it.
+
+part of boundedqueue
+
+// The state behind a queue's port. The port holds its one lock for the length of each method, so
+// methods never wait.
+pub port type Queue<T: Plain> {
+  slide: Slide = 1,  // bench/scans.stet is about 3% slower with this field last.
+  ring: Ring<T>,
+  steps: u32,  // how many have moved items, so that a watcher can tell the pace. It wraps around.
+  closed: Bool,
+  aborted: Bool = false,
+  in_hand: Total = 0,
+  has_room: Condition,
+  has_items: Condition,
+  producers_left: ProducerCount,  // who have yet to sign off, while the queue is open
+  placed: Total = 0,
+  reclaimed: Total = 0,
+  // The queue is *settled* while nothing is queued or in hand. This is how many items it had placed
+  // when that was last so, before any abort. It lets a waiter that runs late see that its moment
+  // came.
+  settled_at: Total = 0,
+  has_settled: Condition,
+}
+  claim every method {
+    @size() <= @capacity() and @capacity() == (old self).capacity()
+  }
+
+  claim every method except [close, close_slide, sign_off, sign_off_slide, abort, try_reopen] {
+    @closed == old @closed
+  }
+  claim every method except [sign_off, sign_off_slide, try_reopen] {
+    @producers_left == old @producers_left
+  }
+  claim every method except [try_pop, try_pop_batch, report_placed] { @in_hand == old @in_hand }
+  claim every method except [report_placed, try_reopen] { @placed == old @placed }
+  claim every method except [try_reclaim] { @reclaimed == old @reclaimed }
+  claim every method except [try_reopen] { @slide == old @slide }
+  claim every method except [abort] { @aborted == old @aborted }
+  claim if @aborted { @closed } else { @reclaimed == 0 }
+
+  // Nobody is left waiting for something that's there, or on a closed queue.
+  claim if @has_room.has_waiters { @ring.size == @ring.capacity() and not @closed }
+  claim if @has_items.has_waiters { @ring.size == 0 and not @closed }
+
+  // Nor is a waiter ever forgotten.
+  claim every method { keeps_or_wakes(old @has_room, @has_room) }
+  claim every method { keeps_or_wakes(old @has_items, @has_items) }
+
+  // So the very step that brings room or items, or closes the queue, sends the wake.
+  claim every method {
+    if (old @has_room).has_waiters and (@size() < @capacity() or @closed) {
+      woke_everyone(old @has_room)
+    }
+  }
+
+  claim every method {
+    if (old @has_items).has_waiters and (@size() > 0 or @closed) { woke_everyone(old @has_items) }
+  }
+
+  // `settled_at` follows every moment at which the queue is settled, and no other.
+  claim @settled_at <= @placed
+  claim if @ring.size == 0 and @in_hand == 0 and not @aborted { @settled_at == @placed }
+  claim every method {
+    @settled_at
+      == if @size() == 0 and @in_hand == 0 and not @aborted { @placed } else { old @settled_at }
+  }
+
+  // The very step that moves it, reopens or aborts wakes those who wait for placement.
+  claim if @has_settled.has_waiters { not @aborted }
+  claim every method { keeps_or_wakes(old @has_settled, @has_settled) }
+  claim every method {
+    if (old @has_settled).has_waiters
+        and (@settled_at != old @settled_at or @slide != old @slide or @aborted) {
+      woke_everyone(old @has_settled)
+    }
+  }
+
+// Returns an empty queue. `blank` is any value of the item type. It fills the slots until they're
+// first used, and is never given out. The queue closes once `producers` have signed off.
+pub fn Queue.new(capacity: Capacity, blank: T, producers: ProducerCount = 1) -> Queue<T>
+    uses tasks {
+  claim result.capacity() == capacity and result.size() == 0 and not result.is_closed()
+  claim result.producers_left == producers and result.ledger().accepted == 0
+  claim result.current_slide() == 1
+
+  Queue {
+    ring: Ring.new(capacity, blank),
+    steps: 0,
+    closed: false,
+    has_room: Condition.new(),
+    has_items: Condition.new(),
+    producers_left: producers,
+    has_settled: Condition.new(),
+  }
+}
+
+pub fn Queue.capacity(self) -> Size { @ring.capacity() }
+
+// Returns how many items are queued. Another thread may change that at any moment.
+pub fn Queue.size(self) -> Size {
+  claim result == @items().size
+
+  @ring.size
+}
+
+pub fn Queue.is_closed(self) -> Bool { @closed }
+
+// Returns the slide that the queue is on. Another thread may reopen it at any moment.
+pub fn Queue.current_slide(self) -> Slide { @slide }
+
+// Returns five counts from a single moment.
+pub fn Queue.ledger(self) -> Ledger {
+  Ledger {
+    accepted: @in_hand.saturating_add(@size()).saturating_add(@placed).saturating_add(@reclaimed),
+    queued: @size(),
+    in_hand: @in_hand,
+    placed: @placed,
+    reclaimed: @reclaimed,
+  }
+}
+
+fn Queue.is_complete(self) -> Bool { @closed and @size() == 0 and @in_hand == 0 }
+
+// Whether a call names a slide, earlier or later, that the queue isn't on.
+fn Queue.is_other(self, slide: Slide?) -> Bool { slide is some(own) and own != @slide }
+
+// The queued items, oldest first.
+internal spec fn Queue.items(self) -> [T] { @ring.items() }
+
+internal spec fn Queue.is_aborted(self) -> Bool { @aborted }
+
+// Whether the queue has been settled, before any abort, since it was in the state `earlier`.
+// proved.stet shows that this says so exactly.
+internal spec fn Queue.has_settled_since(self, earlier: Queue<T>) -> Bool {
+  not earlier.aborted and (@slide != earlier.slide or @settled_at >= earlier.ledger().accepted)
+}
+
+// Whether a caller on that side has to wait.
+internal spec fn Queue.blocks(self, side: Side) -> Bool {
+  not @closed and @size() == if side is :producers { @capacity() } else { 0 }
+}
+
+spec fn Queue.condition_of(self, side: Side) -> Condition {
+  match side {
+    :producers => @has_room
+    :consumers => @has_items
+  }
+}
+
+// Whether the waiters from before a method are either still noted, or have been woken by it.
+spec fn keeps_or_wakes(earlier: Condition, later: Condition) -> Bool {
+  later.front == earlier.front
+    and later.back == earlier.back
+    and (not earlier.has_waiters or later.has_waiters or woke_everyone(earlier))
+}
+
+spec fn woke_everyone(sleepers: Condition) -> Bool {
+  condition.wake_all_on(sleepers.front) called and condition.wake_all_on(sleepers.back) called
+}
