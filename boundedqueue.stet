@@ -80,7 +80,7 @@ pub fn push<T: Plain>(
 ) -> Outcome uses tasks {
   claim before look(_, side, _, _, _) { side is :producers }
 
-  keep_trying(queue, :producers, slide, timeout, own => queue.try_push(item, own))
+  outcome_of(keep_trying(queue, :producers, slide, timeout, own => queue.try_push(item, own)))
 }
 
 // Removes the oldest item, and waits up to `timeout` for there to be one.
@@ -91,14 +91,7 @@ pub fn pop<T: Plain>(
 ) -> Popped<T> uses tasks {
   claim before look(_, side, _, _, _) { side is :consumers }
 
-  var popped: T? = none
-  outcome = keep_trying(queue, :consumers, slide, timeout, own => queue.try_pop(edit popped, own))
-
-  // `try_pop` claims that it gives an item exactly when it's done.
-  if popped is some(item) { return :ok(item) }
-  if outcome is :closed { return :closed }
-  if outcome is :aborted { return :aborted }
-  if outcome is :canceled { :canceled } else { :timed_out }
+  keep_trying(queue, :consumers, slide, timeout, own => queue.try_pop(own))
 }
 
 // Adds all of `batch` in order, and waits up to `timeout` in total for room. It adds as many items
@@ -114,9 +107,9 @@ pub fn push_batch<T: Plain>(
   claim before look(_, side, _, _, _) { side is :producers }
 
   var count: Size = 0
-  outcome =
+  ending =
     keep_trying(queue, :producers, slide, timeout, own => push_rest(queue, batch, edit count, own))
-  Moved { count, outcome }
+  Moved { count, outcome: outcome_of(ending) }
 }
 
 // Fills `buffer` with the oldest items, and waits up to `timeout` in total for enough of them. If
@@ -132,14 +125,14 @@ pub fn pop_batch<T: Plain>(
   claim before look(_, side, _, _, _) { side is :consumers }
 
   var count: Size = 0
-  outcome = keep_trying(
+  ending = keep_trying(
     queue,
     :consumers,
     slide,
     timeout,
     own => pop_rest(queue, edit buffer, edit count, :all, own),
   )
-  Moved { count, outcome }
+  Moved { count, outcome: outcome_of(ending) }
 }
 
 // Waits up to `timeout` for one item, and then moves all that are queued and fit to the start of
@@ -156,14 +149,14 @@ pub fn pop_some<T: Plain>(
   claim before look(_, side, _, _, _) { side is :consumers }
 
   var count: Size = 0
-  outcome = keep_trying(
+  ending = keep_trying(
     queue,
     :consumers,
     slide,
     timeout,
     own => pop_rest(queue, edit buffer, edit count, :any, own),
   )
-  Moved { count, outcome }
+  Moved { count, outcome: outcome_of(ending) }
 }
 
 // After an abort, moves as many of the oldest items as fit to the start of `buffer`, and returns
@@ -216,6 +209,17 @@ pub fn reopen<T: Plain>(queue: port Queue<T>, producers: ProducerCount = 1) -> B
   queue.try_reopen(producers)
 }
 
+// Every call but `pop` ends with no item to give.
+fn outcome_of(ending: Popped<()>) -> Outcome {
+  match ending {
+    :ok(_) => :done
+    :closed => :closed
+    :aborted => :aborted
+    :timed_out => :timed_out
+    :canceled => :canceled
+  }
+}
+
 // Attempts what's left of `batch` after its first `count` items, and counts those that get in.
 //
 // With a real Queue, no `min` here or in `pop_rest` changes a value. But a port may have any
@@ -225,7 +229,7 @@ fn push_rest<T: Plain>(
   batch: [T],
   edit count: Size,
   slide: Slide?,
-) -> Attempt {
+) -> Attempt<()> {
   claim count <= batch.size
 
   start = min(count, batch.size)
@@ -241,7 +245,7 @@ fn pop_rest<T: Plain>(
   edit count: Size,
   wanted: Wanted,
   slide: Slide?,
-) -> Attempt {
+) -> Attempt<()> {
   claim count <= buffer.size
 
   start = min(count, buffer.size)

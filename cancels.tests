@@ -33,12 +33,10 @@ table Pace | steps: Int {
 
 // Makes room or items for the callers on `side`.
 fn serve(side: Side, pace: Pace) {
-  var popped: Int? = none
   for _ in 0..pace.steps {
-    _ = if side is :producers {
-      Numbers.try_pop(edit popped, none)
-    } else {
-      Numbers.try_push(7, none)
+    match side {
+      :producers => _ = Numbers.try_pop(none)
+      :consumers => _ = Numbers.try_push(7, none)
     }
   }
 }

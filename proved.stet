@@ -105,16 +105,12 @@ spec fn is_settled(queue: Queue<Int>) -> Bool {
 
 inline fn take_step(edit queue: Queue<Int>, step: Step, edit history: History) {
   match step {
-    :push(item, slide) => if queue.try_push(item, slide) is :done { history.accepted.push(item) }
+    :push(item, slide) => if queue.try_push(item, slide) is :done(_) { history.accepted.push(item) }
     :push_batch(batch, slide) => {
       (count, _) = queue.try_push_batch(batch, slide)
       history.accepted.extend(batch[..count])
     }
-    :pop(slide) => {
-      var popped: Int? = none
-      _ = queue.try_pop(edit popped, slide)
-      if popped is some(item) { history.delivered.push(item) }
-    }
+    :pop(slide) => if queue.try_pop(slide) is :done(item) { history.delivered.push(item) }
     :pop_batch(size, wanted, slide) => {
       var buffer = List.filled(size, 0)
       (count, _) = queue.try_pop_batch(edit buffer, wanted, slide)

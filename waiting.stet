@@ -1,56 +1,57 @@
-// How a blocked push or pop waits.
+// The life of a push or pop, from its first attempt to its outcome.
+//
+// 1. It makes an *attempt*, which is one of the steps in moving.stet. Most calls end there.
+// 2. If that's blocked, the call *looks* at the queue, under the lock, and does as it's advised. It
+//    may *watch*, which is to spin for a while (pacing.stet), *sleep* until it's woken, or *give
+//    way* to a caller that has waited longer (line.stet). After each of those it looks again.
+// 3. Once it's told to *go*, it makes another attempt. If that's blocked too, because another
+//    caller got there first or a batch has more to move, it goes back to 2.
+// 4. If its own timeout runs out, it leaves the line, and makes one last attempt. If its task is
+//    canceled, it leaves the line and makes none.
+//
+// `keep_trying` is the whole of that, and `wait_for_turn` is 2. They run with the lock released.
 
 part of boundedqueue
 
 internal type Side = producers | consumers
 
-// Makes attempts until one isn't blocked, the time is up or the task is canceled.
-inline fn keep_trying<T: Plain>(
+// Makes attempts until one isn't blocked, the time is up or the task is canceled. It's inline so
+// that an importer's proof can follow a count through its loop.
+inline fn keep_trying<T: Plain, R: Plain>(
   queue: port Queue<T>,
   side: Side,
   named: Slide?,
   timeout: Duration,
-  attempt: nonblocking fn(Slide?) -> Attempt,
-) -> Outcome uses tasks {
+  attempt: nonblocking fn(Slide?) -> Attempt<R>,
+) -> Popped<R> uses tasks {
   // Without this, a task that's never blocked would hog its core, and never see a cancel.
   if not tasks.may_wait() { return :canceled }
 
   var latest = attempt(named)
+  if latest is :done(value) { return :ok(value) }  // By the match below, an item is copied twice.
   if latest is :blocked(slide) and timeout > 0s {
-    latest = retry(queue, side, slide, timeout, attempt) else return :canceled
+    var place = Place.new()
+    tasks.limit_waits(timeout, () => {
+      while wait_for_turn(queue, side, slide, edit place) {
+        invariant latest is :blocked(_)
+
+        latest = attempt(slide)
+        if latest is not :blocked(_) { break }
+      }
+    })
+
+    if latest is :blocked(_) {
+      if not wait_for_last_turn(queue, side, edit place) { return :canceled }
+      latest = attempt(slide)
+    }
   }
 
   match latest {
-    :done => :done
+    :done(value) => :ok(value)
     :closed => :closed
     :aborted => :aborted
     :blocked(_) => if tasks.is_canceled() { :canceled } else { :timed_out }
   }
-}
-
-// Follows an attempt that was blocked, and returns the last one that it makes, or none if the task
-// is canceled. It's inline so that an importer's proof can follow a count through its loop.
-inline fn retry<T: Plain>(
-  queue: port Queue<T>,
-  side: Side,
-  slide: Slide,
-  timeout: Duration,
-  attempt: nonblocking fn(Slide?) -> Attempt,
-) -> Attempt? uses tasks {
-  var latest: Attempt = :blocked(slide), place = Place.new()
-  tasks.limit_waits(timeout, () => {
-    while wait_for_turn(queue, side, slide, edit place) {
-      invariant latest is :blocked(_)
-
-      latest = attempt(slide)
-      if latest is not :blocked(_) { break }
-    }
-  })
-
-  if latest is not :blocked(_) { return latest }
-
-  // A call whose own time is up gets one more attempt.
-  if wait_for_last_turn(queue, side, edit place) { attempt(slide) } else { none }
 }
 
 // Follows a wait that was cut short, and returns false if the task is canceled.

@@ -53,9 +53,8 @@ type Traffic {}
 
 Traffic is Meddler {
   fn look(self, side: Side, slide: Slide, edit waiter: Waiter, edit place: Place) -> Advice {
-    var popped: Int? = none
     _ = Numbers.try_push(7, none)
-    _ = Numbers.try_pop(edit popped, none)
+    _ = Numbers.try_pop(none)
     Numbers.look(side, slide, edit waiter, edit place)
   }
 }
@@ -170,7 +169,7 @@ Changeover is Meddler {
   fn look(self, side: Side, slide: Slide, edit waiter: Waiter, edit place: Place) -> Advice {
     if waiter.is_watching() {
       Numbers.close()
-      expect reopen(Numbers) and Numbers.try_push(7, none) == :done
+      expect reopen(Numbers) and Numbers.try_push(7, none) is :done(_)
     }
 
     Numbers.look(side, slide, edit waiter, edit place)

@@ -263,15 +263,15 @@ Witness is Witnessed {
     @queue.give_up(side, edit place)
   }
 
-  fn try_push(edit self, item: Int, slide: Slide?) -> Attempt {
+  fn try_push(edit self, item: Int, slide: Slide?) -> Attempt<()> {
     @observe((edit queue) => queue.try_push(item, slide))
   }
 
-  fn try_pop(edit self, edit popped: Int?, slide: Slide?) -> Attempt {
-    @observe((edit queue) => queue.try_pop(edit popped, slide))
+  fn try_pop(edit self, slide: Slide?) -> Attempt<Int> {
+    @observe((edit queue) => queue.try_pop(slide))
   }
 
-  fn try_push_batch(edit self, batch: [Int], slide: Slide?) -> (Size, Attempt) {
+  fn try_push_batch(edit self, batch: [Int], slide: Slide?) -> (Size, Attempt<()>) {
     @observe((edit queue) => queue.try_push_batch(batch, slide))
   }
 
@@ -280,7 +280,7 @@ Witness is Witnessed {
     edit buffer: [Int],
     wanted: Wanted,
     slide: Slide?,
-  ) -> (Size, Attempt) {
+  ) -> (Size, Attempt<()>) {
     @observe((edit queue) => queue.try_pop_batch(edit buffer, wanted, slide))
   }
 }

@@ -29,22 +29,22 @@ pub Meddled is Numbers {
     Meddler.look(side, slide, edit waiter, edit place)
   }
 
-  fn try_push(self, item: Int, slide: Slide?) -> Attempt {
+  fn try_push(self, item: Int, slide: Slide?) -> Attempt<()> {
     expect not tasks.is_canceled()
     Numbers.try_push(item, slide)
   }
 
-  fn try_pop(self, edit popped: Int?, slide: Slide?) -> Attempt {
+  fn try_pop(self, slide: Slide?) -> Attempt<Int> {
     expect not tasks.is_canceled()
-    Numbers.try_pop(edit popped, slide)
+    Numbers.try_pop(slide)
   }
 
-  fn try_push_batch(self, batch: [Int], slide: Slide?) -> (Size, Attempt) {
+  fn try_push_batch(self, batch: [Int], slide: Slide?) -> (Size, Attempt<()>) {
     expect not tasks.is_canceled()
     Numbers.try_push_batch(batch, slide)
   }
 
-  fn try_pop_batch(self, edit buffer: [Int], wanted: Wanted, slide: Slide?) -> (Size, Attempt) {
+  fn try_pop_batch(self, edit buffer: [Int], wanted: Wanted, slide: Slide?) -> (Size, Attempt<()>) {
     expect not tasks.is_canceled()
     Numbers.try_pop_batch(edit buffer, wanted, slide)
   }
