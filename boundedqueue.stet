@@ -32,9 +32,9 @@ must not panic
 part state, moving, ending, waiting
 
 import tasks
-import ./condition { Advice, Condition }
-import ./line { Place }
-import ./pacing { Sight, Waiter }
+import ./condition { Condition }
+import ./line { Advice, Line, Waiter }
+import ./pacing { Sight }
 import ./ring { Ring }
 
 // How many items a queue can hold, which is at least one.
@@ -78,7 +78,7 @@ pub fn push<T: Plain>(
   timeout: Duration = forever,
   slide: Slide? = none,
 ) -> Outcome uses tasks {
-  claim before look(_, side, _, _, _) { side is :producers }
+  claim before look(_, side, _, _) { side is :producers }
 
   outcome_of(keep_trying(queue, :producers, slide, timeout, own => queue.try_push(item, own)))
 }
@@ -89,7 +89,7 @@ pub fn pop<T: Plain>(
   timeout: Duration = forever,
   slide: Slide? = none,
 ) -> Popped<T> uses tasks {
-  claim before look(_, side, _, _, _) { side is :consumers }
+  claim before look(_, side, _, _) { side is :consumers }
 
   keep_trying(queue, :consumers, slide, timeout, own => queue.try_pop(own))
 }
@@ -104,7 +104,7 @@ pub fn push_batch<T: Plain>(
   slide: Slide? = none,
 ) -> Moved uses tasks {
   claim result.count <= batch.size
-  claim before look(_, side, _, _, _) { side is :producers }
+  claim before look(_, side, _, _) { side is :producers }
 
   var count: Size = 0
   ending =
@@ -122,7 +122,7 @@ pub fn pop_batch<T: Plain>(
   slide: Slide? = none,
 ) -> Moved uses tasks {
   claim result.count <= buffer.size
-  claim before look(_, side, _, _, _) { side is :consumers }
+  claim before look(_, side, _, _) { side is :consumers }
 
   var count: Size = 0
   ending = keep_trying(
@@ -146,7 +146,7 @@ pub fn pop_some<T: Plain>(
   require not buffer.is_empty()  // A loop around a call that can't get an item would never end.
 
   claim result.count <= buffer.size
-  claim before look(_, side, _, _, _) { side is :consumers }
+  claim before look(_, side, _, _) { side is :consumers }
 
   var count: Size = 0
   ending = keep_trying(

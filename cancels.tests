@@ -3,9 +3,7 @@
 // again. `Meddled` fails these tests at any attempt after the cancel.
 import tasks
 import ./boundedqueue { Outcome, Queue, Side, Slide }
-import ./condition { Advice }
-import ./line { Place }
-import ./pacing { Waiter }
+import ./line { Advice, Waiter }
 import ./tests/helpers { Call, Numbers, make, pop_now, push_now, queue_of }
 import ./tests/meddling { Meddled, Meddler }
 
@@ -45,9 +43,9 @@ fn serve(side: Side, pace: Pace) {
 type Busy { paces: [Pace; 4] }
 
 Busy is Meddler {
-  fn look(self, side: Side, slide: Slide, edit waiter: Waiter, edit place: Place) -> Advice {
-    serve(side, @paces[Numbers.look.calls.size % @paces.size])
-    Numbers.look(side, slide, edit waiter, edit place)
+  fn advise(self, side: Side, slide: Slide, edit waiter: Waiter) -> Advice {
+    serve(side, @paces[Numbers.advise.calls.size % @paces.size])
+    Numbers.advise(side, slide, edit waiter)
   }
 }
 

@@ -9,8 +9,8 @@ pub fn Queue.close(edit self) uses tasks {
   claim never panics
 
   @closed = true
-  @has_room.wake_waiters()
-  @has_items.wake_waiters()
+  @producers_line.wake_sleepers()
+  @consumers_line.wake_sleepers()
 }
 
 // Does what `close` does if the queue is on `slide`. Otherwise it returns false, and changes
@@ -98,7 +98,7 @@ internal fn Queue.placement_goal(self) -> Goal? {
 internal fn Queue.check_placement(edit self, goal: Goal) -> Placement {
   claim (result is :done) == (@slide != goal.slide or @settled_at >= goal.placed)
   claim (result is :aborted) == (@aborted and result is not :done)
-  claim if result is :sleep(key) { @has_settled.has_waiters and key == @has_settled.back }
+  claim if result is :sleep(key) { @has_settled.has_waiters and key == @has_settled.key }
   claim identical(@items(), (old self).items())
   claim never panics
 

@@ -31,7 +31,7 @@ internal fn Queue.try_push(edit self, item: T, slide: Slide?) -> Attempt<()> use
   if @closed or @is_other(slide) { return @refusal(slide) }
   if not @ring.push(item) { return :blocked(@slide) }
   @steps +%= 1
-  @has_items.wake_waiters()
+  @consumers_line.wake_sleepers()
   :done(())
 }
 
@@ -54,7 +54,7 @@ internal fn Queue.try_pop(edit self, slide: Slide?) -> Attempt<T> uses tasks {
   item = @ring.pop() else return @ran_dry()
   @in_hand = @in_hand.saturating_add(1)
   @steps +%= 1
-  @has_room.wake_waiters()
+  @producers_line.wake_sleepers()
   :done(item)
 }
 
@@ -76,7 +76,7 @@ internal fn Queue.try_push_batch(edit self, batch: [T], slide: Slide?) -> (Size,
   added = @ring.push_many(batch)
   if added > 0 {
     @steps +%= 1
-    @has_items.wake_waiters()
+    @consumers_line.wake_sleepers()
   }
 
   (added, if added == batch.size { :done(()) } else { :blocked(@slide) })
@@ -108,7 +108,7 @@ internal fn Queue.try_pop_batch(
   if removed > 0 {
     @in_hand = @in_hand.saturating_add(removed)
     @steps +%= 1
-    @has_room.wake_waiters()
+    @producers_line.wake_sleepers()
   }
 
   is_enough = removed == buffer.size or (wanted is :any and removed > 0)

@@ -9,7 +9,7 @@
 // Each caller watches only for itself, and nobody waits on a watcher. Any number may watch at once,
 // since one that slept instead would have to be woken at the very next turn.
 //
-// Times are rough nanoseconds, which `Waiter.spin` counts out. To read the clock, this package
+// Times are rough nanoseconds, which `Watch.spin` counts out. To read the clock, this package
 // would need another grant from each of its users.
 
 must only panic explicitly
@@ -32,12 +32,12 @@ type Pause = Int where shortest_pause <= it <= longest_pause
 pub data Sight { available: Size, capacity: Size, is_closed: Bool, steps: u32 }
   where available <= capacity
 
-// A caller is `blocked` until its first look. Once it's `off_duty`, it goes if it can, and
-// otherwise sleeps.
+// A caller is `blocked` until its first look. Once it's `off_duty`, as any that sleeps is, it goes
+// if it can, and otherwise sleeps.
 pub type Role = blocked | watching | off_duty
 
-// One caller's state from a failed attempt to its next attempt.
-pub type Waiter {
+// Whether one caller is watching, and what it has seen so far.
+pub type Watch {
   pub readonly role: Role = :blocked,
   pause: Pause = shortest_pause,  // before its next look
   watched: Size = 0,              // all of its pauses so far, up to the longest watch
@@ -45,20 +45,17 @@ pub type Waiter {
   seen_available: Size = 0,
   seen_steps: u32 = 0,
   pub readonly must_stop: Bool = false,
-  pub readonly was_woken: Bool = false,
 }
 
-pub fn Waiter.new(was_woken: Bool = false) -> Waiter {
-  Waiter { role: if was_woken { :off_duty } else { :blocked }, was_woken }
-}
+pub fn Watch.new() -> Watch { Watch {} }
 
-pub fn Waiter.is_watching(self) -> Bool { @role is :watching }
+pub fn Watch.is_on(self) -> Bool { @role is :watching }
 
-// Has the next look end this caller's watch.
-pub fn Waiter.stop_watching(edit self) { @must_stop = true }
+// Has the next look end the watch.
+pub fn Watch.stop(edit self) { @must_stop = true }
 
 // Passes the time until the next look, without touching any memory that cores share.
-pub fn Waiter.spin(edit self) {
+pub fn Watch.spin(edit self) {
   // Stet has no instruction for this. Each square root has to wait for the last, which takes about
   // 8 ns and leaves the rest of the core to its other hardware thread.
   var elapsed = 0.0
@@ -85,27 +82,27 @@ pub type Pacer {
 
 pub fn Pacer.new() -> Pacer { Pacer {} }
 
-// Gives `waiter` its role until its next look, and its pause if that's to watch.
-pub fn Pacer.plan(edit self, edit waiter: Waiter, sight: Sight) {
-  if sight.steps != waiter.seen_steps { waiter.last_moved = waiter.watched }
-  pause: Pause? = if sight.is_closed or waiter.must_stop or waiter.watched >= longest_watch {
+// Gives a caller its role until its next look, and its pause if that's to watch.
+pub fn Pacer.plan(edit self, edit watch: Watch, sight: Sight) {
+  if sight.steps != watch.seen_steps { watch.last_moved = watch.watched }
+  pause: Pause? = if sight.is_closed or watch.must_stop or watch.watched >= longest_watch {
     none
   } else {
-    match waiter.role {
+    match watch.role {
       // A sleeper that's woken gets to make an attempt even in a burst, so that it isn't starved.
       :off_duty if sight.available > 0 => none
       :blocked | :off_duty => @first_pause(sight)
-      :watching => @next_pause(waiter, sight)
+      :watching => @next_pause(watch, sight)
     }
   }
 
   if pause is some(time) {
-    waiter.role = :watching
-    waiter.pause = time
-    waiter.seen_available = sight.available
-    waiter.seen_steps = sight.steps
+    watch.role = :watching
+    watch.pause = time
+    watch.seen_available = sight.available
+    watch.seen_steps = sight.steps
   } else {
-    waiter = Waiter { role: :off_duty, was_woken: waiter.was_woken }
+    watch = Watch { role: :off_duty }
   }
 }
 
@@ -119,18 +116,18 @@ fn Pacer.first_pause(edit self, sight: Sight) -> Pause? {
   if @heat > 0 { @time_to_end_of_burst(sight) } else { shortest_pause }
 }
 
-fn Pacer.next_pause(edit self, waiter: Waiter, sight: Sight) -> Pause? {
-  if waiter.steps_since_look(sight) > 0 { @misses = 0 }
+fn Pacer.next_pause(edit self, watch: Watch, sight: Sight) -> Pause? {
+  if watch.steps_since_look(sight) > 0 { @misses = 0 }
   if sight.available == sight.capacity {
     // If it saw none of the burst, it came late, and there's no telling by how much.
-    if waiter.seen_available == 0 { @time_per_thousand -= @time_per_thousand / 16 }
+    if watch.seen_available == 0 { @time_per_thousand -= @time_per_thousand / 16 }
     return none
   }
 
-  is_burst = waiter.sees_burst(sight)
+  is_burst = watch.sees_burst(sight)
   @heat = if is_burst { 2 } else { @heat.saturating_sub(1) }
   if sight.available == 0 {
-    silence = waiter.watched - waiter.last_moved
+    silence = watch.watched - watch.last_moved
     if silence < longest_silence { return max(shortest_pause, silence / 4) }
     @note_miss()
     return none
@@ -140,9 +137,9 @@ fn Pacer.next_pause(edit self, waiter: Waiter, sight: Sight) -> Pause? {
     return if @heat > 0 { shortest_pause } else { none }
   }
 
-  gain = sight.available - waiter.seen_available
+  gain = sight.available - watch.seen_available
   if gain <= 0 { return longest_pause }  // Another caller on this side is having the turn.
-  @time_per_thousand = u32(min(1000 * waiter.pause / gain, Int(@time_per_thousand) * 9 / 8 + 1))
+  @time_per_thousand = u32(min(1000 * watch.pause / gain, Int(@time_per_thousand) * 9 / 8 + 1))
   @time_to_end_of_burst(sight)
 }
 
@@ -151,9 +148,9 @@ fn Pacer.note_miss(edit self) {
   @skips = (1 << @misses) / 8
 }
 
-fn Waiter.steps_since_look(self, sight: Sight) -> Int { sight.steps -% @seen_steps }
+fn Watch.steps_since_look(self, sight: Sight) -> Int { sight.steps -% @seen_steps }
 
-fn Waiter.sees_burst(self, sight: Sight) -> Bool {
+fn Watch.sees_burst(self, sight: Sight) -> Bool {
   steps = @steps_since_look(sight)
   steps >= burst_steps and steps * burst_gap >= @pause
 }

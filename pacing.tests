@@ -5,50 +5,50 @@ fn sight(available: Size, steps: u32) -> Sight {
 }
 
 // Returns a caller that has just been blocked, and has had its first look.
-fn blocked_at(edit pacer: Pacer, steps: u32 = 0) -> Waiter {
-  var waiter = Waiter.new()
-  pacer.plan(edit waiter, sight(0, steps))
-  waiter
+fn blocked_at(edit pacer: Pacer, steps: u32 = 0) -> Watch {
+  var watch = Watch.new()
+  pacer.plan(edit watch, sight(0, steps))
+  watch
 }
 
 // Stands for a spin and the look that follows it, and returns whether the caller is still watching.
-fn looks_again(edit pacer: Pacer, edit waiter: Waiter, seen: Sight) -> Bool {
-  waiter.watched += waiter.pause
-  pacer.plan(edit waiter, seen)
-  waiter.is_watching()
+fn looks_again(edit pacer: Pacer, edit watch: Watch, seen: Sight) -> Bool {
+  watch.watched += watch.pause
+  pacer.plan(edit watch, seen)
+  watch.is_on()
 }
 
 test "a spin counts at least its pause" {
-  var waiter = Waiter { pause: each(shortest_pause, 1001, longest_pause) }
-  waiter.spin()
-  expect waiter.pause <= waiter.watched < waiter.pause + 8
+  var watch = Watch { pause: each(shortest_pause, 1001, longest_pause) }
+  watch.spin()
+  expect watch.pause <= watch.watched < watch.pause + 8
 }
 
 test "a watcher goes at its first look if an item comes by itself" {
-  var pacer = Pacer.new(), watcher = blocked_at(edit pacer)
-  expect watcher.is_watching()
-  expect not looks_again(edit pacer, edit watcher, sight(1, 1))
-  expect blocked_at(edit pacer, 1).is_watching()
+  var pacer = Pacer.new(), watch = blocked_at(edit pacer)
+  expect watch.is_on()
+  expect not looks_again(edit pacer, edit watch, sight(1, 1))
+  expect blocked_at(edit pacer, 1).is_on()
 }
 
 test "a watcher waits out a burst, and looks again about when it should end" {
   start: u32 = each(0, 0xffff_fff0)  // The count of steps may wrap.
-  var pacer = Pacer.new(), watcher = blocked_at(edit pacer, start)
-  expect looks_again(edit pacer, edit watcher, sight(40, start +% 40))
-  expect watcher.pause == 12_500
-  expect not looks_again(edit pacer, edit watcher, sight(capacity, start +% capacity))
+  var pacer = Pacer.new(), watch = blocked_at(edit pacer, start)
+  expect looks_again(edit pacer, edit watch, sight(40, start +% 40))
+  expect watch.pause == 12_500
+  expect not looks_again(edit pacer, edit watch, sight(capacity, start +% capacity))
 }
 
 test "a side learns how long a burst takes, and then looks about once in each" {
   item_time = each(8, 25)
   var pacer = Pacer.new(), steps: u32 = 0, looks = 0, time = 0
   for _ in 0..100 {
-    var watcher = blocked_at(edit pacer, steps), elapsed = 0
+    var watch = blocked_at(edit pacer, steps), elapsed = 0
     loop {
-      elapsed += watcher.pause
+      elapsed += watch.pause
       looks += 1
       items = min(elapsed / item_time, capacity)
-      if not looks_again(edit pacer, edit watcher, sight(items, steps + u32(items))) { break }
+      if not looks_again(edit pacer, edit watch, sight(items, steps + u32(items))) { break }
     }
 
     expect elapsed >= capacity * item_time
@@ -60,21 +60,21 @@ test "a side learns how long a burst takes, and then looks about once in each" {
 }
 
 test "a watcher goes soon after a burst stops short" {
-  var pacer = Pacer.new(), watcher = blocked_at(edit pacer)
-  expect looks_again(edit pacer, edit watcher, sight(40, 40))
-  expect looks_again(edit pacer, edit watcher, sight(41, 41)) and watcher.pause == shortest_pause
-  expect not looks_again(edit pacer, edit watcher, sight(41, 41))
+  var pacer = Pacer.new(), watch = blocked_at(edit pacer)
+  expect looks_again(edit pacer, edit watch, sight(40, 40))
+  expect looks_again(edit pacer, edit watch, sight(41, 41)) and watch.pause == shortest_pause
+  expect not looks_again(edit pacer, edit watch, sight(41, 41))
 }
 
 test "a close, a cancel or the longest watch ends a watch even in a burst" {
-  var pacer = Pacer.new(), watcher = blocked_at(edit pacer), seen = sight(40, 40)
+  var pacer = Pacer.new(), watch = blocked_at(edit pacer), seen = sight(40, 40)
   match each(0..3) {
     0 => seen.is_closed = true
-    1 => watcher.stop_watching()
-    else => watcher.watched = longest_watch
+    1 => watch.stop()
+    else => watch.watched = longest_watch
   }
 
-  expect not looks_again(edit pacer, edit watcher, seen)
+  expect not looks_again(edit pacer, edit watch, seen)
 }
 
 type Stride = u32 where it <= 500
@@ -83,14 +83,14 @@ type Available = Size where it < capacity
 // Returns the nanoseconds that a caller spins for, if it sees these changes over and over. Each is
 // the steps that were taken since its last look, and what's available after them.
 fn length_of_watch(changes: [(Stride, Available)]) -> Int {
-  var pacer = Pacer.new(), watcher = blocked_at(edit pacer), steps: u32 = 0, looks = 0, time = 0
-  while watcher.is_watching() {
-    time += watcher.pause
-    watcher.spin()
+  var pacer = Pacer.new(), watch = blocked_at(edit pacer), steps: u32 = 0, looks = 0, time = 0
+  while watch.is_on() {
+    time += watch.pause
+    watch.spin()
     (stride, available) = changes[looks % changes.size]
     steps += stride
     looks += 1
-    pacer.plan(edit watcher, sight(available, steps))
+    pacer.plan(edit watch, sight(available, steps))
   }
 
   time
@@ -108,27 +108,28 @@ test "no traffic keeps a caller spinning for longer" (changes: [(Stride, Availab
 test "a side whose watches are wasted seldom makes one, until one pays" {
   var pacer = Pacer.new(), watched = 0
   for _ in 0..10_000 {
-    var waiter = blocked_at(edit pacer)
-    while waiter.is_watching() { _ = looks_again(edit pacer, edit waiter, sight(0, 0)) }
-    watched += waiter.watched
+    var watch = blocked_at(edit pacer)
+    while watch.is_on() { _ = looks_again(edit pacer, edit watch, sight(0, 0)) }
+    watched += watch.watched
   }
 
   expect watched / 10_000 < 60
 
-  var watcher = blocked_at(edit pacer)
-  while not watcher.is_watching() { watcher = blocked_at(edit pacer) }
-  expect not looks_again(edit pacer, edit watcher, sight(1, 1))
-  expect pacer.misses == 0 and blocked_at(edit pacer, 1).is_watching()
+  var watch = blocked_at(edit pacer)
+  while not watch.is_on() { watch = blocked_at(edit pacer) }
+  expect not looks_again(edit pacer, edit watch, sight(1, 1))
+  expect pacer.misses == 0 and blocked_at(edit pacer, 1).is_on()
 }
 
 test "a watcher that never looks again doesn't keep others from watching" {
   var pacer = Pacer.new()
-  for _ in 0..3 { expect blocked_at(edit pacer).is_watching() }
+  for _ in 0..3 { expect blocked_at(edit pacer).is_on() }
 }
 
 test "in a burst, a caller that was woken goes, and any other watches" {
   was_woken = each(false, true)
-  var pacer = Pacer { heat: 2 }, waiter = Waiter.new(was_woken)
-  pacer.plan(edit waiter, sight(40, 40))
-  expect waiter.is_watching() != was_woken
+  var pacer = Pacer { heat: 2 }
+  var watch = Watch { role: if was_woken { :off_duty } else { :blocked } }
+  pacer.plan(edit watch, sight(40, 40))
+  expect watch.is_on() != was_woken
 }

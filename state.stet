@@ -11,8 +11,8 @@ pub port type Queue<T: Plain> {
   closed: Bool,
   aborted: Bool = false,
   in_hand: Total = 0,
-  has_room: Condition,
-  has_items: Condition,
+  producers_line: Line,
+  consumers_line: Line,
   producers_left: ProducerCount,  // who have yet to sign off, while the queue is open
   placed: Total = 0,
   reclaimed: Total = 0,
@@ -40,22 +40,19 @@ pub port type Queue<T: Plain> {
   claim if @aborted { @closed } else { @reclaimed == 0 }
 
   // Nobody is left waiting for something that's there, or on a closed queue.
-  claim if @has_room.has_waiters { @ring.size == @ring.capacity() and not @closed }
-  claim if @has_items.has_waiters { @ring.size == 0 and not @closed }
+  claim if @producers_line.has_waiters() { @ring.size == @ring.capacity() and not @closed }
+  claim if @consumers_line.has_waiters() { @ring.size == 0 and not @closed }
 
   // Nor is a waiter ever forgotten.
-  claim every method { keeps_or_wakes(old @has_room, @has_room) }
-  claim every method { keeps_or_wakes(old @has_items, @has_items) }
+  claim every method { @producers_line.keeps_or_wakes(old @producers_line) }
+  claim every method { @consumers_line.keeps_or_wakes(old @consumers_line) }
 
   // So the very step that brings room or items, or closes the queue, sends the wake.
   claim every method {
-    if (old @has_room).has_waiters and (@size() < @capacity() or @closed) {
-      woke_everyone(old @has_room)
-    }
+    if @size() < @capacity() or @closed { (old @producers_line).woke_everyone() }
   }
-
   claim every method {
-    if (old @has_items).has_waiters and (@size() > 0 or @closed) { woke_everyone(old @has_items) }
+    if @size() > 0 or @closed { (old @consumers_line).woke_everyone() }
   }
 
   // `settled_at` follows every moment at which the queue is settled, and no other.
@@ -68,11 +65,10 @@ pub port type Queue<T: Plain> {
 
   // The very step that moves it, reopens or aborts wakes those who wait for placement.
   claim if @has_settled.has_waiters { not @aborted }
-  claim every method { keeps_or_wakes(old @has_settled, @has_settled) }
+  claim every method { @has_settled.keeps_or_wakes(old @has_settled) }
   claim every method {
-    if (old @has_settled).has_waiters
-        and (@settled_at != old @settled_at or @slide != old @slide or @aborted) {
-      woke_everyone(old @has_settled)
+    if @settled_at != old @settled_at or @slide != old @slide or @aborted {
+      (old @has_settled).woke_everyone()
     }
   }
 
@@ -88,8 +84,8 @@ pub fn Queue.new(capacity: Capacity, blank: T, producers: ProducerCount = 1) -> 
     ring: Ring.new(capacity, blank),
     steps: 0,
     closed: false,
-    has_room: Condition.new(),
-    has_items: Condition.new(),
+    producers_line: Line.new(),
+    consumers_line: Line.new(),
     producers_left: producers,
     has_settled: Condition.new(),
   }
@@ -141,20 +137,9 @@ internal spec fn Queue.blocks(self, side: Side) -> Bool {
   not @closed and @size() == if side is :producers { @capacity() } else { 0 }
 }
 
-spec fn Queue.condition_of(self, side: Side) -> Condition {
+spec fn Queue.line_of(self, side: Side) -> Line {
   match side {
-    :producers => @has_room
-    :consumers => @has_items
+    :producers => @producers_line
+    :consumers => @consumers_line
   }
-}
-
-// Whether the waiters from before a method are either still noted, or have been woken by it.
-spec fn keeps_or_wakes(earlier: Condition, later: Condition) -> Bool {
-  later.front == earlier.front
-    and later.back == earlier.back
-    and (not earlier.has_waiters or later.has_waiters or woke_everyone(earlier))
-}
-
-spec fn woke_everyone(sleepers: Condition) -> Bool {
-  condition.wake_all_on(sleepers.front) called and condition.wake_all_on(sleepers.back) called
 }

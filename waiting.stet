@@ -30,9 +30,9 @@ inline fn keep_trying<T: Plain, R: Plain>(
   var latest = attempt(named)
   if latest is :done(value) { return :ok(value) }  // By the match below, an item is copied twice.
   if latest is :blocked(slide) and timeout > 0s {
-    var place = Place.new()
+    var waiter = Waiter.new()
     tasks.limit_waits(timeout, () => {
-      while wait_for_turn(queue, side, slide, edit place) {
+      while wait_for_turn(queue, side, slide, edit waiter) {
         invariant latest is :blocked(_)
 
         latest = attempt(slide)
@@ -41,7 +41,8 @@ inline fn keep_trying<T: Plain, R: Plain>(
     })
 
     if latest is :blocked(_) {
-      if not wait_for_last_turn(queue, side, edit place) { return :canceled }
+      while queue.leave_line(side, edit waiter) is :give_way and give_way() {}
+      if tasks.is_canceled() { return :canceled }
       latest = attempt(slide)
     }
   }
@@ -54,45 +55,42 @@ inline fn keep_trying<T: Plain, R: Plain>(
   }
 }
 
-// Follows a wait that was cut short, and returns false if the task is canceled.
-fn wait_for_last_turn<T: Plain>(queue: port Queue<T>, side: Side, edit place: Place) -> Bool
-    uses tasks {
-  while queue.give_up(side, edit place) and tasks.sleep(0s) is :woke {}
-  not tasks.is_canceled()
-}
-
-// Watches, sleeps or gives way until another attempt is worth making. Returns false if a deadline
-// or a cancel comes first.
+// Looks, and does as it's advised, until another attempt is worth making. Returns false if a
+// deadline or a cancel comes first.
 fn wait_for_turn<T: Plain>(
   queue: port Queue<T>,
   side: Side,
   slide: Slide,
-  edit place: Place,
+  edit waiter: Waiter,
 ) -> Bool uses tasks {
   // A caller only sleeps on the key that a look just gave it, so Queue's claims cover its sleep.
   claim before sleep_on(key) { last look returned :sleep(given) and given == key }
 
-  // One that has been woken says so, or it could be made to wait out every burst.
-  claim before watch(_, _, _, woken, _) { woken == (sleep_on called) }
+  // One that has been woken says so, or it could lose its place, or be made to wait out every
+  // burst.
+  claim before look(_, _, _, asker) { asker.is_in_line() == (sleep_on called) }
+  claim before look(_, _, _, asker) {
+    not last look returned :sleep(_) or asker.watch.role is :off_duty
+  }
 
   // One whose sleep is cut short gives up.
-  claim before look(_, _, _, _, _) { not sleep_on returned false }
+  claim before look(_, _, _, _) { not sleep_on returned false }
+
+  waiter = Waiter.new()
 
   // A long batch may go from watch to watch and never sleep, so this lets other tasks run.
   if not tasks.may_wait() { return false }
 
-  // No wake is missed between the last look and the sleep, as long as nothing else waits there.
-  var was_woken = false
+  // No wake is missed between a look and the sleep, as long as nothing else waits there.
   loop {
-    invariant was_woken == (sleep_on called)
-
-    match watch(queue, side, slide, was_woken, edit place) {
-      :sleep(key) => {
-        if not sleep_on(key) { return false }
-        was_woken = true
+    match look(queue, side, slide, edit waiter) {
+      :watch => {
+        waiter.watch.spin()
+        if tasks.is_canceled() { waiter.watch.stop() }
       }
-      :give_way => if tasks.sleep(0s) is not :woke { return false }
-      else => break
+      :sleep(key) => if not sleep_on(key) { return false }
+      :give_way => if not give_way() { return false }
+      :go => break
     }
   }
 
@@ -101,32 +99,12 @@ fn wait_for_turn<T: Plain>(
   not tasks.is_canceled()
 }
 
-// Looks until the caller is told to do something other than watch. It never waits.
-fn watch<T: Plain>(
-  queue: port Queue<T>,
-  side: Side,
-  slide: Slide,
-  was_woken: Bool,
-  edit place: Place,
-) -> Advice uses tasks {
-  var waiter = Waiter.new(was_woken)
-  loop {
-    advice = look(queue, side, slide, edit waiter, edit place)
-    if advice is not :watch { return advice }
-    waiter.spin()
-    if tasks.is_canceled() { waiter.stop_watching() }
-  }
-}
+// Lets the other ready tasks on this thread run. Returns false at a deadline or a cancel.
+fn give_way() -> Bool uses tasks { tasks.sleep(0s) is :woke }
 
 // Claims name these four, since they can't ask about the calls of a port parameter or std/tasks.
-fn look<T: Plain>(
-  queue: port Queue<T>,
-  side: Side,
-  slide: Slide,
-  edit waiter: Waiter,
-  edit place: Place,
-) -> Advice {
-  queue.look(side, slide, edit waiter, edit place)
+fn look<T: Plain>(queue: port Queue<T>, side: Side, slide: Slide, edit waiter: Waiter) -> Advice {
+  queue.advise(side, slide, edit waiter)
 }
 
 fn placement_goal<T: Plain>(queue: port Queue<T>) -> Goal? { queue.placement_goal() }
@@ -137,53 +115,47 @@ fn check_placement<T: Plain>(queue: port Queue<T>, goal: Goal) -> Placement {
 
 fn sleep_on(key: tasks.Notify) -> Bool uses tasks { key.wait() is :woke }
 
-// Tells a caller that was blocked in `slide` what to do next.
-internal fn Queue.look(
-  edit self,
-  side: Side,
-  slide: Slide,
-  edit waiter: Waiter,
-  edit place: Place,
-) -> Advice uses tasks {
+// The step that answers a look, from a caller that was blocked in `slide`.
+internal fn Queue.advise(edit self, side: Side, slide: Slide, edit waiter: Waiter) -> Advice
+    uses tasks {
+  spec earlier = old waiter
+
   claim identical(@items(), (old self).items())
   claim if result is :sleep(key) {
-    sleepers = @condition_of(side)
-    sleepers.has_waiters
-      and key == if (old waiter).was_woken { sleepers.front } else { sleepers.back }
+    sleepers = if earlier.is_in_line() { @line_of(side).front } else { @line_of(side).back }
+    sleepers.has_waiters and key == sleepers.key
   }
 
   claim if result is not :watch { (result is :sleep(_)) == (@blocks(side) and slide == @slide) }
 
   // A close or a cancel ends a watch, and a woken caller that can proceed doesn't begin one.
   claim if @closed or slide != @slide { result is :go }
-  claim if (old waiter).must_stop { result is not :watch }
-  claim if (old waiter).role is :off_duty and not @blocks(side) { result is :go | :give_way }
+  claim if earlier.watch.must_stop { result is not :watch }
+  claim if earlier.watch.role is :off_duty and not @blocks(side) { result is :go | :give_way }
 
   // Nor does any caller while another on its side is asleep.
-  claim if (old self).condition_of(side).has_waiters and result is :watch {
-    (old waiter).is_watching()
-  }
+  claim if (old self).line_of(side).has_waiters() and result is :watch { earlier.watch.is_on() }
 
-  // Giving way is always counted, and a place's type limits that count.
-  claim if result is :give_way { place.yields == (old place).yields + 1 }
-  claim if result is :watch { place.yields == (old place).yields }
+  // Giving way is always counted, and a waiter's type limits that count.
+  claim if result is :give_way { waiter.yields == earlier.yields + 1 }
+  claim if result is :watch { waiter.yields == earlier.yields }
 
   claim never panics
 
   match side {
-    :producers => @has_room.advise(edit waiter, edit place, @sight_of(@capacity() - @size(), slide))
-    :consumers => @has_items.advise(edit waiter, edit place, @sight_of(@size(), slide))
+    :producers => @producers_line.advise(edit waiter, @sight_of(@capacity() - @size(), slide))
+    :consumers => @consumers_line.advise(edit waiter, @sight_of(@size(), slide))
   }
 }
 
-// Ends a wait that was cut short. Returns whether the caller should give way and ask again.
-internal fn Queue.give_up(edit self, side: Side, edit place: Place) -> Bool uses tasks {
+// The step that ends a wait that was cut short. It says to go, or to give way and take it again.
+internal fn Queue.leave_line(edit self, side: Side, edit waiter: Waiter) -> Advice uses tasks {
   claim identical(@items(), (old self).items())
   claim never panics
 
   match side {
-    :producers => @has_room.give_up(edit place, @capacity() - @size())
-    :consumers => @has_items.give_up(edit place, @size())
+    :producers => @producers_line.leave(edit waiter, @capacity() - @size())
+    :consumers => @consumers_line.leave(edit waiter, @size())
   }
 }
 

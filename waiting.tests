@@ -6,8 +6,8 @@ import ./tests/meddling { Meddled, Meddler }
 // Leaves callers on one side that were told to watch, and never look again.
 fn stall_watchers(side: Side, count: Int) {
   for _ in 0..count {
-    var waiter = Waiter.new(), place = Place.new()
-    expect Numbers.look(side, 1, edit waiter, edit place) is :watch
+    var waiter = Waiter.new()
+    expect Numbers.advise(side, 1, edit waiter) is :watch
   }
 }
 
@@ -52,10 +52,10 @@ test "closing wakes a sleeper at once, whoever is watching" with Numbers = queue
 type Traffic {}
 
 Traffic is Meddler {
-  fn look(self, side: Side, slide: Slide, edit waiter: Waiter, edit place: Place) -> Advice {
+  fn advise(self, side: Side, slide: Slide, edit waiter: Waiter) -> Advice {
     _ = Numbers.try_push(7, none)
     _ = Numbers.try_pop(none)
-    Numbers.look(side, slide, edit waiter, edit place)
+    Numbers.advise(side, slide, edit waiter)
   }
 }
 
@@ -70,7 +70,7 @@ test "a watch ends at the first look after a cancel or a timeout" with Numbers =
 // item arrives after its sleep has run out, but before its thread runs again.
 fn miss_the_next_item() {
   Numbers.try_pop.answer_next(:blocked(1))
-  Numbers.look.answer_next(:sleep(tasks.Notify.new()))
+  Numbers.advise.answer_next(:sleep(tasks.Notify.new()))
 }
 
 test "a call whose time is up makes a last attempt" with Numbers = queue_of(1) {
@@ -103,12 +103,12 @@ test "a sleeper that's woken, and canceled before it runs, takes nothing"
 type Flood {}
 
 Flood is Meddler {
-  fn look(self, side: Side, slide: Slide, edit waiter: Waiter, edit place: Place) -> Advice {
-    if waiter.is_watching() {
+  fn advise(self, side: Side, slide: Slide, edit waiter: Waiter) -> Advice {
+    if waiter.watch.is_on() {
       for _ in 0..200 { _ = Numbers.try_push(7, none) }
     }
 
-    Numbers.look(side, slide, edit waiter, edit place)
+    Numbers.advise(side, slide, edit waiter)
   }
 }
 
@@ -124,29 +124,29 @@ test "a watcher that passes a deadline takes nothing, unless it's the call's own
 }
 
 test "a sleeper that's woken takes its turn even in a burst" with Numbers = queue_of(100) {
-  var watcher = Waiter.new(), place = Place.new()
-  expect Numbers.look(:consumers, 1, edit watcher, edit place) is :watch
+  var watcher = Waiter.new()
+  expect Numbers.advise(:consumers, 1, edit watcher) is :watch
   (looks, popped) = tasks.all(
     () => after(1s, () => {
       for n in 1..=40 { expect push(Numbers, n) == :done }
 
       // It's waiting out the burst.
-      expect Numbers.look(:consumers, 1, edit watcher, edit place) is :watch
-      Numbers.look.calls.size
+      expect Numbers.advise(:consumers, 1, edit watcher) is :watch
+      Numbers.advise.calls.size
     }),
     () => pop(Numbers),
   )
 
-  expect popped == :ok(1) and Numbers.look.calls.size == looks + 1
+  expect popped == :ok(1) and Numbers.advise.calls.size == looks + 1
 }
 
 // An item comes during any spin, as it could from another thread.
 type Trickle {}
 
 Trickle is Meddler {
-  fn look(self, side: Side, slide: Slide, edit waiter: Waiter, edit place: Place) -> Advice {
-    if waiter.is_watching() { _ = Numbers.try_push(7, none) }
-    Numbers.look(side, slide, edit waiter, edit place)
+  fn advise(self, side: Side, slide: Slide, edit waiter: Waiter) -> Advice {
+    if waiter.watch.is_on() { _ = Numbers.try_push(7, none) }
+    Numbers.advise(side, slide, edit waiter)
   }
 }
 
@@ -166,13 +166,13 @@ test "a caller doesn't spin its way past a sleeper on its thread" with Numbers =
 type Changeover {}
 
 Changeover is Meddler {
-  fn look(self, side: Side, slide: Slide, edit waiter: Waiter, edit place: Place) -> Advice {
-    if waiter.is_watching() {
+  fn advise(self, side: Side, slide: Slide, edit waiter: Waiter) -> Advice {
+    if waiter.watch.is_on() {
       Numbers.close()
       expect reopen(Numbers) and Numbers.try_push(7, none) is :done(_)
     }
 
-    Numbers.look(side, slide, edit waiter, edit place)
+    Numbers.advise(side, slide, edit waiter)
   }
 }
 

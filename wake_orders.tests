@@ -3,9 +3,7 @@
 import sim
 import tasks
 import ./boundedqueue { Side, Slide }
-import ./condition { Advice }
-import ./line { Place }
-import ./pacing { Waiter }
+import ./line { Advice, Waiter }
 import ./tests/helpers { Numbers, queue_of }
 import ./tests/meddling { Meddled, Meddler }
 import ./tests/turn_log { TurnLog, Turns }
@@ -14,8 +12,8 @@ import ./tests/turn_log { TurnLog, Turns }
 type Rerouted { key: tasks.Notify }
 
 Rerouted is Meddler {
-  fn look(self, side: Side, slide: Slide, edit waiter: Waiter, edit place: Place) -> Advice {
-    advice = Numbers.look(side, slide, edit waiter, edit place)
+  fn advise(self, side: Side, slide: Slide, edit waiter: Waiter) -> Advice {
+    advice = Numbers.advise(side, slide, edit waiter)
     if advice is :sleep(_) { :sleep(@key) } else { advice }
   }
 }
@@ -136,12 +134,12 @@ fn times_given_way() -> Int {
     () => {
       _ = tasks.sleep(1ms)
       serve(:consumers)
-      Numbers.look.calls.size
+      Numbers.advise.calls.size
     },
   )
 
   expect popped == :ok(7)
-  Numbers.look.calls.size - looks - 1
+  Numbers.advise.calls.size - looks - 1
 }
 
 type Ending = timeout | cancel | stop
@@ -179,10 +177,10 @@ test "a waiter that has gone keeps nobody giving way" with Numbers = queue_of(1)
 }
 
 test "a caller that's canceled as it gives way takes nothing" with Numbers = queue_of(1) {
-  var stalled = Waiter.new(was_woken: true), place = Place.new()
+  var stalled = Waiter.new()
   for _ in 0..2 {
-    stalled.stop_watching()
-    expect Numbers.look(:consumers, 1, edit stalled, edit place) is :sleep(_)
+    stalled.watch.stop()
+    expect Numbers.advise(:consumers, 1, edit stalled) is :sleep(_)
     serve(:consumers)
     serve(:producers)
   }
@@ -193,7 +191,7 @@ test "a caller that's canceled as it gives way takes nothing" with Numbers = que
       _ = tasks.sleep(1ms)
       serve(:consumers)
       _ = tasks.sleep(0s)
-      expect Numbers.look.calls.last()?.result is some(:give_way)
+      expect Numbers.advise.calls.last()?.result is some(:give_way)
     },
   )
 

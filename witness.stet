@@ -8,9 +8,7 @@ import ./boundedqueue {
   Attempt, Goal, Ledger, Moved, Outcome, Placement, Popped, ProducerCount, Queue, Side, Slide,
   Wanted,
 }
-import ./condition { Advice }
-import ./line { Place }
-import ./pacing { Waiter }
+import ./line { Advice, Waiter }
 
 // Stands for all the other threads, between two steps of the call. Nothing provides it, so a proof
 // has to allow for it leaving the queue in any state.
@@ -40,8 +38,8 @@ pub fn push(edit witness: Witness, item: Int, timeout: Duration, slide: Slide?) 
   claim result is :canceled or (result is :aborted) == witness.is_aborted()
   claim if witness.is_elsewhere() { result is :closed | :canceled }
   claim not witness.strayed
-  claim before Queue.look(_, _, asked, _, _) { asked == (old witness.queue).current_slide() }
-  claim before Queue.look(_, _, asked, _, _) { slide is none or slide == asked }
+  claim before Queue.advise(_, _, asked, _) { asked == (old witness.queue).current_slide() }
+  claim before Queue.advise(_, _, asked, _) { slide is none or slide == asked }
   claim Queue.close never called
   claim Queue.try_reopen never called
 
@@ -56,8 +54,8 @@ pub fn pop(edit witness: Witness, timeout: Duration, slide: Slide?) -> Popped<In
   claim result is :canceled or (result is :aborted) == witness.is_aborted()
   claim if witness.is_elsewhere() { result is :closed | :canceled }
   claim not witness.strayed
-  claim before Queue.look(_, _, asked, _, _) { asked == (old witness.queue).current_slide() }
-  claim before Queue.look(_, _, asked, _, _) { slide is none or slide == asked }
+  claim before Queue.advise(_, _, asked, _) { asked == (old witness.queue).current_slide() }
+  claim before Queue.advise(_, _, asked, _) { slide is none or slide == asked }
   claim Queue.close never called
   claim Queue.try_reopen never called
 
@@ -73,8 +71,8 @@ pub fn push_batch(edit witness: Witness, batch: [Int], timeout: Duration, slide:
   claim result.outcome is :canceled or (result.outcome is :aborted) == witness.is_aborted()
   claim if witness.is_elsewhere() { result.outcome is :closed | :canceled }
   claim not witness.strayed
-  claim before Queue.look(_, _, asked, _, _) { asked == (old witness.queue).current_slide() }
-  claim before Queue.look(_, _, asked, _, _) { slide is none or slide == asked }
+  claim before Queue.advise(_, _, asked, _) { asked == (old witness.queue).current_slide() }
+  claim before Queue.advise(_, _, asked, _) { slide is none or slide == asked }
   claim Queue.close never called
   claim Queue.try_reopen never called
 
@@ -96,8 +94,8 @@ pub fn pop_batch(
   claim result.outcome is :canceled or (result.outcome is :aborted) == witness.is_aborted()
   claim if witness.is_elsewhere() { result.outcome is :closed | :canceled }
   claim not witness.strayed
-  claim before Queue.look(_, _, asked, _, _) { asked == (old witness.queue).current_slide() }
-  claim before Queue.look(_, _, asked, _, _) { slide is none or slide == asked }
+  claim before Queue.advise(_, _, asked, _) { asked == (old witness.queue).current_slide() }
+  claim before Queue.advise(_, _, asked, _) { slide is none or slide == asked }
   claim Queue.close never called
   claim Queue.try_reopen never called
 
@@ -123,8 +121,8 @@ pub fn pop_some(
   claim result.outcome is :canceled or (result.outcome is :aborted) == witness.is_aborted()
   claim if witness.is_elsewhere() { result.outcome is :closed | :canceled }
   claim not witness.strayed
-  claim before Queue.look(_, _, asked, _, _) { asked == (old witness.queue).current_slide() }
-  claim before Queue.look(_, _, asked, _, _) { slide is none or slide == asked }
+  claim before Queue.advise(_, _, asked, _) { asked == (old witness.queue).current_slide() }
+  claim before Queue.advise(_, _, asked, _) { slide is none or slide == asked }
   claim Queue.close never called
   claim Queue.try_reopen never called
 
@@ -253,14 +251,14 @@ Witness is Witnessed {
   }
 
   // These two claim that they leave the items alone, so there's nothing to note.
-  fn look(edit self, side: Side, slide: Slide, edit waiter: Waiter, edit place: Place) -> Advice {
+  fn advise(edit self, side: Side, slide: Slide, edit waiter: Waiter) -> Advice {
     Others.take_steps(edit @queue)
-    @queue.look(side, slide, edit waiter, edit place)
+    @queue.advise(side, slide, edit waiter)
   }
 
-  fn give_up(edit self, side: Side, edit place: Place) -> Bool {
+  fn leave_line(edit self, side: Side, edit waiter: Waiter) -> Advice {
     Others.take_steps(edit @queue)
-    @queue.give_up(side, edit place)
+    @queue.leave_line(side, edit waiter)
   }
 
   fn try_push(edit self, item: Int, slide: Slide?) -> Attempt<()> {

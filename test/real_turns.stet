@@ -1,5 +1,5 @@
-// Checks that the tasks of a real thread take turns. That depends on the order in which Stet's
-// runtime resumes them, which the simulated tests only imitate.
+// Checks that the tasks of a real thread take turns. That relies on `tasks.sleep(0s)` letting the
+// thread's other ready tasks run, which the simulated tests only imitate.
 
 import boundedqueue { Queue }
 import cores

@@ -6,13 +6,11 @@
 import sim
 import tasks
 import /boundedqueue { Attempt, Side, Slide, Wanted }
-import /condition { Advice }
-import /line { Place }
-import /pacing { Waiter }
+import /line { Advice, Waiter }
 import ./helpers { Numbers }
 
 pub port Meddler {
-  look(side: Side, slide: Slide, edit waiter: Waiter, edit place: Place) -> Advice
+  advise(side: Side, slide: Slide, edit waiter: Waiter) -> Advice
 }
 
 // Whatever the meddler does, an attempt by a canceled task fails the test. The time that a look
@@ -22,11 +20,11 @@ pub data Meddled { ms_per_look: Int = 0 }
 pub Meddled is Numbers {
   forward capacity, size, is_closed, current_slide, ledger
   forward close, close_slide, sign_off, sign_off_slide, report_placed, abort
-  forward try_reclaim, try_reopen, placement_goal, check_placement, give_up
+  forward try_reclaim, try_reopen, placement_goal, check_placement, leave_line
 
-  fn look(self, side: Side, slide: Slide, edit waiter: Waiter, edit place: Place) -> Advice {
+  fn advise(self, side: Side, slide: Slide, edit waiter: Waiter) -> Advice {
     if @ms_per_look > 0 { Sim.delay(@ms_per_look) }
-    Meddler.look(side, slide, edit waiter, edit place)
+    Meddler.advise(side, slide, edit waiter)
   }
 
   fn try_push(self, item: Int, slide: Slide?) -> Attempt<()> {
