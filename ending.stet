@@ -16,12 +16,12 @@ pub fn Queue.close(edit self) uses tasks {
 // Does what `close` does if the queue is on `slide`. Otherwise it returns false, and changes
 // nothing.
 pub fn Queue.close_slide(edit self, slide: Slide) -> Bool uses tasks {
-  claim result == (slide == old @slide)
+  claim result == not is_elsewhere(self, slide)
   claim if result { @is_closed() } else { identical(self, old self) }
   claim identical(@items(), (old self).items())
   claim never panics
 
-  if slide != @slide { return false }
+  if @is_elsewhere(slide) { return false }
   @close()
   true
 }
@@ -42,7 +42,7 @@ pub fn Queue.sign_off(edit self) uses tasks {
 // Does what `sign_off` does if the queue is on `slide`. Otherwise it returns false, and changes
 // nothing.
 pub fn Queue.sign_off_slide(edit self, slide: Slide) -> Bool uses tasks {
-  claim result == (slide == old @slide)
+  claim result == not is_elsewhere(self, slide)
   claim if result {
     @closed == (old @closed or old @producers_left == 1)
       and (@closed or @producers_left == old @producers_left - 1)
@@ -53,7 +53,7 @@ pub fn Queue.sign_off_slide(edit self, slide: Slide) -> Bool uses tasks {
   claim identical(@items(), (old self).items())
   claim never panics
 
-  if slide != @slide { return false }
+  if @is_elsewhere(slide) { return false }
   @sign_off()
   true
 }
@@ -74,7 +74,7 @@ pub fn Queue.report_placed(edit self, count: Int) -> Bool uses tasks {
   if count < 0 or count > @in_hand { return false }
   @in_hand -= count
   @placed = @placed.saturating_add(count)
-  if @ring.size == 0 and @in_hand == 0 and not @aborted {
+  if @is_settled() and not @aborted {
     @settled_at = @placed
     @has_settled.wake_waiters()
   }
@@ -96,13 +96,13 @@ internal fn Queue.placement_goal(self) -> Goal? {
 // Says whether the queue has been settled since it gave `goal`. It has if it's been reopened, since
 // only a settled queue can be.
 internal fn Queue.check_placement(edit self, goal: Goal) -> Placement {
-  claim (result is :done) == (@slide != goal.slide or @settled_at >= goal.placed)
+  claim (result is :done) == (is_elsewhere(self, goal.slide) or @settled_at >= goal.placed)
   claim (result is :aborted) == (@aborted and result is not :done)
   claim if result is :sleep(key) { @has_settled.has_waiters and key == @has_settled.key }
   claim identical(@items(), (old self).items())
   claim never panics
 
-  if @slide != goal.slide or @settled_at >= goal.placed { return :done }
+  if @is_elsewhere(goal.slide) or @settled_at >= goal.placed { return :done }
   if @aborted { :aborted } else { :sleep(@has_settled.add_waiter()) }
 }
 
@@ -110,7 +110,7 @@ internal fn Queue.check_placement(edit self, goal: Goal) -> Placement {
 // items stay, for `reclaim`. Returns false, and changes nothing, if the queue is already aborted,
 // or is complete: closed, with nothing queued or in hand.
 pub fn Queue.abort(edit self) -> Bool uses tasks {
-  claim result == not (old @aborted or (old @closed and @size() == 0 and @in_hand == 0))
+  claim result == not (old @aborted or is_complete(old self))
   claim if result { @aborted } else { identical(self, old self) }
   claim identical(@items(), (old self).items())
   claim never panics
@@ -136,7 +136,7 @@ internal fn Queue.try_reclaim(edit self, edit buffer: [T]) -> Size {
 }
 
 internal fn Queue.try_reopen(edit self, producers: ProducerCount) -> Bool uses tasks {
-  claim result == (old @closed and (old self).size() == 0 and old @in_hand == 0 and not @aborted)
+  claim result == (is_complete(old self) and not @aborted)
   claim @slide == if result { old @slide +% 1 } else { old @slide }
   claim if result {
     not @closed and @producers_left == producers and @ledger().accepted == 0

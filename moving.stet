@@ -15,12 +15,10 @@ internal type Attempt<R> = done(R) | closed | aborted | blocked(Slide)
 internal type Wanted = all | any
 
 internal fn Queue.try_push(edit self, item: T, slide: Slide?) -> Attempt<()> uses tasks {
-  spec is_elsewhere = slide is some(own) and own != old @slide
-
   claim (result is :done(_))
-    == (not is_elsewhere and not @closed and (old self).size() < @capacity())
-  claim (result is :closed) == (is_elsewhere or (@closed and not @aborted))
-  claim (result is :aborted) == (@aborted and not is_elsewhere)
+    == (not is_elsewhere(self, slide) and not @closed and (old self).size() < @capacity())
+  claim (result is :closed) == (is_elsewhere(self, slide) or (@closed and not @aborted))
+  claim (result is :aborted) == (@aborted and not is_elsewhere(self, slide))
   claim if result is :blocked(blocked_in) { blocked_in == @slide }
   claim identical(
     @items(),
@@ -28,7 +26,7 @@ internal fn Queue.try_push(edit self, item: T, slide: Slide?) -> Attempt<()> use
   )
   claim never panics
 
-  if @closed or @is_other(slide) { return @refusal(slide) }
+  if @closed or @is_elsewhere(slide) { return @refusal(slide) }
   if not @ring.push(item) { return :blocked(@slide) }
   @steps +%= 1
   @consumers_line.wake_sleepers()
@@ -36,12 +34,11 @@ internal fn Queue.try_push(edit self, item: T, slide: Slide?) -> Attempt<()> use
 }
 
 internal fn Queue.try_pop(edit self, slide: Slide?) -> Attempt<T> uses tasks {
-  spec is_elsewhere = slide is some(own) and own != old @slide
-
-  claim (result is :done(_)) == (not is_elsewhere and not @aborted and (old self).size() > 0)
+  claim (result is :done(_))
+    == (not is_elsewhere(self, slide) and not @aborted and (old self).size() > 0)
   claim (result is :closed)
-    == (is_elsewhere or (@closed and not @aborted and result is not :done(_)))
-  claim (result is :aborted) == (@aborted and not is_elsewhere)
+    == (is_elsewhere(self, slide) or (@closed and not @aborted and result is not :done(_)))
+  claim (result is :aborted) == (@aborted and not is_elsewhere(self, slide))
   claim if result is :blocked(blocked_in) { blocked_in == @slide }
   claim identical(
     (old self).items(),
@@ -50,7 +47,7 @@ internal fn Queue.try_pop(edit self, slide: Slide?) -> Attempt<T> uses tasks {
   claim @in_hand == (old @in_hand).saturating_add(Int(result is :done(_)))
   claim never panics
 
-  if @aborted or @is_other(slide) { return @refusal(slide) }
+  if @aborted or @is_elsewhere(slide) { return @refusal(slide) }
   item = @ring.pop() else return @ran_dry()
   @in_hand = @in_hand.saturating_add(1)
   @steps +%= 1
@@ -61,18 +58,22 @@ internal fn Queue.try_pop(edit self, slide: Slide?) -> Attempt<T> uses tasks {
 // Adds as much of `batch` as fits, and returns how many items that was.
 internal fn Queue.try_push_batch(edit self, batch: [T], slide: Slide?) -> (Size, Attempt<()>)
     uses tasks {
-  spec is_elsewhere = slide is some(own) and own != old @slide
-
   claim result.0
-    == if is_elsewhere or @closed { 0 } else { min(batch.size, @capacity() - (old self).size()) }
+    == if is_elsewhere(self, slide) or @closed {
+      0
+    } else {
+      min(batch.size, @capacity() - (old self).size())
+    }
+
   claim identical(@items(), (old self).items() + batch[..result.0])
-  claim (result.1 is :done(_)) == (not is_elsewhere and not @closed and result.0 == batch.size)
-  claim (result.1 is :closed) == (is_elsewhere or (@closed and not @aborted))
-  claim (result.1 is :aborted) == (@aborted and not is_elsewhere)
+  claim (result.1 is :done(_))
+    == (not is_elsewhere(self, slide) and not @closed and result.0 == batch.size)
+  claim (result.1 is :closed) == (is_elsewhere(self, slide) or (@closed and not @aborted))
+  claim (result.1 is :aborted) == (@aborted and not is_elsewhere(self, slide))
   claim if result.1 is :blocked(blocked_in) { blocked_in == @slide }
   claim never panics
 
-  if @closed or @is_other(slide) { return (0, @refusal(slide)) }
+  if @closed or @is_elsewhere(slide) { return (0, @refusal(slide)) }
   added = @ring.push_many(batch)
   if added > 0 {
     @steps +%= 1
@@ -89,21 +90,22 @@ internal fn Queue.try_pop_batch(
   wanted: Wanted,
   slide: Slide?,
 ) -> (Size, Attempt<()>) uses tasks {
-  spec is_elsewhere = slide is some(own) and own != old @slide
   spec enough = if wanted is :all { buffer.size } else { min(buffer.size, 1) }
 
-  claim result.0 == if is_elsewhere or @aborted { 0 } else { min(buffer.size, (old self).size()) }
+  claim result.0
+    == if is_elsewhere(self, slide) or @aborted { 0 } else { min(buffer.size, (old self).size()) }
   claim identical((old self).items(), buffer[..result.0] + @items())
   claim identical(buffer[result.0..], (old buffer)[result.0..])
-  claim (result.1 is :done(_)) == (not is_elsewhere and not @aborted and result.0 >= enough)
+  claim (result.1 is :done(_))
+    == (not is_elsewhere(self, slide) and not @aborted and result.0 >= enough)
   claim (result.1 is :closed)
-    == (is_elsewhere or (@closed and not @aborted and result.1 is not :done(_)))
-  claim (result.1 is :aborted) == (@aborted and not is_elsewhere)
+    == (is_elsewhere(self, slide) or (@closed and not @aborted and result.1 is not :done(_)))
+  claim (result.1 is :aborted) == (@aborted and not is_elsewhere(self, slide))
   claim if result.1 is :blocked(blocked_in) { blocked_in == @slide }
   claim @in_hand == (old @in_hand).saturating_add(result.0)
   claim never panics
 
-  if @aborted or @is_other(slide) { return (0, @refusal(slide)) }
+  if @aborted or @is_elsewhere(slide) { return (0, @refusal(slide)) }
   removed = @ring.pop_many(edit buffer)
   if removed > 0 {
     @in_hand = @in_hand.saturating_add(removed)
@@ -117,7 +119,7 @@ internal fn Queue.try_pop_batch(
 
 // Ends an attempt that may move nothing. An abort only ends the slide that the queue is on.
 fn Queue.refusal<T: Plain, R: Plain>(self, slide: Slide?) -> Attempt<R> {
-  if @aborted and not @is_other(slide) { :aborted } else { :closed }
+  if @aborted and not @is_elsewhere(slide) { :aborted } else { :closed }
 }
 
 // Ends the attempt of a consumer that wants more than the queue had.

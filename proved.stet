@@ -3,7 +3,7 @@
 // The lock makes every run of any number of threads a series of single steps. So a law about any
 // series of steps covers every way that their calls can overlap.
 
-import ./boundedqueue { Goal, ProducerCount, Queue, Slide, Wanted }
+import ./boundedqueue { Goal, ProducerCount, Queue, Slide, Wanted, is_settled }
 
 pub type Step =
   | push(Int, Slide?)
@@ -73,7 +73,7 @@ pub fn has_settled_moment(
   claim if result { history.placed >= (old queue).ledger().accepted }
 
   spec first = queue
-  spec var has_come = is_settled(queue)
+  spec var has_come = is_settled(queue) and not queue.is_aborted()
   for at, step in steps {
     // The law holds after every step. A later settled moment has placed at least the items that
     // were accepted at the start, since that count never falls within a slide. And there are too
@@ -89,7 +89,7 @@ pub fn has_settled_moment(
     invariant if first.is_aborted() { queue.is_aborted() and slides_since(queue, first) == 0 }
 
     take_step(edit queue, step, edit history)
-    spec has_come = has_come or is_settled(queue)
+    spec has_come = has_come or (is_settled(queue) and not queue.is_aborted())
   }
 
   proof_only(has_come)
@@ -97,10 +97,6 @@ pub fn has_settled_moment(
 
 spec fn slides_since(queue: Queue<Int>, earlier: Queue<Int>) -> u64 {
   u64.wrap(queue.current_slide() -% earlier.current_slide())
-}
-
-spec fn is_settled(queue: Queue<Int>) -> Bool {
-  queue.ledger().queued == 0 and queue.ledger().in_hand == 0 and not queue.is_aborted()
 }
 
 inline fn take_step(edit queue: Queue<Int>, step: Step, edit history: History) {

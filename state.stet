@@ -16,9 +16,8 @@ pub port type Queue<T: Plain> {
   producers_left: ProducerCount,  // who have yet to sign off, while the queue is open
   placed: Total = 0,
   reclaimed: Total = 0,
-  // The queue is *settled* while nothing is queued or in hand. This is how many items it had placed
-  // when that was last so, before any abort. It lets a waiter that runs late see that its moment
-  // came.
+  // How many items the queue had placed when it was last settled, before any abort. It lets a
+  // waiter that runs late see that its moment came.
   settled_at: Total = 0,
   has_settled: Condition,
 }
@@ -57,10 +56,9 @@ pub port type Queue<T: Plain> {
 
   // `settled_at` follows every moment at which the queue is settled, and no other.
   claim @settled_at <= @placed
-  claim if @ring.size == 0 and @in_hand == 0 and not @aborted { @settled_at == @placed }
+  claim if is_settled(self) and not @aborted { @settled_at == @placed }
   claim every method {
-    @settled_at
-      == if @size() == 0 and @in_hand == 0 and not @aborted { @placed } else { old @settled_at }
+    @settled_at == if is_settled(self) and not @aborted { @placed } else { old @settled_at }
   }
 
   // The very step that moves it, reopens or aborts wakes those who wait for placement.
@@ -107,6 +105,8 @@ pub fn Queue.current_slide(self) -> Slide { @slide }
 
 // Returns five counts from a single moment.
 pub fn Queue.ledger(self) -> Ledger {
+  claim (result.queued == 0 and result.in_hand == 0) == is_settled(self)
+
   Ledger {
     accepted: @in_hand.saturating_add(@size()).saturating_add(@placed).saturating_add(@reclaimed),
     queued: @size(),
@@ -116,10 +116,28 @@ pub fn Queue.ledger(self) -> Ledger {
   }
 }
 
-fn Queue.is_complete(self) -> Bool { @closed and @size() == 0 and @in_hand == 0 }
+// Each of these three ideas is defined twice, so that one slip can't change both a step and its
+// claims. The code calls these methods, and claims call the spec functions of the same names below.
+fn Queue.is_settled(self) -> Bool { @ring.size == 0 and @in_hand == 0 }
 
-// Whether a call names a slide, earlier or later, that the queue isn't on.
-fn Queue.is_other(self, slide: Slide?) -> Bool { slide is some(own) and own != @slide }
+fn Queue.is_complete(self) -> Bool { @closed and @is_settled() }
+
+fn Queue.is_elsewhere(self, slide: Slide?) -> Bool { slide is some(own) and own != @slide }
+
+// A queue is *settled* while nothing is queued or in hand.
+internal spec fn is_settled<T: Plain>(queue: Queue<T>) -> Bool {
+  queue.items().is_empty() and queue.in_hand == 0
+}
+
+// It's *complete* if it's closed too.
+internal spec fn is_complete<T: Plain>(queue: Queue<T>) -> Bool {
+  queue.closed and is_settled(queue)
+}
+
+// It's *elsewhere* to a call that names a slide, earlier or later, that it isn't on.
+internal spec fn is_elsewhere<T: Plain>(queue: Queue<T>, slide: Slide?) -> Bool {
+  slide is not none and slide != queue.slide
+}
 
 // The queued items, oldest first.
 internal spec fn Queue.items(self) -> [T] { @ring.items() }
@@ -129,7 +147,8 @@ internal spec fn Queue.is_aborted(self) -> Bool { @aborted }
 // Whether the queue has been settled, before any abort, since it was in the state `earlier`.
 // proved.stet shows that this says so exactly.
 internal spec fn Queue.has_settled_since(self, earlier: Queue<T>) -> Bool {
-  not earlier.aborted and (@slide != earlier.slide or @settled_at >= earlier.ledger().accepted)
+  not earlier.aborted
+    and (is_elsewhere(self, earlier.slide) or @settled_at >= earlier.ledger().accepted)
 }
 
 // Whether a caller on that side has to wait.

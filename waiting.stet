@@ -126,10 +126,12 @@ internal fn Queue.advise(edit self, side: Side, slide: Slide, edit waiter: Waite
     sleepers.has_waiters and key == sleepers.key
   }
 
-  claim if result is not :watch { (result is :sleep(_)) == (@blocks(side) and slide == @slide) }
+  claim if result is not :watch {
+    (result is :sleep(_)) == (@blocks(side) and not is_elsewhere(self, slide))
+  }
 
   // A close or a cancel ends a watch, and a woken caller that can proceed doesn't begin one.
-  claim if @closed or slide != @slide { result is :go }
+  claim if @closed or is_elsewhere(self, slide) { result is :go }
   claim if earlier.watch.must_stop { result is not :watch }
   claim if earlier.watch.role is :off_duty and not @blocks(side) { result is :go | :give_way }
 
@@ -162,5 +164,10 @@ internal fn Queue.leave_line(edit self, side: Side, edit waiter: Waiter) -> Advi
 fn Queue.sight_of(self, available: Size, slide: Slide) -> Sight {
   require available <= @capacity()
 
-  Sight { available, capacity: @capacity(), is_closed: @closed or slide != @slide, steps: @steps }
+  Sight {
+    available,
+    capacity: @capacity(),
+    is_closed: @closed or @is_elsewhere(slide),
+    steps: @steps,
+  }
 }

@@ -6,7 +6,7 @@
 
 import ./boundedqueue {
   Attempt, Goal, Ledger, Moved, Outcome, Placement, Popped, ProducerCount, Queue, Side, Slide,
-  Wanted,
+  Wanted, is_complete, is_elsewhere,
 }
 import ./line { Advice, Waiter }
 
@@ -162,9 +162,8 @@ pub fn wait_for_placement(edit witness: Witness, timeout: Duration) -> Outcome {
 
 pub fn reopen(edit witness: Witness, producers: ProducerCount) -> Bool {
   spec first = old witness.queue
-  spec is_all_placed = first.ledger().queued == 0 and first.ledger().in_hand == 0
 
-  claim result == (first.is_closed() and is_all_placed and not first.is_aborted())
+  claim result == (is_complete(first) and not first.is_aborted())
   claim if result {
     not witness.queue.is_closed() and witness.queue.ledger().accepted == 0
   } else {
@@ -181,7 +180,7 @@ pub fn reopen(edit witness: Witness, producers: ProducerCount) -> Bool {
 spec fn Witness.is_drained(self) -> Bool { @queue.is_closed() and @queue.size() == 0 }
 
 // Whether the queue is on another slide than the call's own.
-spec fn Witness.is_elsewhere(self) -> Bool { @slide != @queue.current_slide() }
+spec fn Witness.is_elsewhere(self) -> Bool { is_elsewhere(@queue, @slide) }
 
 // Whether the call's own slide has been aborted.
 spec fn Witness.is_aborted(self) -> Bool { @queue.is_aborted() and not @is_elsewhere() }
