@@ -107,8 +107,12 @@ pub fn push_batch<T: Plain>(
   claim before look(_, side, _, _) { side is :producers }
 
   var count: Size = 0
-  ending =
-    keep_trying(queue, :producers, slide, timeout, own => push_rest(queue, batch, edit count, own))
+  ending = keep_trying(queue, :producers, slide, timeout, own => {
+    invariant count <= batch.size  // witness.stet's proof needs this.
+
+    push_rest(queue, batch, edit count, own)
+  })
+
   Moved { count, outcome: outcome_of(ending) }
 }
 

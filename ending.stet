@@ -72,9 +72,10 @@ pub fn Queue.report_placed(edit self, count: Int) -> Bool uses tasks {
   claim never panics
 
   if count < 0 or count > @in_hand { return false }
+  settles = @is_settled(after_placing: count) and not @aborted
   @in_hand -= count
   @placed = @placed.saturating_add(count)
-  if @is_settled() and not @aborted {
+  if settles {
     @settled_at = @placed
     @has_settled.wake_waiters()
   }

@@ -116,9 +116,13 @@ pub fn Queue.ledger(self) -> Ledger {
   }
 }
 
-// Each of these three ideas is defined twice, so that one slip can't change both a step and its
-// claims. The code calls these methods, and claims call the spec functions of the same names below.
-fn Queue.is_settled(self) -> Bool { @ring.size == 0 and @in_hand == 0 }
+// Three ideas are each defined twice, so that one slip can't change both a step and its claims. The
+// code calls these methods, and claims call the spec functions of the same names below.
+//
+// A report has to ask before it changes the counts, since no method can be called partway through.
+fn Queue.is_settled(self, after_placing: Int = 0) -> Bool {
+  @ring.size == 0 and @in_hand == after_placing
+}
 
 fn Queue.is_complete(self) -> Bool { @closed and @is_settled() }
 

@@ -66,12 +66,9 @@ fn wait_for_turn<T: Plain>(
   // A caller only sleeps on the key that a look just gave it, so Queue's claims cover its sleep.
   claim before sleep_on(key) { last look returned :sleep(given) and given == key }
 
-  // One that has been woken says so, or it could lose its place, or be made to wait out every
-  // burst.
-  claim before look(_, _, _, asker) { asker.is_in_line() == (sleep_on called) }
-  claim before look(_, _, _, asker) {
-    not last look returned :sleep(_) or asker.watch.role is :off_duty
-  }
+  // It keeps the place and the role that each look leaves it with. So one that has been woken says
+  // so, or it could be made to wait out every burst.
+  claim before look(_, _, _, asker) { is_as_last_left(asker) }
 
   // One whose sleep is cut short gives up.
   claim before look(_, _, _, _) { not sleep_on returned false }
@@ -83,6 +80,8 @@ fn wait_for_turn<T: Plain>(
 
   // No wake is missed between a look and the sleep, as long as nothing else waits there.
   loop {
+    invariant is_as_last_left(waiter)
+
     match look(queue, side, slide, edit waiter) {
       :watch => {
         waiter.watch.spin()
@@ -97,6 +96,16 @@ fn wait_for_turn<T: Plain>(
   // A deadline may have ended the watch, or a cancel may have come after the wake. An item that was
   // moved then could be lost, since whoever cancels a call may drop its result.
   not tasks.is_canceled()
+}
+
+spec fn is_as_last_left(waiter: Waiter) -> Bool {
+  if look called {
+    last look(_, _, _, left) returned _
+      and waiter.is_in_line() == left.is_in_line()
+      and waiter.watch.role == left.watch.role
+  } else {
+    not waiter.is_in_line()
+  }
 }
 
 // Lets the other ready tasks on this thread run. Returns false at a deadline or a cancel.
@@ -137,6 +146,10 @@ internal fn Queue.advise(edit self, side: Side, slide: Slide, edit waiter: Waite
 
   // Nor does any caller while another on its side is asleep.
   claim if (old self).line_of(side).has_waiters() and result is :watch { earlier.watch.is_on() }
+
+  // A caller is in line from its first sleep until it goes, and is off duty whenever it's resumed.
+  claim waiter.is_in_line() == (result is :sleep(_) or (earlier.is_in_line() and result is not :go))
+  claim if result is not :watch { waiter.watch.role is :off_duty }
 
   // Giving way is always counted, and a waiter's type limits that count.
   claim if result is :give_way { waiter.yields == earlier.yields + 1 }

@@ -31,10 +31,23 @@ pub type Witness {
 
 port Witnessed = Queue<Int>
 
-pub fn push(edit witness: Witness, item: Int, timeout: Duration, slide: Slide?) -> Outcome {
-  claim witness.added == (if result is :done { [item] } else { [] }) and witness.removed == []
-  claim if result is :closed { witness.queue.is_closed() or witness.is_elsewhere() }
-  claim if result is :timed_out { witness.queue.blocks(:producers) }
+pub type Call = push(Int) | push_batch | pop | pop_batch | pop_some
+
+// What all five pushes and pops have in common: why they end, and that they keep to their slide.
+// `items` is a batch call's batch or buffer.
+pub fn push_or_pop(
+  edit witness: Witness,
+  call: Call,
+  edit items: [Int],
+  timeout: Duration,
+  slide: Slide?,
+) -> Outcome {
+  require call is not :pop_some or not items.is_empty()
+
+  spec side = if call is :push(_) | :push_batch { Side.producers } else { Side.consumers }
+
+  claim if result is :closed { witness.is_closed_to(side) or witness.is_elsewhere() }
+  claim if result is :timed_out { witness.queue.blocks(side) }
   claim result is :canceled or (result is :aborted) == witness.is_aborted()
   claim if witness.is_elsewhere() { result is :closed | :canceled }
   claim not witness.strayed
@@ -44,20 +57,33 @@ pub fn push(edit witness: Witness, item: Int, timeout: Duration, slide: Slide?) 
   claim Queue.try_reopen never called
 
   witness.begin(slide)
+  with Witnessed = edit witness {
+    match call {
+      :push(item) => boundedqueue.push(Witnessed, item, timeout, slide)
+      :push_batch => boundedqueue.push_batch(Witnessed, items, timeout, slide).outcome
+      :pop => match boundedqueue.pop(Witnessed, timeout, slide) {
+        :ok(_) => :done
+        :closed => :closed
+        :aborted => :aborted
+        :timed_out => :timed_out
+        :canceled => :canceled
+      }
+      :pop_batch => boundedqueue.pop_batch(Witnessed, edit items, timeout, slide).outcome
+      :pop_some => boundedqueue.pop_some(Witnessed, edit items, timeout, slide).outcome
+    }
+  }
+}
+
+// The next five say what differs, which is the items that each call moves.
+pub fn push(edit witness: Witness, item: Int, timeout: Duration, slide: Slide?) -> Outcome {
+  claim witness.added == (if result is :done { [item] } else { [] }) and witness.removed == []
+
+  witness.begin(slide)
   with Witnessed = edit witness { boundedqueue.push(Witnessed, item, timeout, slide) }
 }
 
 pub fn pop(edit witness: Witness, timeout: Duration, slide: Slide?) -> Popped<Int> {
   claim witness.removed == (if result is :ok(item) { [item] } else { [] }) and witness.added == []
-  claim if result is :closed { witness.is_drained() or witness.is_elsewhere() }
-  claim if result is :timed_out { witness.queue.blocks(:consumers) }
-  claim result is :canceled or (result is :aborted) == witness.is_aborted()
-  claim if witness.is_elsewhere() { result is :closed | :canceled }
-  claim not witness.strayed
-  claim before Queue.advise(_, _, asked, _) { asked == (old witness.queue).current_slide() }
-  claim before Queue.advise(_, _, asked, _) { slide is none or slide == asked }
-  claim Queue.close never called
-  claim Queue.try_reopen never called
 
   witness.begin(slide)
   with Witnessed = edit witness { boundedqueue.pop(Witnessed, timeout, slide) }
@@ -66,15 +92,6 @@ pub fn pop(edit witness: Witness, timeout: Duration, slide: Slide?) -> Popped<In
 pub fn push_batch(edit witness: Witness, batch: [Int], timeout: Duration, slide: Slide?) -> Moved {
   claim witness.added == batch[..result.count] and witness.removed == []
   claim batch.is_empty() or (result.outcome is :done) == (result.count == batch.size)
-  claim if result.outcome is :closed { witness.queue.is_closed() or witness.is_elsewhere() }
-  claim if result.outcome is :timed_out { witness.queue.blocks(:producers) }
-  claim result.outcome is :canceled or (result.outcome is :aborted) == witness.is_aborted()
-  claim if witness.is_elsewhere() { result.outcome is :closed | :canceled }
-  claim not witness.strayed
-  claim before Queue.advise(_, _, asked, _) { asked == (old witness.queue).current_slide() }
-  claim before Queue.advise(_, _, asked, _) { slide is none or slide == asked }
-  claim Queue.close never called
-  claim Queue.try_reopen never called
 
   witness.begin(slide)
   with Witnessed = edit witness { boundedqueue.push_batch(Witnessed, batch, timeout, slide) }
@@ -89,15 +106,6 @@ pub fn pop_batch(
   claim witness.removed == buffer[..result.count] and witness.added == []
   claim buffer[result.count..] == (old buffer)[result.count..]
   claim buffer.is_empty() or (result.outcome is :done) == (result.count == buffer.size)
-  claim if result.outcome is :closed { witness.is_drained() or witness.is_elsewhere() }
-  claim if result.outcome is :timed_out { witness.queue.blocks(:consumers) }
-  claim result.outcome is :canceled or (result.outcome is :aborted) == witness.is_aborted()
-  claim if witness.is_elsewhere() { result.outcome is :closed | :canceled }
-  claim not witness.strayed
-  claim before Queue.advise(_, _, asked, _) { asked == (old witness.queue).current_slide() }
-  claim before Queue.advise(_, _, asked, _) { slide is none or slide == asked }
-  claim Queue.close never called
-  claim Queue.try_reopen never called
 
   witness.begin(slide)
   with Witnessed = edit witness {
@@ -116,15 +124,6 @@ pub fn pop_some(
   claim witness.removed == buffer[..result.count] and witness.added == []
   claim buffer[result.count..] == (old buffer)[result.count..]
   claim (result.outcome is :done) == (result.count > 0)
-  claim if result.outcome is :closed { witness.is_drained() or witness.is_elsewhere() }
-  claim if result.outcome is :timed_out { witness.queue.blocks(:consumers) }
-  claim result.outcome is :canceled or (result.outcome is :aborted) == witness.is_aborted()
-  claim if witness.is_elsewhere() { result.outcome is :closed | :canceled }
-  claim not witness.strayed
-  claim before Queue.advise(_, _, asked, _) { asked == (old witness.queue).current_slide() }
-  claim before Queue.advise(_, _, asked, _) { slide is none or slide == asked }
-  claim Queue.close never called
-  claim Queue.try_reopen never called
 
   witness.begin(slide)
   with Witnessed = edit witness {
@@ -177,7 +176,10 @@ pub fn reopen(edit witness: Witness, producers: ProducerCount) -> Bool {
   with Witnessed = edit witness { boundedqueue.reopen(Witnessed, producers) }
 }
 
-spec fn Witness.is_drained(self) -> Bool { @queue.is_closed() and @queue.size() == 0 }
+// A closed queue is only closed to its consumers once it's empty.
+spec fn Witness.is_closed_to(self, side: Side) -> Bool {
+  @queue.is_closed() and (side is :producers or @queue.size() == 0)
+}
 
 // Whether the queue is on another slide than the call's own.
 spec fn Witness.is_elsewhere(self) -> Bool { is_elsewhere(@queue, @slide) }
