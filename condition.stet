@@ -16,6 +16,10 @@ pub fn Condition.add_waiter(edit self) -> tasks.Notify {
 
 // Wakes everyone who is asleep, and costs only a test if nobody is. Waking just one wouldn't do,
 // since a batch may serve many, and the one that's woken may be canceled before it takes its turn.
+//
+// The wake is sent at once, under the lock. On one CPU that's slow, since the woken thread takes
+// the CPU and spins for a lock whose holder can't run. But if the wake were put off, a caller
+// that's stopped before it's sent would leave others asleep.
 pub fn Condition.wake_waiters(edit self) {
   if not @has_waiters { return }
   @has_waiters = false

@@ -5,6 +5,7 @@
 // wake take as long as hundreds of steps. So a watcher stays awake, and stays out of the way while
 // the other side has a *burst*, in which it takes steps about as fast as the lock allows. Under a
 // heavy load the sides then take turns, and each fills or drains the whole queue undisturbed.
+// Without watching, bench/scans.stet takes about half as long again.
 //
 // Each caller watches only for itself, and nobody waits on a watcher. Any number may watch at once,
 // since one that slept instead would have to be woken at the very next turn.
