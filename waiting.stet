@@ -28,7 +28,7 @@ inline fn keep_trying<T: Plain, R: Plain>(
   if not tasks.may_wait() { return :canceled }
 
   var latest = attempt(named)
-  if latest is :done(value) { return :ok(value) }  // By the match below, an item is copied twice.
+  if latest is :done(value) { return :ok(value) }  // The match below would copy an item once more.
   if latest is :blocked(slide) and timeout > 0s {
     var waiter = Waiter.new()
     tasks.limit_waits(timeout, () => {
